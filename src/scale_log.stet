@@ -1,0 +1,102 @@
+// Reads the log that the scales and the laboratory share:
+//
+//   GROSS 2027-01-08T06:10:00-03:00 ABC1D23 BOA-VISTA 42000kg
+//   TEST  2027-01-08T06:20:00-03:00 ABC1D23 moisture=15.2% impurities=1.5%
+//   TARE  2027-01-08T06:55:00-03:00 ABC1D23 14000kg
+//
+// Every number ends in its unit, so one that was cut short can't be read as a smaller one.
+import time
+import ./values { Code, Hundredths, Kg, Percent }
+
+// A test's result for each factor, such as moisture.
+pub type Readings = Map<Code, Percent>
+
+pub type Step = gross(seller: Code, kg: Kg) | test(readings: Readings) | tare(kg: Kg)
+
+// One line of the log. `timestamp` is `time` as the log wrote it, in the terminal's own zone.
+pub data Entry { line: Int, time: Moment, timestamp: Text, truck: Code, step: Step }
+
+pub table Flaw     | message: Str {
+  not_utf8         | "the line isn't UTF-8"
+  unknown_prefix   | "expected GROSS, TEST or TARE"
+  too_short        | "expected a prefix, a time, a truck and the step's results"
+  bad_time         | "expected a time such as 2027-01-08T06:10:00-03:00"
+  bad_truck        | "expected a truck's code, such as ABC1D23"
+  bad_gross        | "expected a seller and a weight, such as BOA-VISTA 42000kg"
+  bad_tare         | "expected a weight, such as 14000kg"
+  bad_reading      | "expected readings such as moisture=14.25%, from 0% to 100%"
+  repeated_reading | "a factor has two readings"
+}
+
+pub data BadLine { line: Int, flaw: Flaw }
+pub data BadLog { lines: List<BadLine> }
+
+// Returns the entries in the log's order. If any lines are unreadable, it fails with all of them.
+// Skipping one could join the halves of two visits.
+pub fn parse(log: [u8]) -> List<Entry> {
+  var entries = List<Entry>(), bad_lines = List<BadLine>(), line = 0
+  for raw in (log.strip_prefix("\u{feff}") else log).split('\n') {
+    line += 1
+    content = raw.trim()
+    if content.is_empty() or content.starts_with("#") { continue }
+    entries.push(parse_entry(line, content)) catch flaw { bad_lines.push(BadLine { line, flaw }) }
+  }
+
+  if not bad_lines.is_empty() { fail BadLog { lines: bad_lines } }
+  entries
+}
+
+fn parse_entry(line: Int, content: [u8]) -> Entry {
+  text = content.utf8() else fail Flaw.not_utf8
+  words = text.words().list()
+  [prefix, timestamp, truck, _, ..] = words else fail Flaw.too_short
+  step = parse_step(prefix, words[3..])
+  Entry {
+    line,
+    time: time.parse(timestamp) else fail Flaw.bad_time,
+    timestamp,
+    truck: Code.read(truck) else fail Flaw.bad_truck,
+    step,
+  }
+}
+
+fn parse_step(prefix: Str, results: [Str]) -> Step {
+  match prefix {
+    "GROSS" => parse_gross(results) else fail Flaw.bad_gross
+    "TEST" => :test(parse_readings(results))
+    "TARE" => parse_tare(results) else fail Flaw.bad_tare
+    else => fail Flaw.unknown_prefix
+  }
+}
+
+fn parse_gross(results: [Str]) -> Step? {
+  [seller, weight] = results else return none
+  :gross(try Code.read(seller), try parse_weight(weight))
+}
+
+fn parse_tare(results: [Str]) -> Step? {
+  [weight] = results else return none
+  :tare(try parse_weight(weight))
+}
+
+fn parse_weight(word: Str) -> Kg? {
+  digits = try word.strip_suffix("kg")
+  Kg.of(try digits.parse_digits(10))
+}
+
+fn parse_readings(results: [Str]) -> Readings {
+  var readings: Readings = Map()
+  for word in results {
+    (factor, percent) = parse_reading(word) else fail Flaw.bad_reading
+    if readings.has(factor) { fail Flaw.repeated_reading }
+    readings[factor] = percent
+  }
+
+  readings
+}
+
+fn parse_reading(word: Str) -> (Code, Percent)? {
+  (factor, some(value)) = word.cut('=') else return none
+  number = try Hundredths.read(try value.strip_suffix("%"))
+  (try Code.read(factor), try Percent.of(number))
+}

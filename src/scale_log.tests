@@ -1,0 +1,73 @@
+const noon = "2027-01-08T12:00:00-03:00"
+
+const visit_lines: List<Text> = [
+  "GROSS {noon} abc1 boa-vista 42000kg",
+  "TEST {noon} ABC1 moisture=15.25% Damage=0%",
+  "TARE {noon} ABC1 14000kg",
+]
+
+fn flaw_in(line: [u8]) -> Flaw? {
+  _ = parse(line) catch bad { return bad.lines[0].flaw }
+  none
+}
+
+test "each step is read from its line" {
+  entries = parse(visit_lines.join("\n"))
+  expect entries.map(entry => entry.step) == [
+    :gross("BOA-VISTA", 42_000),
+    :test(Map.of_pairs([("MOISTURE", 15.25), ("DAMAGE", 0)])),
+    :tare(14_000),
+  ]
+  expect entries.all(entry => entry.truck == "ABC1" and entry.timestamp == noon)
+  expect time.parse("2027-01-08T15:00:00Z") == entries[0].time
+}
+
+test "comments and blank lines are skipped, but keep their line numbers" {
+  entries = parse("\u{feff}# Friday\r\n\r\n  TARE\t{noon}   ABC1 14000kg \r\n")
+  expect entries.map(entry => entry.line) == [3]
+}
+
+test "each flaw is named" {
+  expect flaw_in([0xff]) == :not_utf8
+  expect flaw_in("GR0SS {noon} ABC1 ANA 42000kg") == :unknown_prefix
+  expect flaw_in("TEST {noon} ABC1") == :too_short
+  expect flaw_in("TARE {each("2027-01-08T12:00:00", "2027-02-30T12:00:00Z")} A 1kg") == :bad_time
+  expect flaw_in("TARE {noon} =A1 1kg") == :bad_truck
+  expect flaw_in("GROSS {noon} ABC1 {each("42000kg", "ANA 42t", "BOA VISTA 1kg")}") == :bad_gross
+  expect flaw_in("TEST {noon} ABC1 damage=1% DAMAGE=1%") == :repeated_reading
+}
+
+test "a weight is a whole number of kilograms" {
+  weight = each("14000", "kg", "-1kg", "14.000kg", "9223372036854775808kg", "1kg 2kg")
+  expect flaw_in("TARE {noon} ABC1 {weight}") == :bad_tare
+}
+
+test "a reading is a percentage with up to two decimal places" {
+  reading = each("damage", "=1%", "damage=%", "damage=-1%", "damage=100.01%", "damage=1.005%")
+  expect flaw_in("TEST {noon} ABC1 {reading}") == :bad_reading
+}
+
+test "every bad line is reported" {
+  _ = parse("what\n{visit_lines[0]}\nTARE noon ABC1 1kg") catch bad {
+    expect bad.lines
+      == [BadLine { line: 1, flaw: :too_short }, BadLine { line: 3, flaw: :bad_time }]
+    return
+  }
+
+  panic("the log was accepted")
+}
+
+test "a weighing that was cut short is refused" {
+  line = visit_lines[each(0, 2)]
+  for size in 1..line.size { expect flaw_in(line.bytes[..size]) is not none }
+}
+
+test "a damaged line is read or reported, and never dropped" (position: u16, new_byte: u8) {
+  for line in visit_lines {
+    var damaged = copy line.bytes
+    damaged[Int(position) % line.size] = new_byte
+    if damaged[0] != '#' {
+      expect flaw_in(damaged) is not none or parse(damaged).size == 1
+    }
+  }
+}

@@ -1,0 +1,30 @@
+// The small values that the log, the deduction tables and the contracts have in common.
+
+pub type Kg = Int where it >= 0, "can't be negative"
+
+pub type Hundredths = Decimal(2)
+pub type Percent = Hundredths where 0 <= it <= 100, "must be from 0 to 100"
+
+// Identifies a truck, a seller, a contract or a tested factor. It's kept in upper case, so that the
+// scale and the desk needn't agree on that. It can't begin as a spreadsheet formula does.
+pub type Code = distinct Text
+
+const code_characters = ascii_set_where(c => c is 'A'..='Z' | '0'..='9' | '-' | '_' | '.' | '/')
+
+pub Code is Shown, FromText {
+  misfit = "must be letters, digits and - _ . /, beginning with a letter or a digit"
+
+  fn text(self) -> Text { Text(self) }
+
+  fn read(text: Str) -> Code? {
+    upper = text.upper_ascii()
+    if upper.get(0) is not some('A'..='Z' | '0'..='9') { return none }
+    if upper.bytes.all(c => code_characters.has(c)) { Code(upper) } else { none }
+  }
+}
+
+pub fn Code.lower(self) -> Text { Str(self).lower_ascii() }
+
+expect Code.read("abc-1d23") == Code("ABC-1D23")
+expect Code.read("12.345.678/0001-95") == Code("12.345.678/0001-95")
+expect Code.read(each("", "two words", "=A1", "-A", "a,b", "são")) is none
