@@ -1,0 +1,15 @@
+// Short ways to write a log in a test. Times are hours and minutes on 8 January 2027.
+
+pub fn gross(clock: Str, truck: Str, kg: Int = 42_000, seller: Str = "ANA") -> Text {
+  "GROSS {at(clock)} {truck} {seller} {kg}kg\n"
+}
+
+pub fn sample(clock: Str, truck: Str, readings: Str = "moisture=14% damage=8%") -> Text {
+  "TEST {at(clock)} {truck} {readings}\n"
+}
+
+pub fn tare(clock: Str, truck: Str, kg: Int = 12_000) -> Text {
+  "TARE {at(clock)} {truck} {kg}kg\n"
+}
+
+pub fn at(clock: Str) -> Text { "2027-01-08T{clock}:00Z" }
