@@ -1,4 +1,4 @@
-// Short ways to write a log in a test. Times are hours and minutes on 8 January 2027.
+// Inputs that several tests share. Times are hours and minutes on 8 January 2027.
 
 pub fn gross(clock: Str, truck: Str, kg: Int = 42_000, seller: Str = "ANA") -> Text {
   "GROSS {at(clock)} {truck} {seller} {kg}kg\n"
@@ -13,3 +13,12 @@ pub fn tare(clock: Str, truck: Str, kg: Int = 12_000) -> Text {
 }
 
 pub fn at(clock: Str) -> Text { "2027-01-08T{clock}:00Z" }
+
+pub const tables_csv = """
+  factor,up_to_percent,deduct_percent
+  moisture,14,0
+  moisture,15,1.5
+  moisture,18,10
+  damage,8,0
+  damage,20,5
+  """
