@@ -22,3 +22,10 @@ pub const tables_csv = """
   damage,8,0
   damage,20,5
   """
+
+pub const contracts_csv = """
+  contract,seller,signed,open_kg
+  NEW,ANA,2026-12-01,25000
+  OTHER,BENTO,2026-01-01,90000
+  OLD,ANA,2026-09-15,20000
+  """

@@ -1,0 +1,132 @@
+// The desk's open purchase contracts, and how a load's accepted weight is assigned to them.
+import csv
+import time
+import ./sheet
+import ./values { Code, Kg }
+
+pub data Contract { id: Code, seller: Code, signed: time.Date, open_kg: Kg }
+
+pub Contract is csv.Csv { id as "contract" }
+
+pub data Allocation { contract: Code, kg: Kg }
+
+// The surplus is what none of the seller's contracts had room for.
+pub data Assignment { allocations: List<Allocation>, surplus_kg: Kg }
+
+pub spec fn Assignment.total_kg(self) -> Int { @allocations.sum(each => each.kg) + @surplus_kg }
+
+pub spec fn Assignment.kg_for(self, id: Code) -> Int {
+  @allocations.sum(each => if each.contract == id { each.kg } else { 0 })
+}
+
+pub spec fn open_kg_of(id: Code, contracts: [Contract]) -> Int {
+  contracts.sum(each => if each.id == id { each.open_kg } else { 0 })
+}
+
+spec fn is_oldest_first(contracts: [Contract]) -> Bool {
+  every later in 0..contracts.size {
+    every earlier in 0..later { contracts[earlier].signed <= contracts[later].signed }
+  }
+}
+
+// They're the same contracts, and none has more weight open than it had.
+spec fn are_only_filled(before: [Contract], after: [Contract]) -> Bool {
+  after.size == before.size and every at, contract in after {
+    contract == Contract { ..before[at], open_kg: contract.open_kg }
+      and contract.open_kg <= before[at].open_kg
+  }
+}
+
+// The rules for one load, given its seller's contracts before and after it.
+pub spec fn Assignment.fills(self, before: [Contract], after: [Contract]) -> Bool {
+  are_only_filled(before, after)
+    // Each contract's open weight falls by just what it's allocated.
+    and every id: Code {
+      open_kg_of(id, after) + @kg_for(id) == open_kg_of(id, before)
+    }
+    // No contract gets anything while an older one is still open.
+    and every at, filled in after {
+      filled.open_kg == before[at].open_kg
+        or every older in after { older.signed >= filled.signed or older.open_kg == 0 }
+    }
+    // Nothing is surplus while any is still open.
+    and (@surplus_kg == 0 or every contract in after { contract.open_kg == 0 })
+}
+
+pub type Book { by_seller: Map<Code, List<Contract>> }
+  claim every seller, contracts in @by_seller {
+    is_oldest_first(contracts) and every contract in contracts { contract.seller == seller }
+  }
+
+pub spec fn Book.contracts_of(self, seller: Code) -> [Contract] { @by_seller.get(seller) else [] }
+
+pub fn Book.new(contracts: [Contract]) -> Book {
+  var by_seller = contracts.group_by(contract => contract.seller)
+  for _, edit own in by_seller { own.sort_by(contract => contract.signed) }
+  Book { by_seller }
+}
+
+pub fn Book.assign(edit self, seller: Code, kg: Kg) -> Assignment {
+  claim result.total_kg() == kg
+  claim result.fills((old self).contracts_of(seller), @contracts_of(seller))
+
+  // One seller's grain never goes to another's contract.
+  claim every other: Code {
+    other == seller or @contracts_of(other) == (old self).contracts_of(other)
+  }
+
+  edit contracts = @by_seller.get(seller) else return Assignment { allocations: [], surplus_kg: kg }
+  fill_in_order(edit contracts, kg)
+}
+
+fn fill_in_order(edit contracts: List<Contract>, kg: Kg) -> Assignment {
+  proved require is_oldest_first(contracts)
+  claim result.total_kg() == kg
+  claim result.fills(old contracts, contracts)
+
+  var assignment = Assignment { allocations: [], surplus_kg: kg }
+  for at in 0..contracts.size {
+    invariant assignment.total_kg() == kg
+    invariant are_only_filled(old contracts, contracts)
+    invariant every id: Code {
+      open_kg_of(id, contracts) + assignment.kg_for(id) == open_kg_of(id, old contracts)
+    }
+
+    invariant every i in 0..contracts.size {
+      if i < at { contracts[i].open_kg == 0 } else { contracts[i] == (old contracts)[i] }
+    }
+
+    share_kg = min(assignment.surplus_kg, contracts[at].open_kg)
+    if share_kg > 0 {
+      contracts[at].open_kg -= share_kg
+      assignment.surplus_kg -= share_kg
+      assignment.allocations.push(Allocation { contract: contracts[at].id, kg: share_kg })
+    }
+
+    if assignment.surplus_kg == 0 { break }
+  }
+
+  assignment
+}
+
+// The contracts that still have weight open, by seller and then oldest first.
+pub fn Book.still_open(self) -> List<Contract> {
+  var open = List<Contract>()
+  for _, contracts in @by_seller {
+    open.append(contracts.filter(contract => contract.open_kg > 0))
+  }
+
+  open.sort_by(contract => Str(contract.seller))
+  open
+}
+
+// Reads a CSV file with a row for each contract.
+pub fn parse_book(text: Str) -> Book {
+  rows = sheet.rows<Contract>(text)
+  var ids = Set<Code>()
+  for row in rows {
+    if not ids.add(row.value.id) { fail row.error("contract {row.value.id} is listed twice") }
+  }
+
+  Book.new(rows.map(row => row.value))
+}
