@@ -1,0 +1,37 @@
+import ./samples { gross, sample, tare }
+
+fn load_in(log: [Text]) -> Load {
+  [visit] = visits.assemble(scale_log.parse(log.join(""))) else panic("expected one visit")
+  load_of(visit)
+}
+
+const full = gross("08:00", "A")
+const sampled = sample("08:10", "A")
+const empty = tare("08:40", "A")
+
+test "a complete visit's net weight is its gross less its tare" {
+  expect load_in([full, sampled, empty]).net_kg() == 30_000
+}
+
+test "every missing step is named" {
+  expect load_in([sampled, empty]) fails :missing([:gross])
+  expect load_in([full, empty]) fails :missing([:test])
+  expect load_in([full, sampled]) fails :missing([:tare])
+  expect load_in([full, sampled, sample("08:20", "A")]) fails :missing([:tare])
+  expect load_in([full]) fails :missing([:test, :tare])
+  expect load_in([sampled]) fails :missing([:gross, :tare])
+  expect load_in([empty]) fails :missing([:gross, :test])
+}
+
+test "two trips that lost the weighings between them aren't taken for one" {
+  expect load_in([full, sampled, sample("14:10", "A"), tare("14:40", "A")]) fails :several_tests
+}
+
+test "an empty truck weighs something, and less than a full one" {
+  expect load_in([
+    full,
+    sampled,
+    tare("08:40", "A", each(0, 42_000, 42_001)),
+  ]) fails :impossible_weights(42_000, _)
+  expect load_in([full, sampled, tare("08:40", "A", 41_999)]).net_kg() == 1
+}
