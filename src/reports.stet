@@ -1,0 +1,112 @@
+// Writes the results as CSV. A visit has the same number in every file: its place in arrival order.
+import csv
+import ./contracts { Book, Contract }
+import ./deductions { Table }
+import ./settlement { Problem, Settlement, Ticket }
+import ./visits { Visit }
+
+pub data Report { file_name: Text, contents: Text }
+
+pub fn all(tickets: [Ticket], tables: [Table], book: Book) -> List<Report> {
+  [
+    Report { file_name: "settlements.csv", contents: settlements(tickets, tables) },
+    Report { file_name: "allocations.csv", contents: allocations(tickets) },
+    Report { file_name: "incomplete.csv", contents: incomplete(tickets) },
+    Report { file_name: "open-contracts.csv", contents: open_contracts(book) },
+  ]
+}
+
+pub fn summary(tickets: [Ticket]) -> Text {
+  settled = tickets.count(ticket => ticket.outcome is :settled(_))
+  "{tickets.size.with_noun("visit", "visits")}: {settled} settled, {tickets.size - settled} incomplete"
+}
+
+// No cell needs protection from a spreadsheet, since each begins with a letter or a digit.
+fn new_sheet() -> csv.Writer { csv.Writer.for_programs(',', line_ending: :lf) }
+
+const visit_columns: List<Text> = ["visit", "time", "truck", "seller", "log_lines"]
+
+fn visit_cells(index: Int, visit: Visit) -> List<Text> {
+  first = visit.first()
+  seller: Text = if first.step is :gross(code, _) { "{code}" } else { "" }
+  lines = visit.entries.map(entry => "{entry.line}").join(" ")
+  ["{index + 1}", first.timestamp, "{first.truck}", seller, lines]
+}
+
+fn settlements(tickets: [Ticket], tables: [Table]) -> Text {
+  var sheet = new_sheet()
+  sheet.write_row(visit_columns + weight_columns(tables))
+  for index, ticket in tickets {
+    :settled(done) = ticket.outcome else continue
+    sheet.write_row(visit_cells(index, ticket.visit) + weight_cells(done))
+  }
+
+  sheet.take_text()
+}
+
+fn weight_columns(tables: [Table]) -> List<Text> {
+  var columns: List<Text> = ["gross_kg", "tare_kg", "net_kg"]
+  for table in tables {
+    factor = table.factor.lower()
+    columns.append(["{factor}_reading", "{factor}_rate", "{factor}_deducted_kg"])
+  }
+
+  columns + ["accepted_kg", "allocated_kg", "surplus_kg"]
+}
+
+fn weight_cells(done: Settlement) -> List<Text> {
+  load = done.load
+  var cells: List<Text> = ["{load.gross_kg}", "{load.tare_kg}", "{load.net_kg()}"]
+  for deduction in done.grading.deductions {
+    cells.append(["{deduction.reading}", "{deduction.rate}", "{deduction.kg}"])
+  }
+
+  allocated_kg = done.assignment.allocations.sum(allocation => allocation.kg)
+  cells + ["{done.grading.accepted_kg}", "{allocated_kg}", "{done.assignment.surplus_kg}"]
+}
+
+fn allocations(tickets: [Ticket]) -> Text {
+  var sheet = new_sheet()
+  sheet.write_row(visit_columns + ["contract", "kg"])
+  for index, ticket in tickets {
+    :settled(done) = ticket.outcome else continue
+    for share in done.assignment.allocations {
+      sheet.write_row(visit_cells(index, ticket.visit) + ["{share.contract}", "{share.kg}"])
+    }
+  }
+
+  sheet.take_text()
+}
+
+fn incomplete(tickets: [Ticket]) -> Text {
+  var sheet = new_sheet()
+  sheet.write_row(visit_columns + ["problem"])
+  for index, ticket in tickets {
+    :incomplete(problem) = ticket.outcome else continue
+    sheet.write_row(visit_cells(index, ticket.visit) + [describe(problem)])
+  }
+
+  sheet.take_text()
+}
+
+fn describe(problem: Problem) -> Text {
+  match problem {
+    :defect(:missing(gaps)) => gaps.map(gap => "no {gap.prefix}").join(" and ")
+    :defect(:several_tests) => "more than one TEST"
+    :defect(:impossible_weights(gross_kg, tare_kg)) =>
+      "tare of {tare_kg} kg is impossible with gross of {gross_kg} kg"
+    :ungraded(:no_reading(factor)) => "no {factor.lower()} reading"
+    :ungraded(:off_table(factor, reading)) => "{factor.lower()} of {reading}% is beyond its table"
+  }
+}
+
+// This has the same columns as the desk's file, so that it can be the next run's input.
+fn open_contracts(book: Book) -> Text {
+  var sheet = new_sheet()
+  sheet.write_header<Contract>()
+  for contract in book.still_open() {
+    sheet.write_record(contract) catch _ { panic("a contract fits its own columns") }
+  }
+
+  sheet.take_text()
+}
