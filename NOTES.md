@@ -7,6 +7,7 @@ SPEC.md is a brief, so each of these has an answer that the owner should confirm
 - **Which deductions are there?** The brief says both "moisture and damage" and "water and impurities". The desk's tables decide, and may name any factors.
 - **What is a deduction a percentage of?** The weight that the earlier deductions left, since the declared order wouldn't matter otherwise.
 - **Which test counts if a load has two?** Neither. The second may come from another trip whose weighings were lost, so the visit is listed as incomplete.
+- **How long can a visit last?** If the log loses the end of one trip and the start of the truck's next, what's left can look like one long visit. `--max-stay` catches that, but it has no default, since the brief gives no figure.
 - **May a load fill a contract that was signed after it arrived?** Yes. Every contract in the desk's file counts as open.
 - **Do settlements carry prices?** No. The brief speaks only of weight.
 

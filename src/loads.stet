@@ -15,7 +15,11 @@ pub table Gap | prefix: Str {
 }
 
 // Why a visit has no load.
-pub type Defect = missing(List<Gap>) | several_tests | impossible_weights(gross_kg: Kg, tare_kg: Kg)
+pub type Defect =
+  | missing(List<Gap>)
+  | several_tests
+  | overstayed
+  | impossible_weights(gross_kg: Kg, tare_kg: Kg)
 
 // The visit is a full weighing, a test and an empty weighing, and the load has just their figures.
 pub spec fn Load.is_from(self, visit: Visit) -> Bool {
@@ -25,18 +29,22 @@ pub spec fn Load.is_from(self, visit: Visit) -> Bool {
     and empty.step == :tare(@tare_kg)
 }
 
-pub fn load_of(visit: Visit) -> Load {
+pub fn load_of(visit: Visit, max_stay: Duration?) -> Load {
   claim if succeeds { result.is_from(visit) }
   claim succeeds
     == (visit.entries is [full, sampled, empty]
       and full.step is :gross(_, full_kg)
       and sampled.step is :test(_)
       and empty.step is :tare(empty_kg)
-      and 0 < empty_kg < full_kg)
+      and 0 < empty_kg < full_kg
+      and if max_stay is some(limit) { empty.time - full.time <= limit })
 
   [first, second, third] = visit.entries else fail defect_in_steps(visit)
   (:gross(seller, gross_kg), :test(readings), :tare(tare_kg)) =
     (first.step, second.step, third.step) else fail defect_in_steps(visit)
+
+  // If the log lost the end of one trip and the start of the next, only the times can show it.
+  if max_stay is some(limit) and third.time - first.time > limit { fail Defect.overstayed }
 
   // A tare of nothing means that the truck was off the scale, and would buy the truck as soybeans.
   if tare_kg == 0 or tare_kg >= gross_kg { fail Defect.impossible_weights(gross_kg, tare_kg) }

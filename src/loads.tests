@@ -1,8 +1,8 @@
 import ./samples { gross, sample, tare }
 
-fn load_in(log: [Text]) -> Load {
+fn load_in(log: [Text], max_stay: Duration? = none) -> Load {
   [visit] = visits.assemble(scale_log.parse(log.join(""))) else panic("expected one visit")
-  load_of(visit)
+  load_of(visit, max_stay)
 }
 
 const full = gross("08:00", "A")
@@ -25,6 +25,12 @@ test "every missing step is named" {
 
 test "two trips that lost the weighings between them aren't taken for one" {
   expect load_in([full, sampled, sample("14:10", "A"), tare("14:40", "A")]) fails :several_tests
+}
+
+test "a limit on the stay catches a morning's gross that meets an afternoon's tare" {
+  expect load_in([full, sample("14:10", "A"), tare("14:40", "A")], max_stay: 3h) fails :overstayed
+  expect load_in([full, sampled, empty], max_stay: 39m) fails :overstayed
+  expect load_in([full, sampled, empty], max_stay: 40m).net_kg() == 30_000
 }
 
 test "an empty truck weighs something, and less than a full one" {

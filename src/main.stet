@@ -17,6 +17,7 @@ data Options {
   deductions: cli.File,  // CSV of factor,up_to_percent,deduct_percent
   contracts: cli.File,   // CSV of contract,seller,signed,open_kg
   out: cli.File,         // a new folder for the results
+  max_stay: Duration?,   // list a visit as incomplete if it took longer, such as 4h
 }
 
 Options is cli.Cli { out as "--out FOLDER" }
@@ -46,7 +47,7 @@ fn run(options: Options) {
   tables = read_sheet(options.deductions, deductions.parse_tables)
   var book = read_sheet(options.contracts, contracts.parse_book)
   arrivals = visits.assemble(read_log(options.log))
-  tickets = settlement.settle_all(arrivals, tables, edit book)
+  tickets = settlement.settle_all(arrivals, tables, edit book, options.max_stay)
   save(options.out, reports.all(tickets, tables, book))
   Console.print(reports.summary(tickets))
 }

@@ -50,6 +50,13 @@ test "the example is settled" with scenarios {
   })
 }
 
+test "--max-stay holds back a visit that took longer" with scenarios {
+  with_tool(() => {
+    expect run_command("{command} --max-stay 42m").stdout == "3 visits: 1 settled, 2 incomplete\n"
+    expect rows_of("incomplete.csv")[0].ends_with(",1 3 4,too long between GROSS and TARE")
+  })
+}
+
 test "a day with no trucks leaves every contract open" with scenarios {
   with_tool(() => {
     write_file("scale.log", "")

@@ -93,6 +93,7 @@ fn describe(problem: Problem) -> Text {
   match problem {
     :defect(:missing(gaps)) => gaps.map(gap => "no {gap.prefix}").join(" and ")
     :defect(:several_tests) => "more than one TEST"
+    :defect(:overstayed) => "too long between GROSS and TARE"
     :defect(:impossible_weights(gross_kg, tare_kg)) =>
       "tare of {tare_kg} kg is impossible with gross of {gross_kg} kg"
     :ungraded(:no_reading(factor)) => "no {factor.lower()} reading"

@@ -35,10 +35,14 @@ pub data BadLog { lines: List<BadLine> }
 // Skipping one could join the halves of two visits.
 pub fn parse(log: [u8]) -> List<Entry> {
   var entries = List<Entry>(), bad_lines = List<BadLine>(), line = 0
+  var seen = Set<List<u8>>()
   for raw in (log.strip_prefix("\u{feff}") else log).split('\n') {
     line += 1
     content = raw.trim()
     if content.is_empty() or content.starts_with("#") { continue }
+
+    // A line that's repeated, time and all, is a reprint and not another weighing.
+    if not seen.add(content) { continue }
     entries.push(parse_entry(line, content)) catch flaw { bad_lines.push(BadLine { line, flaw }) }
   }
 

@@ -27,6 +27,11 @@ test "comments and blank lines are skipped, but keep their line numbers" {
   expect entries.map(entry => entry.line) == [3]
 }
 
+test "a line that's printed twice counts once" {
+  entries = parse((visit_lines + visit_lines + ["TARE {noon} ABC1 14020kg"]).join("\r\n"))
+  expect entries.map(entry => entry.line) == [1, 2, 3, 7]
+}
+
 test "each flaw is named" {
   expect flaw_in([0xff]) == :not_utf8
   expect flaw_in("GR0SS {noon} ABC1 ANA 42000kg") == :unknown_prefix

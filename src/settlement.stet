@@ -36,7 +36,12 @@ spec fn Outcome.kg_for(self, seller: Code, contract: Code) -> Int {
 }
 
 // Earlier visits get first call on the contracts.
-pub fn settle_all(take arrivals: List<Visit>, tables: [Table], edit book: Book) -> List<Ticket> {
+pub fn settle_all(
+  take arrivals: List<Visit>,
+  tables: [Table],
+  edit book: Book,
+  max_stay: Duration? = none,
+) -> List<Ticket> {
   claim result.map(ticket => ticket.visit) == old arrivals
   claim every ticket in result { ticket.outcome.fits(ticket.visit, tables) }
 
@@ -64,14 +69,14 @@ pub fn settle_all(take arrivals: List<Visit>, tables: [Table], edit book: Book) 
         == open_kg_of(id, (old book).contracts_of(seller))
     }
 
-    outcome = settle(visit, tables, edit book)
+    outcome = settle(visit, tables, edit book, max_stay)
     tickets.push(Ticket { visit, outcome })
   }
 
   tickets
 }
 
-fn settle(visit: Visit, tables: [Table], edit book: Book) -> Outcome {
+fn settle(visit: Visit, tables: [Table], edit book: Book, max_stay: Duration?) -> Outcome {
   claim result.fits(visit, tables)
   claim every seller: Code, id: Code {
     result.kg_for(seller, id) + open_kg_of(id, book.contracts_of(seller))
@@ -86,7 +91,7 @@ fn settle(visit: Visit, tables: [Table], edit book: Book) -> Outcome {
     :incomplete(_) => identical(book, old book)
   }
 
-  load = loads.load_of(visit) catch defect { return :incomplete(:defect(defect)) }
+  load = loads.load_of(visit, max_stay) catch defect { return :incomplete(:defect(defect)) }
   grading = deductions.grade(tables, load.readings, load.net_kg()) catch reason {
     return :incomplete(:ungraded(reason))
   }

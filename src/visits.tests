@@ -59,7 +59,7 @@ test "lines with the same time keep the log's order" {
     gross("08:00", "B"),
     tare("08:00", "B"),
     gross("08:00", "A"),
-    gross("08:00", "B"),
+    gross("08:00", "B", 41_000),
     sample("08:00", "B"),
   ]) == [[1, 2], [3], [4, 5]]
 }
