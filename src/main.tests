@@ -2,6 +2,8 @@
 import server/scenarios {
   CommandResult, check_all_or_nothing, check_concurrent, read_file, run_command, write_file,
 }
+import ./model
+import ./samples
 
 const example_log: Str = embed "../example/scale.log"
 const example_tables: Str = embed "../example/deductions.csv"
@@ -110,5 +112,38 @@ test "two runs into one folder don't mix their results" with scenarios {
   with_tool(() => {
     write_file("empty.log", "")
     check_concurrent(command, command.replace("scale.log", "empty.log"), busy: ["busy"])
+  })
+}
+
+fn without_numbering(row: Str) -> Text {
+  cells = row.split(',').list()
+  (cells[1..4] + cells[5..]).join(",")
+}
+
+fn log_lines_in(row: Str) -> List<Int> {
+  row.split(',').list()[4].words().map(word => word.to_int() else panic("expected a line number"))
+}
+
+test "the results match a model of what really happened" (
+  trips: List<model.Trip>,
+  deals: List<model.Deal>,
+) with scenarios {
+  arrivals = model.schedule(trips)
+  log = model.log_of(arrivals)
+  expected = model.books_of(arrivals, deals)
+  with_tool(() => {
+    write_file("scale.log", log.join("\n"))
+    write_file("tables.csv", samples.tables_csv)
+    write_file("contracts.csv", model.contracts_of(deals))
+    expect run_command(command).exit_code == 0
+
+    expect rows_of("settlements.csv").map(row => without_numbering(row)) == expected.settlements
+    expect rows_of("allocations.csv").map(row => without_numbering(row)) == expected.allocations
+    expect rows_of("open-contracts.csv").sorted() == expected.open.sorted()
+
+    // Apart from reprints, each line of the log is in just one visit, settled or not.
+    listed =
+      (rows_of("settlements.csv") + rows_of("incomplete.csv")).flat_map(row => log_lines_in(row))
+    expect listed.map(line => log[line - 1]).sorted() == Set.of(log).keys().sorted()
   })
 }
