@@ -18,7 +18,8 @@ pub fn all(tickets: [Ticket], tables: [Table], book: Book) -> List<Report> {
 
 pub fn summary(tickets: [Ticket]) -> Text {
   settled = tickets.count(ticket => ticket.outcome is :settled(_))
-  "{tickets.size.with_noun("visit", "visits")}: {settled} settled, {tickets.size - settled} incomplete"
+  total = tickets.size.with_noun("visit", "visits")
+  "{total}: {settled.with_commas()} settled, {(tickets.size - settled).with_commas()} incomplete"
 }
 
 // No cell needs protection from a spreadsheet, since each begins with a letter or a digit.

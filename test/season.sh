@@ -1,0 +1,48 @@
+#!/bin/sh
+# Settles a large terminal's whole season, and adds up the results independently.
+set -eu
+
+# 1,000 trucks come twice a day for 150 days, for 20 sellers. One load in a hundred isn't tested.
+awk 'BEGIN {
+  for (trip = 0; trip < 300; trip++) {
+    day = int(trip / 2)
+    hour = sprintf("2027-%02d-%02dT%02d", 1 + day / 25, 1 + day % 25, 6 + trip % 2 * 8)
+    for (truck = 0; truck < 1000; truck++)
+      printf "GROSS %s:00:00Z T%d S%d %dkg\n", hour, truck, truck % 20, 40000 + truck + trip
+    for (truck = 0; truck < 1000; truck++)
+      if ((truck + trip) % 100)
+        printf "TEST %s:10:00Z T%d moisture=%d%% impurities=%d%% damage=%d%%\n",
+          hour, truck, 12 + truck % 7, truck % 5, trip % 16
+    for (truck = 0; truck < 1000; truck++)
+      printf "TARE %s:40:00Z T%d %dkg\n", hour, truck, 14000 - trip
+  }
+}' > scale.log
+
+awk 'BEGIN {
+  print "contract,seller,signed,open_kg"
+  for (n = 0; n < 20000; n++) printf "C%d,S%d,2026-%02d-01,400000\n", n, n % 20, 1 + n % 11
+}' > contracts.csv
+
+"$PROGRAM" --log scale.log --deductions "$(dirname "$0")/../example/deductions.csv" \
+  --contracts contracts.csv --out season > summary
+
+# Prints the sum of the columns of the result file $1 whose names match $2.
+total() {
+  awk -F, -v pattern="$2" '
+    NR == 1 { for (i = 1; i <= NF; i++) if ($i ~ pattern) wanted[i] = 1; next }
+    { for (i in wanted) sum += $i }
+    END { printf "%.0f\n", sum }' "season/$1"
+}
+
+expect_equal() {
+  [ "$2" = "$3" ] || { echo "$1: expected $3, but got $2"; exit 1; }
+}
+
+deducted=$(total settlements.csv _deducted_kg)
+allocated=$(total allocations.csv kg)
+surplus=$(total settlements.csv surplus_kg)
+still_open=$(total open-contracts.csv open_kg)
+
+expect_equal summary "$(cat summary)" '300,000 visits: 297,000 settled, 3,000 incomplete'
+expect_equal 'net weight' $((deducted + allocated + surplus)) "$(total settlements.csv net_kg)"
+expect_equal 'contracted weight' $((allocated + still_open)) $((20000 * 400000))
