@@ -29,15 +29,18 @@ pub spec fn Load.is_from(self, visit: Visit) -> Bool {
     and empty.step == :tare(@tare_kg)
 }
 
+pub spec fn is_complete(visit: Visit, max_stay: Duration?) -> Bool {
+  visit.entries is [full, sampled, empty]
+    and full.step is :gross(_, full_kg)
+    and sampled.step is :test(_)
+    and empty.step is :tare(empty_kg)
+    and 0 < empty_kg < full_kg
+    and if max_stay is some(limit) { empty.time - full.time <= limit }
+}
+
 pub fn load_of(visit: Visit, max_stay: Duration?) -> Load {
   claim if succeeds { result.is_from(visit) }
-  claim succeeds
-    == (visit.entries is [full, sampled, empty]
-      and full.step is :gross(_, full_kg)
-      and sampled.step is :test(_)
-      and empty.step is :tare(empty_kg)
-      and 0 < empty_kg < full_kg
-      and if max_stay is some(limit) { empty.time - full.time <= limit })
+  claim succeeds == is_complete(visit, max_stay)
 
   [first, second, third] = visit.entries else fail defect_in_steps(visit)
   (:gross(seller, gross_kg), :test(readings), :tare(tare_kg)) =

@@ -17,11 +17,19 @@ pub type Problem = defect(Defect) | ungraded(Ungraded)
 pub type Outcome = settled(Settlement) | incomplete(Problem)
 pub data Ticket { visit: Visit, outcome: Outcome }
 
-// A settlement has its own visit's weights and readings, and the deductions that the tables give.
-spec fn Outcome.fits(self, visit: Visit, tables: [Table]) -> Bool {
-  :settled(settlement) = self else return true
+spec fn can_be_settled(visit: Visit, tables: [Table], max_stay: Duration?) -> Bool {
+  loads.is_complete(visit, max_stay)
+    and visit.entries[1].step is :test(readings)
+    and every table in tables { table.covers(readings) }
+}
+
+// A visit is settled just when it can be. Its settlement has its own weights and readings, and the
+// deductions that the tables give.
+spec fn Outcome.fits(self, visit: Visit, tables: [Table], max_stay: Duration?) -> Bool {
+  :settled(settlement) = self else return not can_be_settled(visit, tables, max_stay)
   load = settlement.load
-  load.is_from(visit)
+  can_be_settled(visit, tables, max_stay)
+    and load.is_from(visit)
     and follows_tables(
       settlement.grading.deductions,
       tables,
@@ -43,7 +51,7 @@ pub fn settle_all(
   max_stay: Duration? = none,
 ) -> List<Ticket> {
   claim result.map(ticket => ticket.visit) == old arrivals
-  claim every ticket in result { ticket.outcome.fits(ticket.visit, tables) }
+  claim every ticket in result { ticket.outcome.fits(ticket.visit, tables, max_stay) }
 
   // A load with no test result is never settled.
   claim every ticket in result {
@@ -62,7 +70,7 @@ pub fn settle_all(
   var tickets = List<Ticket>()
   for at, visit in take arrivals {
     invariant tickets.map(ticket => ticket.visit) == (old arrivals)[..at]
-    invariant every ticket in tickets { ticket.outcome.fits(ticket.visit, tables) }
+    invariant every ticket in tickets { ticket.outcome.fits(ticket.visit, tables, max_stay) }
     invariant every seller: Code, id: Code {
       tickets.sum(ticket => ticket.outcome.kg_for(seller, id))
           + open_kg_of(id, book.contracts_of(seller))
@@ -77,7 +85,7 @@ pub fn settle_all(
 }
 
 fn settle(visit: Visit, tables: [Table], edit book: Book, max_stay: Duration?) -> Outcome {
-  claim result.fits(visit, tables)
+  claim result.fits(visit, tables, max_stay)
   claim every seller: Code, id: Code {
     result.kg_for(seller, id) + open_kg_of(id, book.contracts_of(seller))
       == open_kg_of(id, (old book).contracts_of(seller))
