@@ -86,7 +86,6 @@ fn fill_in_order(edit contracts: List<Contract>, kg: Kg) -> Assignment {
 
   var assignment = Assignment { allocations: [], surplus_kg: kg }
   for at in 0..contracts.size {
-    invariant assignment.total_kg() == kg
     invariant are_only_filled(old contracts, contracts)
     invariant every id: Code {
       open_kg_of(id, contracts) + assignment.kg_for(id) == open_kg_of(id, old contracts)

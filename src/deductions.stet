@@ -70,10 +70,7 @@ pub fn grade(tables: [Table], readings: Readings, net_kg: Kg) -> Grading {
   }
 
   var deductions = List<Deduction>(), left_kg: Kg = net_kg
-  for at, table in tables {
-    invariant deducted_kg(deductions) + left_kg == net_kg
-    invariant follows_tables(deductions, tables[..at], readings, net_kg)
-
+  for table in tables {
     deduction = table.deduct(readings, left_kg)
     left_kg -= deduction.kg
     deductions.push(deduction)

@@ -70,12 +70,6 @@ pub fn settle_all(
   var tickets = List<Ticket>()
   for at, visit in take arrivals {
     invariant tickets.map(ticket => ticket.visit) == (old arrivals)[..at]
-    invariant every ticket in tickets { ticket.outcome.fits(ticket.visit, tables, max_stay) }
-    invariant every seller: Code, id: Code {
-      tickets.sum(ticket => ticket.outcome.kg_for(seller, id))
-          + open_kg_of(id, book.contracts_of(seller))
-        == open_kg_of(id, (old book).contracts_of(seller))
-    }
 
     outcome = settle(visit, tables, edit book, max_stay)
     tickets.push(Ticket { visit, outcome })

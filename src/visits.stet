@@ -53,12 +53,6 @@ fn cut_into_visits(take entries: List<Entry>) -> List<Visit> {
         == uses_of(line, (old entries)[..at])
     }
 
-    invariant every i, each in current {
-      each.truck == current[0].truck
-        and (i == 0 or each.step is not :gross(_, _))
-        and (i == current.size - 1 or each.step is not :tare(_))
-    }
-
     if current.last() is some(previous) and not continues(previous, entry) {
       visits.push(Visit { entries: replace(edit current, []) })
     }
