@@ -58,6 +58,8 @@ fn read_sheet<T: Owned>(file: cli.File, parse: fn(Str) -> T fails BadSheet) -> T
 }
 
 fn read_log(file: cli.File) -> List<Entry> {
+  claim if succeeds { scale_log.is_in_log_order(result) }
+
   bytes = io.read(file.path()) catch e { fail Failure.bad_input(["{e.unquoted()}"]) }
   scale_log.parse(bytes) catch e {
     fail Failure.bad_input(e.lines.map(bad => "{file}: {bad.flaw.message}, on line {bad.line}"))

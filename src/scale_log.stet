@@ -31,12 +31,23 @@ pub table Flaw     | message: Str {
 pub data BadLine { line: Int, flaw: Flaw }
 pub data BadLog { lines: List<BadLine> }
 
+// No two of the entries come from the same line, and they're in the order that it was printed.
+pub spec fn is_in_log_order(entries: [Entry]) -> Bool {
+  every later in 0..entries.size {
+    every earlier in 0..later { entries[earlier].line < entries[later].line }
+  }
+}
+
 // Returns the entries in the log's order. If any lines are unreadable, it fails with all of them.
 // Skipping one could join the halves of two visits.
 pub fn parse(log: [u8]) -> List<Entry> {
+  claim if succeeds { is_in_log_order(result) }
+
   var entries = List<Entry>(), bad_lines = List<BadLine>(), line = 0
   var seen = Set<List<u8>>()
   for raw in (log.strip_prefix("\u{feff}") else log).split('\n') {
+    invariant is_in_log_order(entries) and every entry in entries { entry.line <= line }
+
     line += 1
     content = raw.trim()
     if content.is_empty() or content.starts_with("#") { continue }

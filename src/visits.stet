@@ -1,5 +1,5 @@
 // Assembles the log's entries into visits.
-import ./scale_log { Entry }
+import ./scale_log { Entry, is_in_log_order }
 
 // Whether `next` is part of the same visit as the entry before it. Weighing a truck full always
 // begins a visit and weighing it empty always ends one, so a lost line spoils only its own visit.
@@ -22,18 +22,59 @@ pub type Visit { pub readonly entries: List<Entry> }
 pub fn Visit.first(self) -> read Entry { @entries[0] }
 pub fn Visit.last(self) -> read Entry { @entries[@entries.size - 1] }
 
-// How many times a line of the log is used by these entries.
-pub spec fn uses_of(line: Int, entries: [Entry]) -> Int {
-  entries.count(entry => entry.line == line)
+// How many times these visits use an entry of the log.
+spec fn uses_of(entry: Entry, visits: [Visit]) -> Int {
+  visits.sum(visit => visit.entries.count_of(entry))
+}
+
+// The order of events. The log's order only breaks a tie.
+spec fn is_before(a: Entry, b: Entry) -> Bool {
+  a.time < b.time or (a.time == b.time and a.line < b.line)
+}
+
+// Of all the truck's lines in the log, `next` is the one that comes just after `previous`.
+spec fn are_neighbors(previous: Entry, next: Entry, log: [Entry]) -> Bool {
+  previous.truck == next.truck and is_before(previous, next) and every other in log {
+    not (other.truck == next.truck and is_before(previous, other) and is_before(other, next))
+  }
+}
+
+// The visit is a run of its truck's lines in order of time, and skips none of them.
+spec fn Visit.is_unbroken(self, log: [Entry]) -> Bool {
+  every at in 1..@entries.size { are_neighbors(@entries[at - 1], @entries[at], log) }
+}
+
+// The visit isn't the rest of an earlier one. It begins with a full weighing, or just after an
+// empty one, or with the truck's first line.
+spec fn Visit.begins_a_trip(self, log: [Entry]) -> Bool {
+  first = @entries[0]
+  first.step is :gross(_, _) or every previous in log {
+    if are_neighbors(previous, first, log) { previous.step is :tare(_) }
+  }
+}
+
+// The truck wasn't on the scale at any time between the visit's first line and its last.
+spec fn Visit.spans_no_weighing(self, log: [Entry]) -> Bool {
+  (first, last) = (@entries[0], @entries[@entries.size - 1])
+  every other in log {
+    if other.truck == first.truck and first.time < other.time < last.time { other.step is :test(_) }
+  }
 }
 
 // Returns the visits in order of arrival. Entries go by their times and not by their places in the
 // log, since the laboratory may print a result after the truck has left or come back.
 pub fn assemble(take entries: List<Entry>) -> List<Visit> {
-  // Each line of the log is in exactly one visit.
-  claim every line: Int {
-    result.sum(visit => uses_of(line, visit.entries)) == uses_of(line, old entries)
-  }
+  proved require is_in_log_order(entries)
+
+  // Each entry is in exactly one visit, with its figures unchanged, and none is made up.
+  claim every entry: Entry { uses_of(entry, result) == (old entries).count_of(entry) }
+
+  claim every visit in result { visit.is_unbroken(old entries) }
+  claim every visit in result { visit.begins_a_trip(old entries) }
+  claim result.sorted((a, b) => is_before(a.entries[0], b.entries[0]))
+
+  // A morning's full weighing is never joined to the afternoon's empty one across another weighing.
+  claim every visit in result { visit.spans_no_weighing(old entries) }
 
   entries.sort_by(entry => (Str(entry.truck), entry.time))
   var visits = cut_into_visits(entries)
@@ -41,17 +82,34 @@ pub fn assemble(take entries: List<Entry>) -> List<Visit> {
   visits
 }
 
-fn cut_into_visits(take entries: List<Entry>) -> List<Visit> {
-  claim every line: Int {
-    result.sum(visit => uses_of(line, visit.entries)) == uses_of(line, old entries)
+spec fn is_by_truck_and_time(entries: [Entry]) -> Bool {
+  every later in 0..entries.size {
+    every earlier in 0..later {
+      (a, b) = (entries[earlier], entries[later])
+      Str(a.truck) < Str(b.truck) or (a.truck == b.truck and is_before(a, b))
+    }
   }
+}
+
+fn cut_into_visits(take entries: List<Entry>) -> List<Visit> {
+  proved require is_by_truck_and_time(entries)
+  claim every entry: Entry { uses_of(entry, result) == (old entries).count_of(entry) }
+  claim every visit in result { visit.is_unbroken(old entries) }
+  claim every visit in result { visit.begins_a_trip(old entries) }
+  claim every visit in result { visit.spans_no_weighing(old entries) }
 
   var visits = List<Visit>(), current = List<Entry>()
   for at, entry in take entries {
-    invariant every line: Int {
-      visits.sum(visit => uses_of(line, visit.entries)) + uses_of(line, current)
-        == uses_of(line, (old entries)[..at])
+    invariant every each: Entry {
+      uses_of(each, visits) + current.count_of(each) == (old entries)[..at].count_of(each)
     }
+
+    invariant current.size <= at and identical(current, (old entries)[at - current.size..at])
+    invariant at == 0 or current.size > 0
+    invariant current.size == at or not continues((old entries)[at - current.size - 1], current[0])
+    invariant every visit in visits { visit.is_unbroken(old entries) }
+    invariant every visit in visits { visit.begins_a_trip(old entries) }
+    invariant every visit in visits { visit.spans_no_weighing(old entries) }
 
     if current.last() is some(previous) and not continues(previous, entry) {
       visits.push(Visit { entries: replace(edit current, []) })
