@@ -60,7 +60,24 @@ pub type Book { by_seller: Map<Code, List<Contract>> }
 
 pub spec fn Book.contracts_of(self, seller: Code) -> [Contract] { @by_seller.get(seller) else [] }
 
+// Each seller has just their own contracts from the list, unchanged, and those that were signed on
+// the same day are still in the list's order.
+spec fn Book.holds(self, contracts: [Contract]) -> Bool {
+  every seller: Code {
+    keeps_ties(
+      @contracts_of(seller),
+      contracts.filter(contract => contract.seller == seller),
+      (a, b) => a.signed < b.signed,
+    )
+  }
+}
+
 pub fn Book.new(contracts: [Contract]) -> Book {
+  claim result.holds(contracts)
+
+  // No contract is dropped, which would turn its seller's loads into surplus.
+  claim every contract in contracts { result.contracts_of(contract.seller).has(contract) }
+
   var by_seller = contracts.group_by(contract => contract.seller)
   for _, edit own in by_seller { own.sort_by(contract => contract.signed) }
   Book { by_seller }
@@ -110,17 +127,43 @@ fn fill_in_order(edit contracts: List<Contract>, kg: Kg) -> Assignment {
 
 // The contracts that still have weight open, by seller and then oldest first.
 pub fn Book.still_open(self) -> List<Contract> {
-  var open = List<Contract>()
-  for _, contracts in @by_seller {
-    open.append(contracts.filter(contract => contract.open_kg > 0))
+  // The next run gets every contract that has weight left and no other, in the same order.
+  claim every seller: Code {
+    result.filter(contract => contract.seller == seller)
+      == @contracts_of(seller).filter(contract => contract.open_kg > 0)
   }
 
-  open.sort_by(contract => Str(contract.seller))
+  var open = List<Contract>()
+  sellers = @by_seller.keys().sorted_by(seller => Str(seller))
+  prove sellers.all_distinct(seller => seller)
+  prove every seller: Code { sellers.has(seller) == @by_seller.has(seller) }
+  for at, next in sellers {
+    invariant every seller: Code {
+      open.filter(contract => contract.seller == seller)
+        == if sellers[..at].has(seller) {
+          @contracts_of(seller).filter(contract => contract.open_kg > 0)
+        } else {
+          []
+        }
+    }
+
+    own = @by_seller[next].filter(contract => contract.open_kg > 0)
+    prove every seller: Code {
+      own.filter(contract => contract.seller == seller) == if seller == next { own } else { [] }
+    }
+
+    open.append(own)
+  }
+
   open
 }
 
 // Reads a CSV file with a row for each contract.
 pub fn parse_book(text: Str) -> Book {
+  claim if succeeds {
+    result.holds(sheet.rows<Contract>(text).map(row => row.value))
+  }
+
   rows = sheet.rows<Contract>(text)
   var ids = Set<Code>()
   for row in rows {

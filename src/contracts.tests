@@ -41,6 +41,14 @@ test "contracts of the same day are filled in the file's order" {
   expect book.deliver("ANA", 3) == "Z 1, A 1, F 1, surplus 0"
 }
 
+test "the open contracts are listed by seller, then by age, and then in the file's order" {
+  book = parse_book(
+    "{header}B1,B,2026-01-01,1\nZ,A,2026-05-01,2\nFULL,A,2026-01-01,0\n"
+      + "Y,A,2026-05-01,3\nOLD,A,2026-04-30,4"
+  )
+  expect book.balances() == ["OLD 4", "Z 2", "Y 3", "B1 1"]
+}
+
 test "a mistake in the contracts is explained" {
   expect complaint("") == "the header has no column contract"
   expect complaint("{header}c1,A,2026-05-01,1\nC1,B,2026-05-02,1")
