@@ -23,6 +23,12 @@ pub spec fn open_kg_of(id: Code, contracts: [Contract]) -> Int {
   contracts.sum(each => if each.id == id { each.open_kg } else { 0 })
 }
 
+// Turns what's claimed of an id into a fact about its one contract.
+pub proof fn open_kg_by_id(contracts: [Contract]) {
+  require contracts.all_distinct(contract => contract.id)
+  claim every contract in contracts { open_kg_of(contract.id, contracts) == contract.open_kg }
+}
+
 spec fn is_oldest_first(contracts: [Contract]) -> Bool {
   every later in 0..contracts.size {
     every earlier in 0..later { contracts[earlier].signed <= contracts[later].signed }
@@ -30,7 +36,7 @@ spec fn is_oldest_first(contracts: [Contract]) -> Bool {
 }
 
 // They're the same contracts, and none has more weight open than it had.
-spec fn are_only_filled(before: [Contract], after: [Contract]) -> Bool {
+pub spec fn are_only_filled(before: [Contract], after: [Contract]) -> Bool {
   after.size == before.size and every at, contract in after {
     contract == Contract { ..before[at], open_kg: contract.open_kg }
       and contract.open_kg <= before[at].open_kg
@@ -49,6 +55,10 @@ pub spec fn Assignment.fills(self, before: [Contract], after: [Contract]) -> Boo
       filled.open_kg == before[at].open_kg
         or every older in after { older.signed >= filled.signed or older.open_kg == 0 }
     }
+    // Of those that were signed on the same day, the one that's listed first is filled first.
+    and every at, filled in after {
+      filled.open_kg == before[at].open_kg or every earlier in 0..at { after[earlier].open_kg == 0 }
+    }
     // Nothing is surplus while any is still open.
     and (@surplus_kg == 0 or every contract in after { contract.open_kg == 0 })
 }
@@ -57,6 +67,8 @@ pub type Book { by_seller: Map<Code, List<Contract>> }
   claim every seller, contracts in @by_seller {
     is_oldest_first(contracts) and every contract in contracts { contract.seller == seller }
   }
+  // An allocation names a contract by its id, so that has to mean just one.
+  claim every _, contracts in @by_seller { contracts.all_distinct(contract => contract.id) }
 
 pub spec fn Book.contracts_of(self, seller: Code) -> [Contract] { @by_seller.get(seller) else [] }
 
@@ -73,6 +85,7 @@ spec fn Book.holds(self, contracts: [Contract]) -> Bool {
 }
 
 pub fn Book.new(contracts: [Contract]) -> Book {
+  proved require contracts.all_distinct(contract => contract.id)
   claim result.holds(contracts)
 
   // No contract is dropped, which would turn its seller's loads into surplus.
@@ -166,7 +179,10 @@ pub fn parse_book(text: Str) -> Book {
 
   rows = sheet.rows<Contract>(text)
   var ids = Set<Code>()
-  for row in rows {
+  for at, row in rows {
+    invariant every earlier in rows[..at] { ids.has(earlier.value.id) }
+    invariant rows[..at].all_distinct(earlier => earlier.value.id)
+
     if not ids.add(row.value.id) { fail row.error("contract {row.value.id} is listed twice") }
   }
 

@@ -1,5 +1,5 @@
 // Settles each visit, or says why it can't be settled.
-import ./contracts { Assignment, Book, open_kg_of }
+import ./contracts { Assignment, Book, Contract, are_only_filled, open_kg_of }
 import ./deductions { Grading, Table, Ungraded, deducted_kg, follows_tables }
 import ./loads { Defect, Load }
 import ./values { Code }
@@ -43,6 +43,44 @@ spec fn Outcome.kg_for(self, seller: Code, contract: Code) -> Int {
   if settlement.load.seller == seller { settlement.assignment.kg_for(contract) } else { 0 }
 }
 
+// What's left of one of the desk's contracts once these tickets have had their shares.
+spec fn kg_left(contract: Contract, tickets: [Ticket]) -> Int {
+  contract.open_kg - tickets.sum(ticket => ticket.outcome.kg_for(contract.seller, contract.id))
+}
+
+// The rules for the latest of these tickets, given its seller's contracts at the start of the run.
+// Only the tickets so far count, so a later load can't take an earlier one's place.
+spec fn takes_its_turn(assignment: Assignment, contracts: [Contract], so_far: [Ticket]) -> Bool {
+  // No contract gets anything while an older one is open, or one of the same day that's ahead of
+  // it.
+  every at, filled in contracts {
+    assignment.kg_for(filled.id) == 0 or every other_at, other in contracts {
+      if other.signed < filled.signed or other_at < at { kg_left(other, so_far) == 0 }
+    }
+  }
+    // Nothing is surplus while any is open.
+    and (assignment.surplus_kg == 0
+      or every contract in contracts { kg_left(contract, so_far) == 0 })
+}
+
+spec fn are_served_in_turn(tickets: [Ticket], opening: Book) -> Bool {
+  every at, ticket in tickets {
+    if ticket.outcome is :settled(done) {
+      takes_its_turn(done.assignment, opening.contracts_of(done.load.seller), tickets[..at + 1])
+    }
+  }
+}
+
+// The closing book has the opening one's contracts, each with just what the tickets left of it.
+spec fn is_carried_forward(opening: Book, closing: Book, tickets: [Ticket]) -> Bool {
+  every seller: Code {
+    are_only_filled(opening.contracts_of(seller), closing.contracts_of(seller))
+      and every at, contract in opening.contracts_of(seller) {
+        closing.contracts_of(seller)[at].open_kg == kg_left(contract, tickets)
+      }
+  }
+}
+
 // Earlier visits get first call on the contracts.
 pub fn settle_all(
   take arrivals: List<Visit>,
@@ -67,12 +105,30 @@ pub fn settle_all(
       == open_kg_of(id, (old book).contracts_of(seller))
   }
 
+  claim is_carried_forward(old book, book, result)
+
+  // Each load in turn fills its seller's oldest open contract first, and only the rest is surplus.
+  claim are_served_in_turn(result, old book)
+
   var tickets = List<Ticket>()
   for at, visit in take arrivals {
     invariant tickets.map(ticket => ticket.visit) == (old arrivals)[..at]
+    invariant is_carried_forward(old book, book, tickets)
+    invariant are_served_in_turn(tickets, old book)
 
+    spec earlier = tickets
     outcome = settle(visit, tables, edit book, max_stay)
+    spec latest = outcome
     tickets.push(Ticket { visit, outcome })
+    prove every contract: Contract {
+      kg_left(contract, tickets)
+        == kg_left(contract, earlier) - latest.kg_for(contract.seller, contract.id)
+    }
+
+    prove is_carried_forward(old book, book, tickets)
+    prove if latest is :settled(done) {
+      takes_its_turn(done.assignment, (old book).contracts_of(done.load.seller), tickets)
+    }
   }
 
   tickets
@@ -93,11 +149,21 @@ fn settle(visit: Visit, tables: [Table], edit book: Book, max_stay: Duration?) -
     :incomplete(_) => identical(book, old book)
   }
 
+  claim every seller: Code {
+    are_only_filled((old book).contracts_of(seller), book.contracts_of(seller))
+      and every at, contract in (old book).contracts_of(seller) {
+        book.contracts_of(seller)[at].open_kg + result.kg_for(seller, contract.id)
+          == contract.open_kg
+      }
+  }
+
   load = loads.load_of(visit, max_stay) catch defect { return :incomplete(:defect(defect)) }
   grading = deductions.grade(tables, load.readings, load.net_kg()) catch reason {
     return :incomplete(:ungraded(reason))
   }
 
   assignment = book.assign(load.seller, grading.accepted_kg)
+  proof contracts.open_kg_by_id((old book).contracts_of(load.seller))
+  proof contracts.open_kg_by_id(book.contracts_of(load.seller))
   :settled(Settlement { load, grading, assignment })
 }
