@@ -95,15 +95,49 @@ data BandRow { factor: Code, up_to_percent: Percent, deduct_percent: Percent }
 
 BandRow is csv.Csv
 
+// The rows that the desk would write for these tables.
+spec fn rows_of(tables: [Table]) -> [BandRow] {
+  tables.flat_map(table => table.bands.map(band => BandRow {
+    factor: table.factor,
+    up_to_percent: band.up_to,
+    deduct_percent: band.rate,
+  }))
+}
+
+// No factor is deducted twice, and no band is hidden behind an earlier one that reaches as high.
+spec fn are_well_formed(tables: [Table]) -> Bool {
+  tables.all_distinct(table => table.factor) and every table in tables {
+    table.bands.size > 0
+      and every at in 1..table.bands.size { table.bands[at - 1].up_to < table.bands[at].up_to }
+  }
+}
+
 // Reads a CSV file with a row for each band. The tables are returned in the file's order.
 pub fn parse_tables(text: Str) -> List<Table> {
+  // The tables have just the desk's rows, in the order that it declared them.
+  claim if succeeds {
+    rows_of(result) == sheet.rows<BandRow>(text).map(row => row.value)
+  }
+
+  claim if succeeds { result.size > 0 and are_well_formed(result) }
+
+  rows = sheet.rows<BandRow>(text)
   var tables = List<Table>()
-  for row in sheet.rows<BandRow>(text) { add_band(edit tables, row) }
+  for at, row in rows {
+    invariant rows_of(tables) == rows[..at].map(earlier => earlier.value)
+    invariant are_well_formed(tables)
+
+    add_band(edit tables, row)
+  }
+
   if tables.is_empty() { fail BadSheet { message: "there are no deduction tables" } }
   tables
 }
 
 fn add_band(edit tables: List<Table>, row: sheet.Row<BandRow>) {
+  claim if succeeds { rows_of(tables) == rows_of(old tables) + [row.value] }
+  claim if succeeds and are_well_formed(old tables) { are_well_formed(tables) }
+
   factor = row.value.factor
   band = Band { up_to: row.value.up_to_percent, rate: row.value.deduct_percent }
   at = tables.find_where(table => table.factor == factor)
