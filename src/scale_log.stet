@@ -26,6 +26,7 @@ pub table Flaw     | message: Str {
   bad_tare         | "expected a weight, such as 14000kg"
   bad_reading      | "expected readings such as moisture=14.25%, from 0% to 100%"
   repeated_reading | "a factor has two readings"
+  hidden_line      | "a carriage return with no line feed joins a comment to another line"
 }
 
 pub data BadLine { line: Int, flaw: Flaw }
@@ -50,7 +51,7 @@ pub fn parse(log: [u8]) -> List<Entry> {
 
     line += 1
     content = raw.trim()
-    if content.is_empty() or content.starts_with("#") { continue }
+    if content.is_empty() or is_comment(content) { continue }
 
     // A line that's repeated, time and all, is a reprint and not another weighing.
     if not seen.add(content) { continue }
@@ -61,7 +62,15 @@ pub fn parse(log: [u8]) -> List<Entry> {
   entries
 }
 
+// An editor shows what follows a bare carriage return as a new line. If a whole log has such line
+// endings, a comment at its top mustn't hide every visit.
+fn is_comment(content: [u8]) -> Bool {
+  content.starts_with("#")
+    and content.split('\r').all(part => part.trim().is_empty() or part.trim().starts_with("#"))
+}
+
 fn parse_entry(line: Int, content: [u8]) -> Entry {
+  if content.starts_with("#") { fail Flaw.hidden_line }
   text = content.utf8() else fail Flaw.not_utf8
   words = text.words().list()
   [prefix, timestamp, truck, _, ..] = words else fail Flaw.too_short

@@ -27,6 +27,11 @@ test "comments and blank lines are skipped, but keep their line numbers" {
   expect entries.map(entry => entry.line) == [3]
 }
 
+test "a comment doesn't hide the lines after a bare carriage return" {
+  expect flaw_in((["# Friday"] + visit_lines).join("\r")) == :hidden_line
+  expect flaw_in("# Friday\r# checked\r\r\n") is none
+}
+
 test "a line that's printed twice counts once" {
   entries = parse((visit_lines + visit_lines + ["TARE {noon} ABC1 14020kg"]).join("\r\n"))
   expect entries.map(entry => entry.line) == [1, 2, 3, 7]
