@@ -39,15 +39,44 @@ pub spec fn is_in_log_order(entries: [Entry]) -> Bool {
   }
 }
 
+spec fn lines_of(log: [u8]) -> [List<u8>] { (log.strip_prefix("\u{feff}") else log).parts('\n') }
+
+// Whether the line at this index tells of something new, and isn't a blank, a comment or a reprint.
+spec fn is_event(lines: [List<u8>], at: Int) -> Bool {
+  0 <= at < lines.size
+    and lines[at].trim().size > 0
+    and lines[at].trim()[0] != '#'
+    and every earlier in 0..at { lines[earlier].trim() != lines[at].trim() }
+}
+
 // Returns the entries in the log's order. If any lines are unreadable, it fails with all of them.
 // Skipping one could join the halves of two visits.
 pub fn parse(log: [u8]) -> List<Entry> {
   claim if succeeds { is_in_log_order(result) }
 
+  // No weighing or test is dropped, and a reprint is never taken for another.
+  claim if succeeds {
+    result.map(entry => entry.line - 1)
+      == range_list(0, lines_of(log).size).filter(at => is_event(lines_of(log), at))
+  }
+
   var entries = List<Entry>(), bad_lines = List<BadLine>(), line = 0
   var seen = Set<List<u8>>()
   for raw in (log.strip_prefix("\u{feff}") else log).split('\n') {
     invariant is_in_log_order(entries) and every entry in entries { entry.line <= line }
+    invariant 0 <= line <= lines_of(log).size and _rest.remaining() == lines_of(log)[line..]
+    invariant every content in seen {
+      any at in 0..line { lines_of(log)[at].trim() == content }
+    }
+
+    invariant every at in 0..line {
+      content = lines_of(log)[at].trim()
+      content.size == 0 or content[0] == '#' or seen.has(content)
+    }
+
+    invariant bad_lines.size > 0
+      or entries.map(entry => entry.line - 1)
+        == range_list(0, line).filter(at => is_event(lines_of(log), at))
 
     line += 1
     content = raw.trim()
