@@ -3,7 +3,6 @@ import server/scenarios {
   CommandResult, check_all_or_nothing, check_concurrent, read_file, run_command, write_file,
 }
 import ./model
-import ./samples
 
 const example_log: Str = embed "../example/scale.log"
 const example_tables: Str = embed "../example/deductions.csv"
@@ -126,20 +125,21 @@ fn log_lines_in(row: Str) -> List<Int> {
 
 test "the results match a model of what really happened" (
   trips: List<model.Trip>,
+  tables: model.Tables,
   deals: List<model.Deal>,
 ) with scenarios {
   arrivals = model.schedule(trips)
   log = model.log_of(arrivals)
-  expected = model.books_of(arrivals, deals)
+  expected = model.books_of(arrivals, tables, deals)
   with_tool(() => {
     write_file("scale.log", log.join("\n"))
-    write_file("tables.csv", samples.tables_csv)
+    write_file("tables.csv", model.tables_of(tables))
     write_file("contracts.csv", model.contracts_of(deals))
     expect run_command(command).exit_code == 0
 
     expect rows_of("settlements.csv").map(row => without_numbering(row)) == expected.settlements
     expect rows_of("allocations.csv").map(row => without_numbering(row)) == expected.allocations
-    expect rows_of("open-contracts.csv").sorted() == expected.open.sorted()
+    expect rows_of("open-contracts.csv") == expected.open
 
     // Apart from reprints, each line of the log is in just one visit, settled or not.
     listed =

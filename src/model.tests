@@ -3,20 +3,86 @@
 
 type Small = Int where 0 <= it <= 2
 type Weight = Int where 1 <= it <= 400
-type Reading = Int where 7 <= it <= 19
 
-pub type Mishap = nothing | late_result | reprint | lost_gross | lost_test | lost_tare
+// Percentages are in hundredths. A reading is one of a few levels around its factor's usual value,
+// so that it's often on the edge of a band.
+type Rate = Int where 0 <= it <= 10_000
+type Level = Int where 0 <= it <= 4
+
+const top_level = 4
+
+pub table Factor | lowest: Int {
+  moisture       | 1398
+  impurities     | 0
+  damage         | 9995
+}
+
+pub type Mishap =
+  | nothing
+  | late_result
+  | reprint
+  | lost_gross
+  | lost_test
+  | lost_tare
+  | beyond_table(Factor)
 
 pub data Trip {
   truck: Small,
   seller: Small,
   net: Weight,
-  moisture: Reading,
-  damage: Reading,
+  moisture: Level,
+  impurities: Level,
+  damage: Level,
   mishap: Mishap,
 }
 
 pub data Deal { seller: Small, day: Small, kg: Weight }
+
+// Each level above the lowest either begins a band with a new rate, or is in the band below.
+pub data Table { factor: Factor, lowest_rate: Rate, changes: [Rate?; 4] }
+pub type Tables = List<Table> where 1 <= it.size <= 3
+
+fn percent(hundredths: Int) -> Text { "{hundredths / 100}.{(hundredths % 100).zero_pad(2)}" }
+
+// A factor that was drawn twice keeps its first table.
+fn declared(tables: [Table]) -> List<Table> {
+  var kept = List<Table>()
+  for table in tables {
+    if not kept.any(earlier => earlier.factor == table.factor) { kept.push(table) }
+  }
+
+  kept
+}
+
+fn Table.rate_at(self, level: Int) -> Int {
+  var rate: Int = @lowest_rate
+  for change in @changes[..level] { rate = change else rate }
+  rate
+}
+
+pub fn tables_of(tables: [Table]) -> Text {
+  var text = "factor,up_to_percent,deduct_percent\n"
+  for table in declared(tables) {
+    for level in 0..=top_level {
+      if level < top_level and table.changes[level] is none { continue }
+      up_to = percent(table.factor.lowest + level)
+      text.add("{table.factor.name},{up_to},{percent(table.rate_at(level))}\n")
+    }
+  }
+
+  text
+}
+
+fn Trip.level(self, factor: Factor) -> Int {
+  if @mishap == :beyond_table(factor) { return top_level + 1 }
+  match factor {
+    :moisture => @moisture
+    :impurities => @impurities
+    :damage => @damage
+  }
+}
+
+fn Trip.reading(self, factor: Factor) -> Text { percent(factor.lowest + @level(factor)) }
 
 // A trip, with the minute at which the truck arrived.
 pub data Arrival { minute: Int, trip: Trip }
@@ -42,8 +108,8 @@ pub fn log_of(arrivals: [Arrival]) -> List<Text> {
   for arrival in arrivals {
     Arrival { minute, trip } = arrival
     gross = "GROSS {stamp(minute)} T{trip.truck} S{trip.seller} {arrival.tare() + trip.net}kg"
-    tested =
-      "TEST {stamp(minute + 10)} T{trip.truck} damage={trip.damage}% moisture={trip.moisture}%"
+    readings = Factor.all.map(factor => "{factor.name}={trip.reading(factor)}%").join(" ")
+    tested = "TEST {stamp(minute + 10)} T{trip.truck} {readings}"
     tare = "TARE {stamp(minute + 30)} T{trip.truck} {arrival.tare()}kg"
     result_delay = if trip.mishap is :late_result { 75 } else { 10 }
     if trip.mishap is not :lost_gross { printed.push((minute, gross)) }
@@ -70,39 +136,42 @@ fn contract_row(index: Int, deal: Deal, kg: Int) -> Text {
 // The expected rows, without the columns that number the visits and the log's lines.
 pub data Books { settlements: List<Text> = [], allocations: List<Text> = [], open: List<Text> = [] }
 
-// The rates are those of `samples.tables_csv`.
-pub fn books_of(arrivals: [Arrival], deals: [Deal]) -> Books {
+pub fn books_of(arrivals: [Arrival], drawn_tables: [Table], deals: [Deal]) -> Books {
+  tables = declared(drawn_tables)
   var books = Books {}, room: List<Int> = deals.map(deal => Int(deal.kg))
   for arrival in arrivals {
     trip = arrival.trip
-    if trip.mishap is :lost_gross | :lost_test | :lost_tare or trip.moisture > 18 { continue }
+    if trip.mishap is :lost_gross | :lost_test | :lost_tare { continue }
+    if tables.any(table => trip.level(table.factor) > top_level) { continue }
 
-    (water_rate, water_per_mille) = if trip.moisture <= 14 {
-      ("0.00", 0)
-    } else if trip.moisture == 15 {
-      ("1.50", 15)
-    } else {
-      ("10.00", 100)
+    var accepted: Int = trip.net, deductions = ""
+    for table in tables {
+      rate = table.rate_at(trip.level(table.factor))
+      exact = accepted * rate
+      kg = exact / 10_000 + if exact % 10_000 >= 5000 { 1 } else { 0 }
+      deductions.add("{trip.reading(table.factor)},{percent(rate)},{kg},")
+      accepted -= kg
     }
 
-    (damage_rate, damage_per_mille) = if trip.damage <= 8 { ("0.00", 0) } else { ("5.00", 50) }
-    water = (trip.net * water_per_mille + 500) / 1000
-    damaged = ((trip.net - water) * damage_per_mille + 500) / 1000
-    accepted = trip.net - water - damaged
     shares = deliver(trip.seller, accepted, deals, edit room)
     allocated = shares.values().sum()
 
     who = "{stamp(arrival.minute)},T{trip.truck},S{trip.seller}"
     books.settlements.push(
       "{who},{arrival.tare() + trip.net},{arrival.tare()},{trip.net},"
-        + "{trip.moisture}.00,{water_rate},{water},{trip.damage}.00,{damage_rate},{damaged},"
-        + "{accepted},{allocated},{accepted - allocated}"
+        + "{deductions}{accepted},{allocated},{accepted - allocated}"
     )
     for index, kg in shares { books.allocations.push("{who},C{index},{kg}") }
   }
 
-  for index, kg in room {
-    if kg > 0 { books.open.push(contract_row(index, deals[index], kg)) }
+  for seller in 0..=2 {
+    for day in 0..=2 {
+      for index, deal in deals {
+        if deal.seller == seller and deal.day == day and room[index] > 0 {
+          books.open.push(contract_row(index, deal, room[index]))
+        }
+      }
+    }
   }
 
   books
