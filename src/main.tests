@@ -114,11 +114,6 @@ test "two runs into one folder don't mix their results" with scenarios {
   })
 }
 
-fn without_numbering(row: Str) -> Text {
-  cells = row.split(',').list()
-  (cells[1..4] + cells[5..]).join(",")
-}
-
 fn log_lines_in(row: Str) -> List<Int> {
   row.split(',').list()[4].words().map(word => word.to_int() else panic("expected a line number"))
 }
@@ -127,18 +122,20 @@ test "the results match a model of what really happened" (
   trips: List<model.Trip>,
   tables: model.Tables,
   deals: List<model.Deal>,
+  max_stay: model.Minutes?,
 ) with scenarios {
-  arrivals = model.schedule(trips)
-  log = model.log_of(arrivals)
-  expected = model.books_of(arrivals, tables, deals)
+  log = model.log_of(trips).map(line => line.text)
+  expected = model.books_of(trips, tables, deals, max_stay)
+  limit: Text = if max_stay is some(minutes) { " --max-stay {minutes}m" } else { "" }
   with_tool(() => {
     write_file("scale.log", log.join("\n"))
     write_file("tables.csv", model.tables_of(tables))
     write_file("contracts.csv", model.contracts_of(deals))
-    expect run_command(command).exit_code == 0
+    expect run_command(command + limit).exit_code == 0
 
-    expect rows_of("settlements.csv").map(row => without_numbering(row)) == expected.settlements
-    expect rows_of("allocations.csv").map(row => without_numbering(row)) == expected.allocations
+    expect rows_of("settlements.csv") == expected.settlements
+    expect rows_of("allocations.csv") == expected.allocations
+    expect rows_of("incomplete.csv") == expected.incomplete
     expect rows_of("open-contracts.csv") == expected.open
 
     // Apart from reprints, each line of the log is in just one visit, settled or not.

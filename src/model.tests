@@ -1,7 +1,8 @@
 // A slow and obvious model of the terminal. It starts from the trips that really happened, so it
-// needs no way of pairing lines, and it uses none of the program's code.
+// knows which lines belong together, and it uses none of the program's code.
 
 type Small = Int where 0 <= it <= 2
+pub type Minutes = Int where 0 <= it <= 5
 type Weight = Int where 1 <= it <= 400
 
 // Percentages are in hundredths. A reading is one of a few levels around its factor's usual value,
@@ -17,14 +18,19 @@ pub table Factor | lowest: Int {
   damage         | 9995
 }
 
-pub type Mishap =
-  | nothing
+type Mishap =
   | late_result
   | reprint
   | lost_gross
   | lost_test
   | lost_tare
+  | second_test
+  | no_reading(Factor)
   | beyond_table(Factor)
+  | off_the_scale
+  | no_heavier_when_full(Small)
+
+type Mishaps = List<Mishap> where it.size <= 2
 
 pub data Trip {
   truck: Small,
@@ -33,7 +39,7 @@ pub data Trip {
   moisture: Level,
   impurities: Level,
   damage: Level,
-  mishap: Mishap,
+  mishaps: Mishaps,
 }
 
 pub data Deal { seller: Small, day: Small, kg: Weight }
@@ -73,56 +79,6 @@ pub fn tables_of(tables: [Table]) -> Text {
   text
 }
 
-fn Trip.level(self, factor: Factor) -> Int {
-  if @mishap == :beyond_table(factor) { return top_level + 1 }
-  match factor {
-    :moisture => @moisture
-    :impurities => @impurities
-    :damage => @damage
-  }
-}
-
-fn Trip.reading(self, factor: Factor) -> Text { percent(factor.lowest + @level(factor)) }
-
-// A trip, with the minute at which the truck arrived.
-pub data Arrival { minute: Int, trip: Trip }
-
-// Each truck comes once an hour, and is in the yard at the same time as the others.
-pub fn schedule(trips: [Trip]) -> List<Arrival> {
-  var arrivals = List<Arrival>()
-  for index, trip in trips {
-    hour = trips[..index].count(earlier => earlier.truck == trip.truck)
-    arrivals.push(Arrival { minute: hour * 60 + 2 - trip.truck, trip })
-  }
-
-  arrivals.sorted_by(arrival => arrival.minute)
-}
-
-fn stamp(minute: Int) -> Text { "{Moment.from_seconds(minute * 60)}" }
-
-// No two trips have the same tare, so a weighing that's taken from the wrong one shows.
-fn Arrival.tare(self) -> Int { 9000 + @minute }
-
-pub fn log_of(arrivals: [Arrival]) -> List<Text> {
-  var printed = List<(Int, Text)>()
-  for arrival in arrivals {
-    Arrival { minute, trip } = arrival
-    gross = "GROSS {stamp(minute)} T{trip.truck} S{trip.seller} {arrival.tare() + trip.net}kg"
-    readings = Factor.all.map(factor => "{factor.name}={trip.reading(factor)}%").join(" ")
-    tested = "TEST {stamp(minute + 10)} T{trip.truck} {readings}"
-    tare = "TARE {stamp(minute + 30)} T{trip.truck} {arrival.tare()}kg"
-    result_delay = if trip.mishap is :late_result { 75 } else { 10 }
-    if trip.mishap is not :lost_gross { printed.push((minute, gross)) }
-    if trip.mishap is not :lost_test { printed.push((minute + result_delay, tested)) }
-    if trip.mishap is not :lost_tare { printed.push((minute + 30, tare)) }
-    if trip.mishap is :reprint {
-      printed.append([gross, tested, tare].map(line => (minute + 65, line)))
-    }
-  }
-
-  printed.sorted_by(((minute, _)) => minute).map(((_, line)) => line)
-}
-
 pub fn contracts_of(deals: [Deal]) -> Text {
   var text = "contract,seller,signed,open_kg\n"
   for index, deal in deals { text.add("{contract_row(index, deal, deal.kg)}\n") }
@@ -133,32 +89,181 @@ fn contract_row(index: Int, deal: Deal, kg: Int) -> Text {
   "C{index},S{deal.seller},2026-01-0{deal.day + 1},{kg}"
 }
 
-// The expected rows, without the columns that number the visits and the log's lines.
-pub data Books { settlements: List<Text> = [], allocations: List<Text> = [], open: List<Text> = [] }
+pub type Event = gross(seller: Int, kg: Int) | test(Map<Factor, Int>) | tare(kg: Int)
 
-pub fn books_of(arrivals: [Arrival], drawn_tables: [Table], deals: [Deal]) -> Books {
+// A line of the log. `trip` is the trip's place in the list that was drawn.
+pub data Line { trip: Int, truck: Int, minute: Int, stamp: Text, event: Event, text: Text }
+
+fn stamp(minute: Int) -> Text { "{Moment.from_seconds(minute * 60)}" }
+
+fn Trip.levels(self) -> Map<Factor, Int> {
+  var levels = Map<Factor, Int>()
+  levels[:moisture] = @moisture
+  levels[:impurities] = @impurities
+  levels[:damage] = @damage
+  for mishap in @mishaps {
+    if mishap is :beyond_table(factor) { levels[factor] = top_level + 1 }
+    if mishap is :no_reading(factor) { _ = levels.swap_remove(factor) }
+  }
+
+  levels
+}
+
+// No two trips have the same tare, so a weighing that's taken from the wrong one shows.
+fn Trip.weights(self, index: Int) -> (Int, Int) {
+  var tare = 9000 + index
+  var gross = tare + @net
+  for mishap in @mishaps {
+    if mishap is :no_heavier_when_full(less) { gross = 9000 + index - less }
+    if mishap is :off_the_scale { tare = 0 }
+  }
+
+  (gross, tare)
+}
+
+// Every test has a protein reading of its own, which has no table, so that none is a reprint.
+fn Trip.line(self, index: Int, minute: Int, event: Event, protein: Int = 0) -> Line {
+  who = "{stamp(minute)} T{@truck}"
+  text = match event {
+    :gross(seller, kg) => "GROSS {who} S{seller} {kg}kg"
+    :test(levels) => "TEST {who} protein={percent(protein)}% "
+      + levels.map((factor, level) => "{factor.name}={percent(factor.lowest + level)}%").join(" ")
+    :tare(kg) => "TARE {who} {kg}kg"
+  }
+
+  Line { trip: index, truck: @truck, minute, stamp: stamp(minute), event, text }
+}
+
+// The log, in the order that it was printed.
+pub fn log_of(trips: [Trip]) -> List<Line> {
+  var printed = List<(Int, Line)>()
+  for index, trip in trips {
+    // Each truck comes once an hour, and is in the yard at the same time as the others.
+    arrived = trips[..index].count(earlier => earlier.truck == trip.truck) * 60 + 2 - trip.truck
+    (sampled, left) = (arrived + 1, arrived + 3)
+    (gross, tare) = trip.weights(index)
+    var lines = List<Line>()
+    if not trip.mishaps.has(:lost_gross) {
+      lines.push(trip.line(index, arrived, :gross(trip.seller, gross)))
+    }
+
+    if not trip.mishaps.has(:lost_test) {
+      lines.push(trip.line(index, sampled, :test(trip.levels()), 2 * index))
+    }
+
+    if trip.mishaps.has(:second_test) {
+      lines.push(trip.line(index, sampled, :test(trip.levels()), 2 * index + 1))
+    }
+
+    if not trip.mishaps.has(:lost_tare) { lines.push(trip.line(index, left, :tare(tare))) }
+
+    for line in lines {
+      is_late = trip.mishaps.has(:late_result) and line.event is :test(_)
+      printed.push((line.minute + if is_late { 75 } else { 0 }, line))
+      if trip.mishaps.has(:reprint) { printed.push((left + 80, line)) }
+    }
+  }
+
+  printed.sorted_by(((minute, _)) => minute).map(((_, line)) => line)
+}
+
+// Each visit's places in the log, in order of arrival. A visit is what's left of one trip, except
+// that nothing separates a trip that lost its tare from the truck's next if that lost its gross.
+fn visits_in(log: [Line], trip_count: Int) -> List<List<Int>> {
+  var visits = List<List<Int>>()
+  for trip in 0..trip_count {
+    var places = List<Int>()
+    for place, line in log {
+      is_reprint = log[..place].any(earlier => earlier.text == line.text)
+      if line.trip == trip and not is_reprint { places.push(place) }
+    }
+
+    places.sort_by(place => log[place].minute)
+    first = places.first() else continue
+    previous = visits.find_last_where(visit => log[visit[0]].truck == log[first].truck)
+    if previous is some(at)
+        and not visits[at].any(place => log[place].event is :tare(_))
+        and not places.any(place => log[place].event is :gross(_, _)) {
+      visits[at].append(places)
+    } else {
+      visits.push(places)
+    }
+  }
+
+  visits.sorted_by(visit => (log[visit[0]].minute, visit[0]))
+}
+
+data Load { seller: Int, gross: Int, tare: Int, levels: Map<Factor, Int> }
+data Refusal { reason: Text }
+
+// Fails with the first reason that applies, in README.md's order.
+fn load_in(visit: [Line], tables: [Table], max_stay: Int?) -> Load {
+  var missing = List<Text>()
+  for prefix in ["GROSS", "TEST", "TARE"] {
+    if not visit.any(line => line.text.starts_with(prefix)) { missing.push("no {prefix}") }
+  }
+
+  if not missing.is_empty() { fail Refusal { reason: missing.join(" and ") } }
+  [:gross(seller, gross), :test(levels), :tare(tare)] = visit.map(line => line.event)
+    else fail Refusal { reason: "more than one TEST" }
+
+  if max_stay is some(limit) and visit[2].minute > visit[0].minute + limit {
+    fail Refusal { reason: "too long between GROSS and TARE" }
+  }
+
+  if not (0 < tare < gross) {
+    fail Refusal { reason: "tare of {tare} kg is impossible with gross of {gross} kg" }
+  }
+
+  for table in tables {
+    name = table.factor.name
+    level = levels.get(table.factor) else fail Refusal { reason: "no {name} reading" }
+    if level > top_level {
+      reading = percent(table.factor.lowest + level)
+      fail Refusal { reason: "{name} of {reading}% is beyond its table" }
+    }
+  }
+
+  Load { seller, gross, tare, levels }
+}
+
+// The expected rows of the four results.
+pub data Books {
+  settlements: List<Text> = [],
+  allocations: List<Text> = [],
+  incomplete: List<Text> = [],
+  open: List<Text> = [],
+}
+
+pub fn books_of(trips: [Trip], drawn_tables: [Table], deals: [Deal], max_stay: Int?) -> Books {
+  log = log_of(trips)
   tables = declared(drawn_tables)
   var books = Books {}, room: List<Int> = deals.map(deal => Int(deal.kg))
-  for arrival in arrivals {
-    trip = arrival.trip
-    if trip.mishap is :lost_gross | :lost_test | :lost_tare { continue }
-    if tables.any(table => trip.level(table.factor) > top_level) { continue }
+  for number, places in visits_in(log, trips.size) {
+    first = log[places[0]]
+    seller: Text = if first.event is :gross(code, _) { "S{code}" } else { "" }
+    lines = places.map(place => "{place + 1}").join(" ")
+    who = "{number + 1},{first.stamp},T{first.truck},{seller},{lines}"
+    load = load_in(places.map(place => log[place]), tables, max_stay) catch refusal {
+      books.incomplete.push("{who},{refusal.reason}")
+      continue
+    }
 
-    var accepted: Int = trip.net, deductions = ""
+    net = load.gross - load.tare
+    var accepted = net, deductions = ""
     for table in tables {
-      rate = table.rate_at(trip.level(table.factor))
+      level = load.levels[table.factor]
+      rate = table.rate_at(level)
       exact = accepted * rate
       kg = exact / 10_000 + if exact % 10_000 >= 5000 { 1 } else { 0 }
-      deductions.add("{trip.reading(table.factor)},{percent(rate)},{kg},")
+      deductions.add("{percent(table.factor.lowest + level)},{percent(rate)},{kg},")
       accepted -= kg
     }
 
-    shares = deliver(trip.seller, accepted, deals, edit room)
+    shares = deliver(load.seller, accepted, deals, edit room)
     allocated = shares.values().sum()
-
-    who = "{stamp(arrival.minute)},T{trip.truck},S{trip.seller}"
     books.settlements.push(
-      "{who},{arrival.tare() + trip.net},{arrival.tare()},{trip.net},"
+      "{who},{load.gross},{load.tare},{net},"
         + "{deductions}{accepted},{allocated},{accepted - allocated}"
     )
     for index, kg in shares { books.allocations.push("{who},C{index},{kg}") }
