@@ -32,8 +32,19 @@ type Mishap =
 
 type Mishaps = List<Mishap> where it.size <= 2
 
+table Zone | offset: Str | minutes: Int {
+  utc      | "Z"         | 0
+  brasilia | "-03:00"    | -180
+  delhi    | "+05:30"    | 330
+}
+
+// The waits are a few minutes at most and may be none, so lines often have the same time.
 pub data Trip {
   truck: Small,
+  minutes_away: Small,
+  minutes_to_sample: Small,
+  minutes_to_unload: Small,
+  zones: [Zone; 3],
   seller: Small,
   net: Weight,
   moisture: Level,
@@ -94,7 +105,11 @@ pub type Event = gross(seller: Int, kg: Int) | test(Map<Factor, Int>) | tare(kg:
 // A line of the log. `trip` is the trip's place in the list that was drawn.
 pub data Line { trip: Int, truck: Int, minute: Int, stamp: Text, event: Event, text: Text }
 
-fn stamp(minute: Int) -> Text { "{Moment.from_seconds(minute * 60)}" }
+// The day begins just before midnight in UTC, so the zones differ in their dates too.
+fn stamp_of(minute: Int, zone: Zone) -> Text {
+  local = Moment.from_seconds((24 * 60 - 3 + minute + zone.minutes) * 60)
+  "{local}".replace("Z", zone.offset)
+}
 
 fn Trip.levels(self) -> Map<Factor, Int> {
   var levels = Map<Factor, Int>()
@@ -123,7 +138,15 @@ fn Trip.weights(self, index: Int) -> (Int, Int) {
 
 // Every test has a protein reading of its own, which has no table, so that none is a reprint.
 fn Trip.line(self, index: Int, minute: Int, event: Event, protein: Int = 0) -> Line {
-  who = "{stamp(minute)} T{@truck}"
+  zone = @zones[
+    match event {
+      :gross(_, _) => 0
+      :test(_) => 1
+      :tare(_) => 2
+    }
+  ]
+  stamp = stamp_of(minute, zone)
+  who = "{stamp} T{@truck}"
   text = match event {
     :gross(seller, kg) => "GROSS {who} S{seller} {kg}kg"
     :test(levels) => "TEST {who} protein={percent(protein)}% "
@@ -131,16 +154,23 @@ fn Trip.line(self, index: Int, minute: Int, event: Event, protein: Int = 0) -> L
     :tare(kg) => "TARE {who} {kg}kg"
   }
 
-  Line { trip: index, truck: @truck, minute, stamp: stamp(minute), event, text }
+  Line { trip: index, truck: @truck, minute, stamp, event, text }
 }
 
 // The log, in the order that it was printed.
 pub fn log_of(trips: [Trip]) -> List<Line> {
-  var printed = List<(Int, Line)>()
+  var printed = List<(Int, Line)>(), last_left = [0; 3]
   for index, trip in trips {
-    // Each truck comes once an hour, and is in the yard at the same time as the others.
-    arrived = trips[..index].count(earlier => earlier.truck == trip.truck) * 60 + 2 - trip.truck
-    (sampled, left) = (arrived + 1, arrived + 3)
+    arrived = last_left[trip.truck] + trip.minutes_away
+    sampled = arrived + trip.minutes_to_sample
+
+    // A trip takes some time, or two could print the same line. A late result's sample is timed
+    // before the tare, or the tie would put it after the visit, as visits.tests shows.
+    has_late_result = trip.mishaps.has(:late_result)
+    earliest = if has_late_result { sampled + 1 } else { arrived + 1 }
+    left = max(sampled + trip.minutes_to_unload, earliest)
+    last_left[trip.truck] = left
+
     (gross, tare) = trip.weights(index)
     var lines = List<Line>()
     if not trip.mishaps.has(:lost_gross) {
@@ -158,9 +188,9 @@ pub fn log_of(trips: [Trip]) -> List<Line> {
     if not trip.mishaps.has(:lost_tare) { lines.push(trip.line(index, left, :tare(tare))) }
 
     for line in lines {
-      is_late = trip.mishaps.has(:late_result) and line.event is :test(_)
-      printed.push((line.minute + if is_late { 75 } else { 0 }, line))
-      if trip.mishaps.has(:reprint) { printed.push((left + 80, line)) }
+      is_late = has_late_result and line.event is :test(_)
+      printed.push((line.minute + if is_late { 7 } else { 0 }, line))
+      if trip.mishaps.has(:reprint) { printed.push((left + 8, line)) }
     }
   }
 

@@ -64,6 +64,11 @@ test "lines with the same time keep the log's order" {
   ]) == [[1, 2], [3], [4, 5]]
 }
 
+test "a late result that's timed with the tare comes after the visit" {
+  expect lines_by_visit([gross("08:00", "A"), tare("08:40", "A"), sample("08:40", "A")])
+    == [[1, 2], [3]]
+}
+
 test "a visit lasts through midnight and a change of the clocks" {
   expect lines_by_visit([
     "GROSS 2027-11-06T23:50:00-05:00 A ANA 42000kg\n",
