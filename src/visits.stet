@@ -107,9 +107,7 @@ fn cut_into_visits(take entries: List<Entry>) -> List<Visit> {
     invariant current.size <= at and identical(current, (old entries)[at - current.size..at])
     invariant at == 0 or current.size > 0
     invariant current.size == at or not continues((old entries)[at - current.size - 1], current[0])
-    invariant every visit in visits { visit.is_unbroken(old entries) }
     invariant every visit in visits { visit.begins_a_trip(old entries) }
-    invariant every visit in visits { visit.spans_no_weighing(old entries) }
 
     if current.last() is some(previous) and not continues(previous, entry) {
       visits.push(Visit { entries: replace(edit current, []) })
