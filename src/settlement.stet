@@ -12,6 +12,8 @@ pub type Settlement {
 }
   // Deductions, contract allocations and surplus add up to the net kilograms exactly.
   claim deducted_kg(@grading.deductions) + @assignment.total_kg() == @load.gross_kg - @load.tare_kg
+  // The accepted weight that the desk sees is the one that was assigned.
+  claim @grading.accepted_kg == @assignment.total_kg()
 
 pub type Problem = defect(Defect) | ungraded(Ungraded)
 pub type Outcome = settled(Settlement) | incomplete(Problem)
@@ -51,8 +53,7 @@ spec fn kg_left(contract: Contract, tickets: [Ticket]) -> Int {
 // The rules for the latest of these tickets, given its seller's contracts at the start of the run.
 // Only the tickets so far count, so a later load can't take an earlier one's place.
 spec fn takes_its_turn(assignment: Assignment, contracts: [Contract], so_far: [Ticket]) -> Bool {
-  // No contract gets anything while an older one is open, or one of the same day that's ahead of
-  // it.
+  // No contract gets anything while one that's older, or ahead of it in the book, is open.
   every at, filled in contracts {
     assignment.kg_for(filled.id) == 0 or every other_at, other in contracts {
       if other.signed < filled.signed or other_at < at { kg_left(other, so_far) == 0 }
