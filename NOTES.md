@@ -22,5 +22,7 @@ SPEC.md is a brief, so each of these has an answer that the owner should confirm
 ## Other rules
 - Lines of one truck that have the same time are taken in the log's order, and so are visits that begin at the same time.
 - Contracts that were signed on the same day are filled in the file's order.
+- An incomplete visit is given only the first reason that applies, in README.md's order. Readings are looked at in the order of their tables.
+- open-contracts.csv is ordered by seller, and then as the contracts would be filled.
 - A log's lines end in LF or CR LF. If a bare CR joins a comment to a line that isn't one, the log is refused.
 - A reading that has no table, such as protein, is ignored.

@@ -62,18 +62,42 @@ The exit code is 0 if the results were written, even with incomplete visits. It'
 
 ## What's proved
 
-These hold from when the files have been read until the results are formatted:
+For every run that gets as far as its results:
 
-- Each weighing and test is in exactly one visit. A visit has one truck, and at most one full weighing and one empty one.
+**Visits**
+- Every line of the log is read once, apart from blanks, comments and exact repeats, which are left out.
+- Each weighing and test is in exactly one visit, with its figures unchanged.
+- A visit is an unbroken run of one truck's lines in order of time. It's cut before each `GROSS`, after each `TARE` and nowhere else, so no other weighing of that truck is timed inside it.
+- Visits come in order of arrival. Equal times go by the log's order, here and within a visit.
 - Each visit is either settled or incomplete, and it's incomplete in just the cases above. So a load with no test result is never settled.
+
+**Deductions**
+- The tables are just the desk's rows, in their order, and no factor has two tables.
 - A settlement has its own visit's weights and readings, and its deductions follow the tables, in their order.
-- Deductions, contract allocations and surplus add up to the net kilograms exactly.
-- A load goes only to its seller's contracts. None gets anything while an older one is open, and nothing is surplus while any is open.
+- Deductions, contract allocations and surplus add up to the net kilograms exactly, and the last two add up to the accepted weight.
+
+**Contracts**
+- Every contract in the desk's file starts the run under its own seller, with its whole open weight.
+- Loads take their turns in order of arrival, and go only to their seller's contracts. None gets anything while an older one is open, or one of the same day that's earlier in the file. Nothing is surplus while any is open.
 - A contract's open weight falls by just what it was allocated, and never goes below zero.
+- The contracts that are carried forward are just those that have weight left, and each seller's keep their order.
+
+### Where the proofs stop
+
+- They begin after a line of the log or a row of a CSV file has been turned into values, and end before the results are formatted.
+- They cover each stage by itself: reading, assembling, settling and listing the open contracts. That `run`, in src/main.stet, hands each stage the right values is only tested.
+- They're about the lines that are in the log. If it has lost the end of one trip and the start of the next, only `--max-stay` can tell.
+- They don't say that a valid file is accepted, or that the command never crashes.
+
+## What's checked on every run
+
+- Each weight, percentage, time, date and name is checked as it's read, and a bad one stops the run.
+- The command can read only its three inputs, and write only in `--out`.
 
 ## What's only tested
 
-- Reading the three files, and writing the right figures and reasons in the four results.
-- That a truck's lines are grouped into the right trips, that earlier arrivals are served first, and how ties go. The command is compared with a simple model, on generated days with lost, late and repeated lines.
+- What each line and row is read as, that valid files are accepted, and the messages for invalid ones.
+- Writing the right figures in the four results, and which reason an incomplete visit is given.
+- The whole command, whose four results are compared row by row with a simple model's on generated days. Those have drawn tables, readings in hundredths, equal times, mixed UTC offsets and `--max-stay`. Their trips have lost, late and repeated lines, second tests, impossible weights, and readings that are missing or beyond their tables.
 - That the results are whole or absent after a crash, a power cut or a failing disk, or when two runs share a folder.
 - Size. A season of 300,000 visits takes about 3 seconds and 550 MB of memory.
