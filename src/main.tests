@@ -90,6 +90,21 @@ test "every file has to be named" with scenarios {
   with_tool(() => { expect run_command("--log scale.log").exit_code == 2 })
 }
 
+test "an option that's given twice is refused, so that neither value is ignored" with scenarios {
+  (option, value) = each(
+    ("--log", "scale.log"),
+    ("--deductions", "tables.csv"),
+    ("--contracts", "contracts.csv"),
+    ("--out", "night"),
+    ("--max-stay", "2h"),
+  )
+  with_tool(() => {
+    expect run_command("{option} {value} {command} --max-stay 4h")
+      == CommandResult { exit_code: 2, stderr: "settle: {option} was given twice (see --help)\n" }
+    expect read_file("day/settlements.csv") is none
+  })
+}
+
 test "earlier results are never replaced" with scenarios {
   with_tool(() => {
     expect run_command(command).exit_code == 0
