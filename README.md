@@ -8,7 +8,7 @@ To build it and settle the example day:
     tmp/settle --log example/scale.log --deductions example/deductions.csv \
       --contracts example/contracts.csv --out tmp/friday
 
-That prints `3 visits: 2 settled, 1 incomplete`.
+That prints `3 visits: 2 settled, 1 incomplete`. Each option can be given only once, so to settle several logs together, join them into one.
 
 ## What it reads
 

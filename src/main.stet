@@ -26,7 +26,8 @@ Options is cli.Cli { out as "--out FOLDER" }
 type Failure = bad_input(List<Text>) | not_saved(Text)
 
 fn main() -> u8 {
-  options = cli.read<Options>("settle") catch e { return cli.report(e) }
+  // Repeats are refused, or all but the last of several logs or tables would be ignored.
+  options = cli.read<Options>("settle", reject_repeats: true) catch e { return cli.report(e) }
   run(options) catch failure {
     match failure {
       :bad_input(messages) => {
