@@ -58,6 +58,20 @@ test "--max-stay holds back a visit that took longer" with scenarios {
   })
 }
 
+test "a weighing that's printed again in other words is still in just one visit" with scenarios {
+  reprint = each(
+    "GROSS  2027-01-08T06:10:00-03:00  ABC1D23  BOA-VISTA  42000kg",
+    "GROSS 2027-01-08T06:10:00-03:00 abc1d23 boa-vista 42000kg",
+    "TEST 2027-01-08T06:20:00-03:00 ABC1D23 damage=3.00% moisture=15.20% impurities=1.50%",
+    "TARE 2027-01-08T09:55:00Z ABC1D23 14000kg",
+  )
+  with_tool(() => {
+    write_file("scale.log", example_log + reprint)
+    expect run_command(command) == CommandResult { stdout: "3 visits: 2 settled, 1 incomplete\n" }
+    expect rows_of("settlements.csv").map(row => log_lines_in(row)) == [[1, 3, 4], [6, 7, 8]]
+  })
+}
+
 test "a day with no trucks leaves every contract open" with scenarios {
   with_tool(() => {
     write_file("scale.log", "")
