@@ -153,11 +153,11 @@ test "the results match a model of what really happened" (
   deals: List<model.Deal>,
   max_stay: model.Minutes?,
 ) with scenarios {
-  log = model.log_of(trips).map(line => line.text)
+  log = model.log_of(trips)
   expected = model.books_of(trips, tables, deals, max_stay)
   limit: Text = if max_stay is some(minutes) { " --max-stay {minutes}m" } else { "" }
   with_tool(() => {
-    write_file("scale.log", log.join("\n"))
+    write_file("scale.log", log.map(line => line.text).join("\n"))
     write_file("tables.csv", model.tables_of(tables))
     write_file("contracts.csv", model.contracts_of(deals))
     expect run_command(command + limit).exit_code == 0
@@ -170,6 +170,7 @@ test "the results match a model of what really happened" (
     // Apart from reprints, each line of the log is in just one visit, settled or not.
     listed =
       (rows_of("settlements.csv") + rows_of("incomplete.csv")).flat_map(row => log_lines_in(row))
-    expect listed.map(line => log[line - 1]).sorted() == Set.of(log).keys().sorted()
+    expect listed.size == log.count(line => not line.is_reprint)
+    for place, line in log { expect listed.has(place + 1) == not line.is_reprint }
   })
 }

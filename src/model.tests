@@ -18,9 +18,11 @@ pub table Factor | lowest: Int {
   damage         | 9995
 }
 
+type Spelling = same | spaced | lower_case | in_utc | more_zeros
+
 type Mishap =
   | late_result
-  | reprint
+  | reprint(Spelling)
   | lost_gross
   | lost_test
   | lost_tare
@@ -103,7 +105,27 @@ fn contract_row(index: Int, deal: Deal, kg: Int) -> Text {
 pub type Event = gross(seller: Int, kg: Int) | test(Map<Factor, Int>) | tare(kg: Int)
 
 // A line of the log. `trip` is the trip's place in the list that was drawn.
-pub data Line { trip: Int, truck: Int, minute: Int, stamp: Text, event: Event, text: Text }
+pub data Line {
+  trip: Int,
+  truck: Int,
+  minute: Int,
+  stamp: Text,
+  event: Event,
+  text: Text,
+  is_reprint: Bool = false,
+}
+
+fn Line.reprinted(self, spelling: Spelling) -> Line {
+  text = match spelling {
+    :same => @text
+    :spaced => @text.replace(" ", " \t")
+    :lower_case => @text.replace(" T", " t").replace(" S", " s")
+    :in_utc => @text.replace(@stamp, stamp_of(@minute, :utc))
+    :more_zeros => @text.replace("=", "=0")
+  }
+
+  Line { ..self, text, is_reprint: true }
+}
 
 // The day begins just before midnight in UTC, so the zones differ in their dates too.
 fn stamp_of(minute: Int, zone: Zone) -> Text {
@@ -190,7 +212,9 @@ pub fn log_of(trips: [Trip]) -> List<Line> {
     for line in lines {
       is_late = has_late_result and line.event is :test(_)
       printed.push((line.minute + if is_late { 7 } else { 0 }, line))
-      if trip.mishaps.has(:reprint) { printed.push((left + 8, line)) }
+      for mishap in trip.mishaps {
+        if mishap is :reprint(spelling) { printed.push((left + 8, line.reprinted(spelling))) }
+      }
     }
   }
 
@@ -204,8 +228,7 @@ fn visits_in(log: [Line], trip_count: Int) -> List<List<Int>> {
   for trip in 0..trip_count {
     var places = List<Int>()
     for place, line in log {
-      is_reprint = log[..place].any(earlier => earlier.text == line.text)
-      if line.trip == trip and not is_reprint { places.push(place) }
+      if line.trip == trip and not line.is_reprint { places.push(place) }
     }
 
     places.sort_by(place => log[place].minute)

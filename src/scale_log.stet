@@ -39,6 +39,17 @@ pub spec fn is_in_log_order(entries: [Entry]) -> Bool {
   }
 }
 
+// The two lines tell of the same weighing or test, however they're spelled.
+spec fn are_same_event(a: Entry, b: Entry) -> Bool {
+  a.truck == b.truck and a.time == b.time and a.step == b.step
+}
+
+spec fn has_no_reprints(entries: [Entry]) -> Bool {
+  every later in 0..entries.size {
+    every earlier in 0..later { not are_same_event(entries[earlier], entries[later]) }
+  }
+}
+
 spec fn lines_of(log: [u8]) -> [List<u8>] { (log.strip_prefix("\u{feff}") else log).parts('\n') }
 
 // Whether the line at this index tells of something new, and isn't a blank, a comment or a reprint.
@@ -53,6 +64,9 @@ spec fn is_event(lines: [List<u8>], at: Int) -> Bool {
 // Skipping one could join the halves of two visits.
 pub fn parse(log: [u8]) -> List<Entry> {
   claim if succeeds { is_in_log_order(result) }
+
+  // No weighing or test is counted twice, which would put it in two visits.
+  claim if succeeds { has_no_reprints(result) }
 
   // No weighing or test is dropped, and a reprint is never taken for another.
   claim if succeeds {
