@@ -22,7 +22,7 @@ Each line has a prefix, a time with its UTC offset, and a truck. `GROSS` also na
 
 A truck's lines are taken in order of time: `GROSS` always begins a visit, and `TARE` always ends one. A `TEST` can be anywhere in the log, but its time must be when the sample was taken, between the two weighings.
 
-Blank lines, lines that begin with `#` and exact repeats of a line are skipped. Any other line that can't be read stops the run, so mend it or put a `#` before it.
+Blank lines, lines that begin with `#` and reprints are skipped. A reprint has the same step, truck, time and figures as an earlier line, however they're spelled. Any other line that can't be read stops the run, so mend it or put a `#` before it.
 
 If the log loses the end of one trip and the start of the truck's next, what's left can look like one long visit. To catch that, pass `--max-stay 4h`, or whatever suits the terminal.
 
@@ -65,7 +65,7 @@ The exit code is 0 if the results were written, even with incomplete visits. It'
 For every run that gets as far as its results:
 
 **Visits**
-- Every line of the log is read once, apart from blanks, comments and exact repeats, which are left out.
+- Every line of the log is read, apart from blanks and comments. A weighing or test that's printed several times counts once, under its first line.
 - Each weighing and test is in exactly one visit, with its figures unchanged.
 - A visit is an unbroken run of one truck's lines in order of time. It's cut before each `GROSS`, after each `TARE` and nowhere else, so no other weighing of that truck is timed inside it.
 - Visits come in order of arrival. Equal times go by the log's order, here and within a visit.
@@ -98,6 +98,6 @@ For every run that gets as far as its results:
 
 - What each line and row is read as, that valid files are accepted, and the messages for invalid ones.
 - Writing the right figures in the four results, and which reason an incomplete visit is given.
-- The whole command, whose four results are compared row by row with a simple model's on generated days. Those have drawn tables, readings in hundredths, equal times, mixed UTC offsets and `--max-stay`. Their trips have lost, late and repeated lines, second tests, impossible weights, and readings that are missing or beyond their tables.
+- The whole command, whose four results are compared row by row with a simple model's on generated days. Those have drawn tables, readings in hundredths, equal times, mixed UTC offsets and `--max-stay`. Their trips have lost, late and reprinted lines, second tests, impossible weights, and readings that are missing or beyond their tables.
 - That the results are whole or absent after a crash, a power cut or a failing disk, or when two runs share a folder.
 - Size. A season of 300,000 visits takes about 3 seconds and 550 MB of memory.

@@ -52,12 +52,14 @@ spec fn has_no_reprints(entries: [Entry]) -> Bool {
 
 spec fn lines_of(log: [u8]) -> [List<u8>] { (log.strip_prefix("\u{feff}") else log).parts('\n') }
 
-// Whether the line at this index tells of something new, and isn't a blank, a comment or a reprint.
-spec fn is_event(lines: [List<u8>], at: Int) -> Bool {
-  0 <= at < lines.size
-    and lines[at].trim().size > 0
-    and lines[at].trim()[0] != '#'
-    and every earlier in 0..at { lines[earlier].trim() != lines[at].trim() }
+// The line isn't a blank or a comment.
+spec fn is_event(line: [u8]) -> Bool { line.trim().size > 0 and line.trim()[0] != '#' }
+
+// The entries are lines of the log, and each event in it is there under its first line.
+spec fn covers_events(entries: [Entry], printed: [Entry]) -> Bool {
+  every entry in entries { printed.has(entry) } and every told in printed {
+    any entry in entries { are_same_event(entry, told) and entry.line <= told.line }
+  }
 }
 
 // Returns the entries in the log's order. If any lines are unreadable, it fails with all of them.
@@ -68,40 +70,66 @@ pub fn parse(log: [u8]) -> List<Entry> {
   // No weighing or test is counted twice, which would put it in two visits.
   claim if succeeds { has_no_reprints(result) }
 
-  // No weighing or test is dropped, and a reprint is never taken for another.
+  // No weighing or test is dropped, and none is made up.
+  claim if succeeds { covers_events(result, parse_lines(log)) }
+
+  without_reprints(parse_lines(log))
+}
+
+fn parse_lines(log: [u8]) -> List<Entry> {
+  claim if succeeds { is_in_log_order(result) }
+
+  // Only blanks and comments are skipped.
   claim if succeeds {
     result.map(entry => entry.line - 1)
-      == range_list(0, lines_of(log).size).filter(at => is_event(lines_of(log), at))
+      == range_list(0, lines_of(log).size).filter(at => is_event(lines_of(log)[at]))
   }
 
   var entries = List<Entry>(), bad_lines = List<BadLine>(), line = 0
-  var seen = Set<List<u8>>()
   for raw in (log.strip_prefix("\u{feff}") else log).split('\n') {
     invariant is_in_log_order(entries) and every entry in entries { entry.line <= line }
     invariant 0 <= line <= lines_of(log).size and _rest.remaining() == lines_of(log)[line..]
-    invariant every content in seen {
-      any at in 0..line { lines_of(log)[at].trim() == content }
-    }
-
-    invariant every at in 0..line {
-      content = lines_of(log)[at].trim()
-      content.size == 0 or content[0] == '#' or seen.has(content)
-    }
-
     invariant bad_lines.size > 0
       or entries.map(entry => entry.line - 1)
-        == range_list(0, line).filter(at => is_event(lines_of(log), at))
+        == range_list(0, line).filter(at => is_event(lines_of(log)[at]))
 
     line += 1
     content = raw.trim()
     if content.is_empty() or is_comment(content) { continue }
-
-    // A line that's repeated, time and all, is a reprint and not another weighing.
-    if not seen.add(content) { continue }
     entries.push(parse_entry(line, content)) catch flaw { bad_lines.push(BadLine { line, flaw }) }
   }
 
   if not bad_lines.is_empty() { fail BadLog { lines: bad_lines } }
+  entries
+}
+
+// A line that has an earlier one's truck, time and figures is a reprint, and not another weighing.
+fn without_reprints(take printed: List<Entry>) -> List<Entry> {
+  proved require is_in_log_order(printed)
+  claim is_in_log_order(result)
+  claim has_no_reprints(result)
+  claim covers_events(result, old printed)
+
+  // `places` says where in `entries` to find what each truck did at each time.
+  var entries = List<Entry>(), places = Map<(Code, Moment), List<Int>>()
+  for at, entry in take printed {
+    invariant has_no_reprints(entries) and covers_events(entries, (old printed)[..at])
+    invariant every place, kept in entries {
+      places.get((kept.truck, kept.time)) is some(listed) and listed.has(place)
+    }
+
+    invariant every key, listed in places {
+      every place in listed {
+        0 <= place < entries.size and (entries[place].truck, entries[place].time) == key
+      }
+    }
+
+    edit simultaneous = places.get_or_insert((entry.truck, entry.time), [])
+    if simultaneous.any(place => entries[place].step == entry.step) { continue }
+    simultaneous.push(entries.size)
+    entries.push(entry)
+  }
+
   entries
 }
 

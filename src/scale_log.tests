@@ -37,6 +37,18 @@ test "a line that's printed twice counts once" {
   expect entries.map(entry => entry.line) == [1, 2, 3, 7]
 }
 
+test "a line that differs in its truck, its time or any figure isn't a reprint" {
+  other = each(
+    "GROSS {noon} ABC2 BOA-VISTA 42000kg",
+    "GROSS 2027-01-08T12:00:00Z ABC1 BOA-VISTA 42000kg",
+    "GROSS {noon} ABC1 SANTA-FE 42000kg",
+    "TEST {noon} ABC1 moisture=15.26% damage=0%",
+    "TEST {noon} ABC1 moisture=15.25%",
+    "TARE {noon} ABC1 42000kg",
+  )
+  expect parse((visit_lines + [other]).join("\n")).map(entry => entry.line) == [1, 2, 3, 4]
+}
+
 test "each flaw is named" {
   expect flaw_in([0xff]) == :not_utf8
   expect flaw_in("GR0SS {noon} ABC1 ANA 42000kg") == :unknown_prefix
