@@ -36,6 +36,15 @@ expect_text saturday/settlements.csv ',26888,0,26888'
 expect_exit 3 settle contracts.csv friday
 expect_text err 'friday already exists'
 
+# The exit code says whether the results were written, even if the summary can't be printed.
+without_stdout() {
+  "$@" >&-
+}
+
+expect_exit 0 without_stdout settle contracts.csv unannounced
+expect_text err "the results were saved, but their summary couldn't be printed"
+cmp friday/settlements.csv unannounced/settlements.csv
+
 expect_exit 1 settle missing.csv sunday
 expect_text err 'missing.csv: no such file or folder'
 [ ! -e sunday ]
