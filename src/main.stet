@@ -50,7 +50,11 @@ fn run(options: Options) {
   arrivals = visits.assemble(read_log(options.log))
   tickets = settlement.settle_all(arrivals, tables, edit book, options.max_stay)
   save(options.out, reports.all(tickets, tables, book))
-  Console.print(reports.summary(tickets))
+
+  // The run has succeeded by now, and its exit code has to say so.
+  io.write_stdout("{reports.summary(tickets)}\n") catch _ {
+    io.print_error("settle: the results were saved, but their summary couldn't be printed")
+  }
 }
 
 fn read_sheet<T: Owned>(file: cli.File, parse: fn(Str) -> T fails BadSheet) -> T {
