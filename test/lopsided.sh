@@ -1,23 +1,38 @@
 #!/bin/sh
-# Settles a season whose loads aren't spread evenly. It should take a few seconds, as season.sh
+# Settles seasons whose loads aren't spread evenly. Each should take a few seconds, as season.sh
 # does. Work that grows with the square of the loads takes minutes.
 set -eu
 
-# Writes 300,000 loads of 1 kg, and a contract for each of them.
-awk 'BEGIN {
-  print "contract,seller,signed,open_kg" > "contracts.csv"
-  for (n = 0; n < 300000; n++) {
-    printf "GROSS 2027-01-08T06:00:00Z T%d S 14001kg\n", n
-    printf "TEST 2027-01-08T06:00:00Z T%d moisture=0%% impurities=0%% damage=0%%\n", n
-    printf "TARE 2027-01-08T06:00:00Z T%d 14000kg\n", n
-    printf "C%d,S,2026-01-01,1\n", n > "contracts.csv"
-  }
-}' > scale.log
+loads=300000
 
-timeout 45 "$PROGRAM" --log scale.log --deductions "$(dirname "$0")/../example/deductions.csv" \
-  --contracts contracts.csv --out season > summary \
-  || { echo "exit code $?, where 124 means that it was too slow"; exit 1; }
+# Shares loads of 1 kg among $1 trucks, $2 sellers and $3 times. For each load there's a contract,
+# with $4 kg open.
+check_season() {
+  awk -v loads=$loads -v trucks="$1" -v sellers="$2" -v times="$3" -v open_kg="$4" 'BEGIN {
+    print "contract,seller,signed,open_kg" > "contracts.csv"
+    for (n = 0; n < loads; n++) {
+      who = sprintf("2027-01-08T06:00:00.%06dZ T%d", n % times, n % trucks)
+      printf "GROSS %s S%d %dkg\n", who, n % sellers, 14001 + n
+      protein = int(n / trucks) % 10000 / 100  # So that no test is a reprint.
+      printf "TEST %s moisture=0%% impurities=0%% damage=0%% protein=%.2f%%\n", who, protein
+      printf "TARE %s %dkg\n", who, 14000 + n
+      printf "C%d,S%d,2026-01-01,%d\n", n, n % sellers, open_kg > "contracts.csv"
+    }
+  }' > scale.log
 
-# Each load fills the contract that has its own number.
-matched=$(awk -F, '$6 == "C" ($1 - 1) && $7 == 1 { n++ } END { print n }' season/allocations.csv)
-[ "$matched" = 300000 ] || { echo "only $matched loads went to their contracts"; exit 1; }
+  timeout 45 "$PROGRAM" --log scale.log --deductions "$(dirname "$0")/../example/deductions.csv" \
+    --contracts contracts.csv --out season > summary \
+    || { echo "$*: exit code $?, where 124 means that it was too slow"; exit 1; }
+
+  grep -q '300,000 settled, 0 incomplete' summary || { echo "$*: $(cat summary)"; exit 1; }
+
+  # Each load fills the contract that has its own number, if that has room.
+  filled=$(awk -F, '$6 == "C" ($1 - 1) { kg += $7 } END { print kg + 0 }' season/allocations.csv)
+  [ "$filled" = $((loads * $4)) ] || { echo "$*: $filled kg went to the right contracts"; exit 1; }
+  rm -r season
+}
+
+check_season 1 $loads $loads 1  # One truck carries for everyone.
+check_season 100 20 1 1         # The terminal's clock has stopped.
+check_season $loads 1 1 0       # One seller's contracts are all full from the start.
+check_season $loads 1 1 1       # One seller's contracts fill up one by one.
