@@ -1,8 +1,7 @@
 // The desk's deduction tables, and the weight that they take off a load.
 import csv
-import ./scale_log { Readings }
 import ./sheet { BadSheet }
-import ./values { Code, Kg, Percent }
+import ./values { Code, Kg, Percent, Readings }
 
 // A reading of at most `up_to`, and above any earlier band's, loses `rate` of the weight.
 pub data Band { up_to: Percent, rate: Percent }

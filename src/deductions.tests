@@ -1,9 +1,9 @@
-import ./samples { tables_csv }
+import ./samples { results, tables_csv }
 
 const header = "factor,up_to_percent,deduct_percent\n"
 
 fn readings_of(moisture: Percent, damage: Percent) -> Readings {
-  Map.of_pairs([("DAMAGE", damage), ("PROTEIN", 36), ("MOISTURE", moisture)])
+  results([("DAMAGE", damage), ("PROTEIN", 36), ("MOISTURE", moisture)])
 }
 
 // Each deduction, followed by the accepted weight.
@@ -41,7 +41,7 @@ test "deductions never take more than the load, however large it is" {
 
 test "a reading that's missing or beyond its table isn't guessed at" {
   expect weights(tables_csv, readings_of(18.01, 0), 1) fails :off_table("MOISTURE", _)
-  expect weights(tables_csv, Map.of_pairs([("MOISTURE", 14)]), 1) fails :no_reading("DAMAGE")
+  expect weights(tables_csv, results([("MOISTURE", 14)]), 1) fails :no_reading("DAMAGE")
 }
 
 test "a file that a spreadsheet saved is read" {

@@ -1,6 +1,5 @@
 // Decides whether a visit delivered a load that can be graded.
-import ./scale_log { Readings }
-import ./values { Code, Kg }
+import ./values { Code, Kg, Readings }
 import ./visits { Visit }
 
 pub data Load { seller: Code, gross_kg: Kg, tare_kg: Kg, readings: Readings }

@@ -1,4 +1,5 @@
 import ./samples { gross, sample, tare }
+import ./scale_log
 
 fn load_in(log: [Text], max_stay: Duration? = none) -> Load {
   [visit] = visits.assemble(scale_log.parse(log.join(""))) else panic("expected one visit")

@@ -1,4 +1,5 @@
 // Inputs that several tests share. Times are hours and minutes on 8 January 2027.
+import ./values { Code, Percent, Reading, Readings }
 
 pub fn gross(clock: Str, truck: Str, kg: Int = 42_000, seller: Str = "ANA") -> Text {
   "GROSS {at(clock)} {truck} {seller} {kg}kg\n"
@@ -13,6 +14,11 @@ pub fn tare(clock: Str, truck: Str, kg: Int = 12_000) -> Text {
 }
 
 pub fn at(clock: Str) -> Text { "2027-01-08T{clock}:00Z" }
+
+pub fn results(pairs: [(Code, Percent)]) -> Readings {
+  Readings.of(pairs.map(((factor, percent)) => Reading { factor, percent }))
+    else panic("expected each factor once")
+}
 
 pub const tables_csv = """
   factor,up_to_percent,deduct_percent

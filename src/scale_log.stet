@@ -6,10 +6,7 @@
 //
 // Every number ends in its unit, so one that was cut short can't be read as a smaller one.
 import time
-import ./values { Code, Hundredths, Kg, Percent }
-
-// A test's result for each factor, such as moisture.
-pub type Readings = Map<Code, Percent>
+import ./values { Code, Hundredths, Kg, Percent, Reading, Readings }
 
 pub type Step = gross(seller: Code, kg: Kg) | test(readings: Readings) | tare(kg: Kg)
 
@@ -110,24 +107,15 @@ fn without_reprints(take printed: List<Entry>) -> List<Entry> {
   claim has_no_reprints(result)
   claim covers_events(result, old printed)
 
-  // `places` says where in `entries` to find what each truck did at each time.
-  var entries = List<Entry>(), places = Map<(Code, Moment), List<Int>>()
+  var entries = List<Entry>(), seen = Set<(Code, Moment, Step)>()
   for at, entry in take printed {
     invariant has_no_reprints(entries) and covers_events(entries, (old printed)[..at])
-    invariant every place, kept in entries {
-      places.get((kept.truck, kept.time)) is some(listed) and listed.has(place)
+    invariant every kept in entries { seen.has((kept.truck, kept.time, kept.step)) }
+    invariant every event in seen {
+      any kept in entries { (kept.truck, kept.time, kept.step) == event }
     }
 
-    invariant every key, listed in places {
-      every place in listed {
-        0 <= place < entries.size and (entries[place].truck, entries[place].time) == key
-      }
-    }
-
-    edit simultaneous = places.get_or_insert((entry.truck, entry.time), [])
-    if simultaneous.any(place => entries[place].step == entry.step) { continue }
-    simultaneous.push(entries.size)
-    entries.push(entry)
+    if seen.add((entry.truck, entry.time, entry.step)) { entries.push(entry) }
   }
 
   entries
@@ -180,18 +168,12 @@ fn parse_weight(word: Str) -> Kg? {
 }
 
 fn parse_readings(results: [Str]) -> Readings {
-  var readings: Readings = Map()
-  for word in results {
-    (factor, percent) = parse_reading(word) else fail Flaw.bad_reading
-    if readings.has(factor) { fail Flaw.repeated_reading }
-    readings[factor] = percent
-  }
-
-  readings
+  readings = results.map(word => parse_reading(word) else fail Flaw.bad_reading)
+  Readings.of(readings) else fail Flaw.repeated_reading
 }
 
-fn parse_reading(word: Str) -> (Code, Percent)? {
+fn parse_reading(word: Str) -> Reading? {
   (factor, some(value)) = word.cut('=') else return none
   number = try Hundredths.read(try value.strip_suffix("%"))
-  (try Code.read(factor), try Percent.of(number))
+  Reading { factor: try Code.read(factor), percent: try Percent.of(number) }
 }

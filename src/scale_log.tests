@@ -1,3 +1,5 @@
+import ./samples { results }
+
 const noon = "2027-01-08T12:00:00-03:00"
 
 const visit_lines: List<Text> = [
@@ -15,7 +17,7 @@ test "each step is read from its line" {
   entries = parse(visit_lines.join("\n"))
   expect entries.map(entry => entry.step) == [
     :gross("BOA-VISTA", 42_000),
-    :test(Map.of_pairs([("MOISTURE", 15.25), ("DAMAGE", 0)])),
+    :test(results([("MOISTURE", 15.25), ("DAMAGE", 0)])),
     :tare(14_000),
   ]
   expect entries.all(entry => entry.truck == "ABC1" and entry.timestamp == noon)
@@ -57,6 +59,7 @@ test "each flaw is named" {
   expect flaw_in("TARE {noon} =A1 1kg") == :bad_truck
   expect flaw_in("GROSS {noon} ABC1 {each("42000kg", "ANA 42t", "BOA VISTA 1kg")}") == :bad_gross
   expect flaw_in("TEST {noon} ABC1 damage=1% DAMAGE=1%") == :repeated_reading
+  expect flaw_in("TEST {noon} ABC1 damage=1% moisture=9% damage=2%") == :repeated_reading
 }
 
 test "a weight is a whole number of kilograms" {

@@ -25,6 +25,33 @@ pub Code is Shown, FromText {
 
 pub fn Code.lower(self) -> Text { Str(self).lower_ascii() }
 
+pub data Reading { factor: Code, percent: Percent }
+
+// A test's result for each factor, such as moisture. They're kept in order of factor, so that two
+// tests with the same results are equal however they were printed.
+pub type Readings { pub readonly by_factor: List<Reading> }
+  claim @by_factor.sorted((a, b) => Str(a.factor) < Str(b.factor))
+  claim @by_factor.all_distinct(reading => reading.factor)
+
+// Returns none if a factor has two readings.
+pub fn Readings.of(take readings: List<Reading>) -> Readings? {
+  readings.sort_by(reading => Str(reading.factor))
+  for at in 1..readings.size {
+    if readings[at - 1].factor == readings[at].factor { return none }
+  }
+
+  Readings { by_factor: readings }
+}
+
+pub fn Readings.get(self, factor: Code) -> Percent? {
+  claim (result is none) == every reading in @by_factor { reading.factor != factor }
+  claim every reading in @by_factor {
+    if reading.factor == factor { result == reading.percent }
+  }
+
+  @by_factor.first_where(reading => reading.factor == factor)?.percent
+}
+
 expect Code.read("abc-1d23") == Code("ABC-1D23")
 expect Code.read("12.345.678/0001-95") == Code("12.345.678/0001-95")
 expect Code.read(each("", "two words", "=A1", "-A", "a,b", "são")) is none
