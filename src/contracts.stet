@@ -63,12 +63,24 @@ pub spec fn Assignment.fills(self, before: [Contract], after: [Contract]) -> Boo
     and (@surplus_kg == 0 or every contract in after { contract.open_kg == 0 })
 }
 
-pub type Book { by_seller: Map<Code, List<Contract>> }
+// The first `count` of the contracts have nothing open.
+spec fn are_full(contracts: [Contract], count: Int) -> Bool {
+  0 <= count <= contracts.size and every at in 0..count { contracts[at].open_kg == 0 }
+}
+
+pub type Book {
+  by_seller: Map<Code, List<Contract>>,
+  // How many of each seller's oldest contracts are known to be full, so that a load can skip them.
+  full_counts: Map<Code, Int> = Map(),
+}
   claim every seller, contracts in @by_seller {
     is_oldest_first(contracts) and every contract in contracts { contract.seller == seller }
   }
   // An allocation names a contract by its id, so that has to mean just one.
   claim every _, contracts in @by_seller { contracts.all_distinct(contract => contract.id) }
+  claim every seller, contracts in @by_seller {
+    are_full(contracts, @full_counts.get(seller) else 0)
+  }
 
 pub spec fn Book.contracts_of(self, seller: Code) -> [Contract] { @by_seller.get(seller) else [] }
 
@@ -106,24 +118,26 @@ pub fn Book.assign(edit self, seller: Code, kg: Kg) -> Assignment {
   }
 
   edit contracts = @by_seller.get(seller) else return Assignment { allocations: [], surplus_kg: kg }
-  fill_in_order(edit contracts, kg)
+  edit full_count = @full_counts.get_or_insert(seller, 0)
+  fill_in_order(edit contracts, edit full_count, kg)
 }
 
-fn fill_in_order(edit contracts: List<Contract>, kg: Kg) -> Assignment {
-  proved require is_oldest_first(contracts)
+// `at` is the first contract that may have room, both before and afterward.
+fn fill_in_order(edit contracts: List<Contract>, edit at: Int, kg: Kg) -> Assignment {
+  proved require is_oldest_first(contracts) and are_full(contracts, at)
+  claim are_full(contracts, at)
   claim result.total_kg() == kg
   claim result.fills(old contracts, contracts)
 
   var assignment = Assignment { allocations: [], surplus_kg: kg }
-  for at in 0..contracts.size {
+  while assignment.surplus_kg > 0 and at < contracts.size {
     invariant are_only_filled(old contracts, contracts)
     invariant every id: Code {
       open_kg_of(id, contracts) + assignment.kg_for(id) == open_kg_of(id, old contracts)
     }
 
-    invariant every i in 0..contracts.size {
-      if i < at { contracts[i].open_kg == 0 } else { contracts[i] == (old contracts)[i] }
-    }
+    invariant are_full(contracts, at)
+    invariant every later in at + 1..contracts.size { contracts[later] == (old contracts)[later] }
 
     share_kg = min(assignment.surplus_kg, contracts[at].open_kg)
     if share_kg > 0 {
@@ -132,7 +146,7 @@ fn fill_in_order(edit contracts: List<Contract>, kg: Kg) -> Assignment {
       assignment.allocations.push(Allocation { contract: contracts[at].id, kg: share_kg })
     }
 
-    if assignment.surplus_kg == 0 { break }
+    if contracts[at].open_kg == 0 { at += 1 }
   }
 
   assignment

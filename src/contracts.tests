@@ -25,6 +25,15 @@ test "loads fill the seller's oldest contract, then the next, and then are surpl
   expect book.balances() == ["OTHER 90000"]
 }
 
+test "a contract that's full from the start hides none of those around it" {
+  var book = parse_book(
+    "{header}A,ANA,2026-01-01,0\nB,ANA,2026-01-02,3\nC,ANA,2026-01-03,0\nD,ANA,2026-01-04,2"
+  )
+  expect book.deliver("ANA", 1) == "B 1, surplus 0"
+  expect book.deliver("ANA", 2) == "B 2, surplus 0"
+  expect book.deliver("ANA", 3) == "D 2, surplus 1"
+}
+
 test "no contract is allocated nothing" {
   var book = parse_book(contracts_csv)
   expect book.deliver("ANA", 0) == "surplus 0"
