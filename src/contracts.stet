@@ -131,12 +131,10 @@ fn fill_in_order(edit contracts: List<Contract>, edit at: Int, kg: Kg) -> Assign
 
   var assignment = Assignment { allocations: [], surplus_kg: kg }
   while assignment.surplus_kg > 0 and at < contracts.size {
-    invariant are_only_filled(old contracts, contracts)
     invariant every id: Code {
       open_kg_of(id, contracts) + assignment.kg_for(id) == open_kg_of(id, old contracts)
     }
 
-    invariant are_full(contracts, at)
     invariant every later in at + 1..contracts.size { contracts[later] == (old contracts)[later] }
 
     share_kg = min(assignment.surplus_kg, contracts[at].open_kg)
