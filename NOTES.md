@@ -7,7 +7,12 @@ SPEC.md is a brief, so each of these has an answer that the owner should confirm
 - **Which deductions are there?** The brief says both "moisture and damage" and "water and impurities". The desk's tables decide, and may name any factors.
 - **What is a deduction a percentage of?** The weight that the earlier deductions left, since the declared order wouldn't matter otherwise.
 - **Which test counts if a load has two?** Neither. The second may come from another trip whose weighings were lost, so the visit is listed as incomplete.
-- **How long can a visit last?** If the log loses the end of one trip and the start of the truck's next, what's left can look like one long visit. `--max-stay` catches that, but it has no default, since the brief gives no figure.
+- **How long can a visit last?** If the log loses the end of one trip and the start of the truck's next, as in an outage, what's left looks like one long visit. A morning's untested load is then settled with the afternoon's test and tare. `--max-stay` catches that, but it has no default, since the brief gives no figure. With a figure, it could always be on.
+- **Which weighing counts if a truck is weighed again?** The last `GROSS` and the first `TARE`, even if the other has the same time. The load is settled, and the other weighing is listed as an incomplete visit. The alternative is to hold the load back, but a lone weighing may also be all that's left of another trip.
+- **Can a sample have the same time as a weighing?** If so, the log's order decides. A `TEST` that's printed before its `GROSS` or after its `TARE` misses its visit, which is listed as incomplete. That matters if the clock gives whole minutes. Joining them would be safe only if a truck's `TARE` and its next `GROSS` can never have the same time.
+- **What's the least that an empty truck can weigh?** Only a tare of zero is refused, so a reading of 20 kg from an empty scale buys the truck as soybeans.
+- **Should a seller with no contract, or a reading with no table, be flagged?** Neither is. A misspelled seller's load is all surplus, and a factor that's left out of the tables is never deducted. A desk's file that was cut short can pass in the same way, or with 120 kg open in place of 120000.
+- **Can logs overlap, or be run twice?** The command remembers nothing, so a visit that's in two runs is settled in both. Preventing that needs a record of what has been settled.
 - **May a load fill a contract that was signed after it arrived?** Yes. Every contract in the desk's file counts as open.
 - **Do settlements carry prices?** No. The brief speaks only of weight.
 
@@ -26,3 +31,4 @@ SPEC.md is a brief, so each of these has an answer that the owner should confirm
 - open-contracts.csv is ordered by seller, and then as the contracts would be filled.
 - A log's lines end in LF or CR LF. If a bare CR joins a comment to a line that isn't one, the log is refused.
 - A reading that has no table, such as protein, is ignored.
+- If the results are saved but the summary can't be printed, the command says so on standard error and exits with 0.

@@ -20,7 +20,7 @@ That prints `3 visits: 2 settled, 1 incomplete`. Each option can be given only o
 
 Each line has a prefix, a time with its UTC offset, and a truck. `GROSS` also names the seller. Weights are whole kilograms, and percentages have up to two decimal places. Trucks, sellers, factors and contracts are named by ASCII letters, digits and `-_./`, in either case, beginning with a letter or a digit.
 
-A truck's lines are taken in order of time: `GROSS` always begins a visit, and `TARE` always ends one. A `TEST` can be anywhere in the log, but its time must be when the sample was taken, between the two weighings.
+A truck's lines are taken in order of time: `GROSS` always begins a visit, and `TARE` always ends one. A `TEST` can be anywhere in the log, but its time must be when the sample was taken, between the two weighings. If it has the same time as one of them, it has to be printed after that `GROSS` or before that `TARE`.
 
 Blank lines, lines that begin with `#` and reprints are skipped. A reprint has the same step, truck, time and figures as an earlier line, however they're spelled. Any other line that can't be read stops the run, so mend it or put a `#` before it.
 
@@ -45,7 +45,7 @@ Loads are assigned in the order that the trucks arrived. What the seller's contr
 
 ## What it writes
 
-`--out` names a new folder, which appears whole or not at all. The inputs are never changed.
+`--out` names a new folder, which appears whole or not at all. The inputs are never changed. A run that's killed can leave a hidden `.partial-tree-of-` folder beside it, which the next run with that `--out` removes.
 
 | File | Has a row for |
 |-|-|
@@ -84,7 +84,7 @@ For every run that gets as far as its results:
 
 ### Where the proofs stop
 
-- They begin after a line of the log or a row of a CSV file has been turned into values, and end before the results are formatted.
+- They begin after a line of the log has been turned into values, or a CSV file into rows, and end before the results are formatted. That no row of the desk's files is missed in reading is only tested.
 - They cover each stage by itself: reading, assembling, settling and listing the open contracts. That `run`, in src/main.stet, hands each stage the right values is only tested.
 - They're about the lines that are in the log. If it has lost the end of one trip and the start of the next, only `--max-stay` can tell.
 - They don't say that a valid file is accepted, or that the command never crashes.
@@ -92,7 +92,7 @@ For every run that gets as far as its results:
 ## What's checked on every run
 
 - Each weight, percentage, time, date and name is checked as it's read, and a bad one stops the run.
-- The command can read only its three inputs, and write only in `--out`.
+- The command can read only its three inputs, and write only `--out` and the hidden folder in which that's prepared.
 
 ## What's only tested
 
@@ -100,4 +100,4 @@ For every run that gets as far as its results:
 - Writing the right figures in the four results, and which reason an incomplete visit is given.
 - The whole command, whose four results are compared row by row with a simple model's on generated days. Those have drawn tables, readings in hundredths, equal times, mixed UTC offsets and `--max-stay`. Their trips have lost, late and reprinted lines, second tests, impossible weights, and readings that are missing or beyond their tables.
 - That the results are whole or absent after a crash, a power cut or a failing disk, or when two runs share a folder.
-- Size. A season of 300,000 visits takes about 3 seconds and 550 MB of memory.
+- Size. A season of 300,000 visits takes about 3 seconds and 500 MB of memory. It takes only seconds, too, if they're all one truck's or one seller's.

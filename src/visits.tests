@@ -69,6 +69,21 @@ test "a late result that's timed with the tare comes after the visit" {
     == [[1, 2], [3]]
 }
 
+test "a result that's timed with the gross but printed first comes before the visit" {
+  expect lines_by_visit([sample("08:00", "A"), gross("08:00", "A"), tare("08:40", "A")])
+    == [[1], [2, 3]]
+}
+
+test "a truck that's weighed again keeps its last gross and its first tare" {
+  expect lines_by_visit([
+    gross("08:00", "A"),
+    gross("08:02", "A", 41_000),
+    sample("08:10", "A"),
+    tare("08:40", "A"),
+    tare("08:42", "A", 11_000),
+  ]) == [[1], [2, 3, 4], [5]]
+}
+
 test "a visit lasts through midnight and a change of the clocks" {
   expect lines_by_visit([
     "GROSS 2027-11-06T23:50:00-05:00 A ANA 42000kg\n",
