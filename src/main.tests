@@ -29,6 +29,17 @@ fn rows_of(name: Str) -> List<Text> {
   text.lines()[1..].map(line => Text(line))
 }
 
+// The truck and the reason in each row of incomplete.csv.
+fn reasons() -> List<Text> {
+  rows_of("incomplete.csv").map(row => {
+    cells = row.split(',').list()
+    "{cells[2]}: {cells[5]}"
+  })
+}
+
+// With these readings, a net weight of 28,000 kg is accepted as 26,888 kg.
+const usual_readings = "moisture=15.2% impurities=1.5% damage=3%"
+
 fn expect_refusal(stderr: Str) {
   expect run_command(command) == CommandResult { exit_code: 1, stderr }
   expect read_file("day/settlements.csv") is none
@@ -55,6 +66,35 @@ test "--max-stay holds back a visit that took longer" with scenarios {
   with_tool(() => {
     expect run_command("{command} --max-stay 42m").stdout == "3 visits: 1 settled, 2 incomplete\n"
     expect rows_of("incomplete.csv")[0].ends_with(",1 3 4,too long between GROSS and TARE")
+  })
+}
+
+const long_stays = """
+  GROSS 2027-01-08T06:10:00-03:00 OUTAGE BOA-VISTA 42000kg
+  TEST  2027-01-08T14:40:00-03:00 OUTAGE {usual_readings}
+  TARE  2027-01-08T15:10:00-03:00 OUTAGE 14000kg
+  GROSS 2027-01-08T06:10:00-03:00 EXACT4H BOA-VISTA 42000kg
+  TEST  2027-01-08T06:20:00-03:00 EXACT4H {usual_readings}
+  TARE  2027-01-08T10:10:00-03:00 EXACT4H 14000kg
+  GROSS 2027-01-08T06:10:00-03:00 OVER4H BOA-VISTA 42000kg
+  TEST  2027-01-08T06:20:00-03:00 OVER4H {usual_readings}
+  TARE  2027-01-08T10:10:01-03:00 OVER4H 14000kg
+  """
+
+test "without --max-stay, a visit may take four hours and no longer" with scenarios {
+  with_tool(() => {
+    write_file("scale.log", long_stays)
+    expect run_command(command) == CommandResult { stdout: "3 visits: 1 settled, 2 incomplete\n" }
+    expect reasons()
+      == ["OUTAGE: too long between GROSS and TARE", "OVER4H: too long between GROSS and TARE"]
+  })
+}
+
+test "--max-stay may allow more than four hours" with scenarios {
+  with_tool(() => {
+    write_file("scale.log", long_stays)
+    expect run_command("{command} --max-stay 9h")
+      == CommandResult { stdout: "3 visits: 3 settled, 0 incomplete\n" }
   })
 }
 
