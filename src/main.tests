@@ -191,11 +191,11 @@ test "the results match a model of what really happened" (
   trips: List<model.Trip>,
   tables: model.Tables,
   deals: List<model.Deal>,
-  max_stay: model.Minutes?,
+  max_stay: model.Limit?,
 ) with scenarios {
   log = model.log_of(trips)
   expected = model.books_of(trips, tables, deals, max_stay)
-  limit: Text = if max_stay is some(minutes) { " --max-stay {minutes}m" } else { "" }
+  limit: Text = if max_stay is some(given) { " --max-stay {given.minutes()}m" } else { "" }
   with_tool(() => {
     write_file("scale.log", log.map(line => line.text).join("\n"))
     write_file("tables.csv", model.tables_of(tables))

@@ -2,7 +2,7 @@
 // knows which lines belong together, and it uses none of the program's code.
 
 type Small = Int where 0 <= it <= 2
-pub type Minutes = Int where 0 <= it <= 5
+type Minutes = Int where 0 <= it <= 5
 type Weight = Int where 1 <= it <= 400
 
 // Percentages are in hundredths. A reading is one of a few levels around its factor's usual value,
@@ -11,6 +11,18 @@ type Rate = Int where 0 <= it <= 10_000
 type Level = Int where 0 <= it <= 4
 
 const top_level = 4
+
+const default_stay = 4 * 60
+
+// With a few minutes more, this comes to a little under four hours, just that, or a little over.
+const long_wait = 238
+
+// What's given as --max-stay.
+pub data Limit { is_long: Bool, extra: Minutes }
+
+pub fn Limit.minutes(self) -> Int {
+  @extra + if @is_long { long_wait } else { 0 }
+}
 
 pub table Factor | lowest: Int {
   moisture       | 1398
@@ -21,6 +33,8 @@ pub table Factor | lowest: Int {
 type Spelling = same | spaced | lower_case | in_utc | more_zeros
 
 type Mishap =
+  | long_absence
+  | long_stay
   | late_result
   | reprint(Spelling)
   | lost_gross
@@ -40,7 +54,7 @@ table Zone | offset: Str | minutes: Int {
   delhi    | "+05:30"    | 330
 }
 
-// The waits are a few minutes at most and may be none, so lines often have the same time.
+// Without a mishap, the waits are a few minutes or none, so lines often have the same time.
 pub data Trip {
   truck: Small,
   minutes_away: Small,
@@ -146,6 +160,10 @@ fn Trip.levels(self) -> Map<Factor, Int> {
   levels
 }
 
+fn Trip.delay(self, mishap: Mishap) -> Int {
+  if @mishaps.has(mishap) { long_wait } else { 0 }
+}
+
 // No two trips have the same tare, so a weighing that's taken from the wrong one shows.
 fn Trip.weights(self, index: Int) -> (Int, Int) {
   var tare = 9000 + index
@@ -183,14 +201,14 @@ fn Trip.line(self, index: Int, minute: Int, event: Event, protein: Int = 0) -> L
 pub fn log_of(trips: [Trip]) -> List<Line> {
   var printed = List<(Int, Line)>(), last_left = [0; 3]
   for index, trip in trips {
-    arrived = last_left[trip.truck] + trip.minutes_away
+    arrived = last_left[trip.truck] + trip.minutes_away + trip.delay(:long_absence)
     sampled = arrived + trip.minutes_to_sample
 
     // A trip takes some time, or two could print the same line. A late result's sample is timed
     // before the tare, or the tie would put it after the visit, as visits.tests shows.
     has_late_result = trip.mishaps.has(:late_result)
     earliest = if has_late_result { sampled + 1 } else { arrived + 1 }
-    left = max(sampled + trip.minutes_to_unload, earliest)
+    left = max(sampled + trip.minutes_to_unload + trip.delay(:long_stay), earliest)
     last_left[trip.truck] = left
 
     (gross, tare) = trip.weights(index)
@@ -250,7 +268,7 @@ data Load { seller: Int, gross: Int, tare: Int, levels: Map<Factor, Int> }
 data Refusal { reason: Text }
 
 // Fails with the first reason that applies, in README.md's order.
-fn load_in(visit: [Line], tables: [Table], max_stay: Int?) -> Load {
+fn load_in(visit: [Line], tables: [Table], max_stay: Limit?) -> Load {
   var missing = List<Text>()
   for prefix in ["GROSS", "TEST", "TARE"] {
     if not visit.any(line => line.text.starts_with(prefix)) { missing.push("no {prefix}") }
@@ -260,7 +278,7 @@ fn load_in(visit: [Line], tables: [Table], max_stay: Int?) -> Load {
   [:gross(seller, gross), :test(levels), :tare(tare)] = visit.map(line => line.event)
     else fail Refusal { reason: "more than one TEST" }
 
-  if max_stay is some(limit) and visit[2].minute > visit[0].minute + limit {
+  if visit[2].minute > visit[0].minute + (max_stay?.minutes() else default_stay) {
     fail Refusal { reason: "too long between GROSS and TARE" }
   }
 
@@ -288,7 +306,7 @@ pub data Books {
   open: List<Text> = [],
 }
 
-pub fn books_of(trips: [Trip], drawn_tables: [Table], deals: [Deal], max_stay: Int?) -> Books {
+pub fn books_of(trips: [Trip], drawn_tables: [Table], deals: [Deal], max_stay: Limit?) -> Books {
   log = log_of(trips)
   tables = declared(drawn_tables)
   var books = Books {}, room: List<Int> = deals.map(deal => Int(deal.kg))

@@ -99,6 +99,13 @@ pub fn settle_all(
     }
   }
 
+  // Nor is one whose truck stayed too long, since its test and tare may be another trip's.
+  claim every ticket in result {
+    if ticket.outcome is :settled(_) {
+      max_stay is some(limit) and ticket.visit.last().time - ticket.visit.first().time <= limit
+    }
+  }
+
   // All the loads together give no contract more than it had open, and the rest stays open.
   claim every seller: Code, id: Code {
     result.sum(ticket => ticket.outcome.kg_for(seller, id))
