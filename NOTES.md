@@ -7,7 +7,6 @@ SPEC.md is a brief, so each of these has an answer that the owner should confirm
 - **Which deductions are there?** The brief says both "moisture and damage" and "water and impurities". The desk's tables decide, and may name any factors.
 - **What is a deduction a percentage of?** The weight that the earlier deductions left, since the declared order wouldn't matter otherwise.
 - **Which test counts if a load has two?** Neither. The second may come from another trip whose weighings were lost, so the visit is listed as incomplete.
-- **How long can a visit last?** If the log loses the end of one trip and the start of the truck's next, as in an outage, what's left looks like one long visit. A morning's untested load is then settled with the afternoon's test and tare. `--max-stay` catches that, but it has no default, since the brief gives no figure. With a figure, it could always be on.
 - **Which weighing counts if a truck is weighed again?** The last `GROSS` and the first `TARE`, even if the other has the same time. The load is settled, and the other weighing is listed as an incomplete visit. The alternative is to hold the load back, but a lone weighing may also be all that's left of another trip.
 - **Can a sample have the same time as a weighing?** If so, the log's order decides. A `TEST` that's printed before its `GROSS` or after its `TARE` misses its visit, which is listed as incomplete. That matters if the clock gives whole minutes. Joining them would be safe only if a truck's `TARE` and its next `GROSS` can never have the same time.
 - **What's the least that an empty truck can weigh?** Only a tare of zero is refused, so a reading of 20 kg from an empty scale buys the truck as soybeans.
@@ -23,6 +22,7 @@ SPEC.md is a brief, so each of these has an answer that the owner should confirm
 4. Deductions are taken in the order that the desk declared, at the rates in its tables.
 5. A load fills its own seller's oldest contract first, and no contract gets more than it has open.
 6. No visit goes missing: each is either settled or listed as incomplete.
+7. No load is settled if its stay was too long, whichever options are left out.
 
 ## Other rules
 - Lines of one truck that have the same time are taken in the log's order, and so are visits that begin at the same time.

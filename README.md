@@ -24,7 +24,7 @@ A truck's lines are taken in order of time: `GROSS` always begins a visit, and `
 
 Blank lines, lines that begin with `#` and reprints are skipped. A reprint has the same step, truck, time and figures as an earlier line, however they're spelled. Any other line that can't be read stops the run, so mend it or put a `#` before it.
 
-If the log loses the end of one trip and the start of the truck's next, what's left can look like one long visit. To catch that, pass `--max-stay 4h`, or whatever suits the terminal.
+If the log loses the end of one trip and the start of the truck's next, what's left can look like one long visit. So a visit is incomplete if its `TARE` is more than 4 hours after its `GROSS`. `--max-stay` gives a longer or shorter limit, as in `--max-stay 90m`. An outage within the limit can't be noticed: one trip's `GROSS` is then settled with the next one's `TEST` and `TARE`.
 
 ### The deduction tables
 
@@ -54,7 +54,7 @@ Loads are assigned in the order that the trucks arrived. What the seller's contr
 | incomplete.csv | each visit that wasn't settled, with its lines in the log and the reason |
 | open-contracts.csv | each contract that's still open, to pass as `--contracts` with the next log |
 
-A visit is incomplete if it lacks a step, has more than one test, has a tare that's zero or not below its gross, took longer than `--max-stay`, or has a reading that's missing or beyond its table.
+A visit is incomplete if it lacks a step, has more than one test, has a tare that's zero or not below its gross, took longer than 4 hours or the `--max-stay` that's given, or has a reading that's missing or beyond its table.
 
 The command remembers nothing between runs. After correcting a log, run it with the same contracts file as before, and use the new results in place of the old. Running it with its own open-contracts.csv would allocate its loads a second time.
 
@@ -69,7 +69,7 @@ For every run that gets as far as its results:
 - Each weighing and test is in exactly one visit, with its figures unchanged.
 - A visit is an unbroken run of one truck's lines in order of time. It's cut before each `GROSS`, after each `TARE` and nowhere else, so no other weighing of that truck is timed inside it.
 - Visits come in order of arrival. Equal times go by the log's order, here and within a visit.
-- Each visit is either settled or incomplete, and it's incomplete in just the cases above. So a load with no test result is never settled.
+- Each visit is either settled or incomplete, and it's incomplete in just the cases above. So a load with no test result is never settled, and nor is one whose stay was over the limit.
 
 **Deductions**
 - The tables are just the desk's rows, in their order, and no factor has two tables.
@@ -86,7 +86,7 @@ For every run that gets as far as its results:
 
 - They begin after a line of the log has been turned into values, or a CSV file into rows, and end before the results are formatted. That no row of the desk's files is missed in reading is only tested.
 - They cover each stage by itself: reading, assembling, settling and listing the open contracts. That `run`, in src/main.stet, hands each stage the right values is only tested.
-- They're about the lines that are in the log. If it has lost the end of one trip and the start of the next, only `--max-stay` can tell.
+- They're about the lines that are in the log. If it has lost the end of one trip and the start of the next, only the limit on the stay can tell, and only if what's left is longer than that.
 - They don't say that a valid file is accepted, or that the command never crashes.
 
 ## What's checked on every run
@@ -96,8 +96,9 @@ For every run that gets as far as its results:
 
 ## What's only tested
 
+- That the limit on the stay is 4 hours, or what `--max-stay` says.
 - What each line and row is read as, that valid files are accepted, and the messages for invalid ones.
 - Writing the right figures in the four results, and which reason an incomplete visit is given.
-- The whole command, whose four results are compared row by row with a simple model's on generated days. Those have drawn tables, readings in hundredths, equal times, mixed UTC offsets and `--max-stay`. Their trips have lost, late and reprinted lines, second tests, impossible weights, and readings that are missing or beyond their tables.
+- The whole command, whose four results are compared row by row with a simple model's on generated days. Those have drawn tables, readings in hundredths, equal times, mixed UTC offsets, and waits of minutes or hours, with and without `--max-stay`. Their trips have lost, late and reprinted lines, second tests, impossible weights, and readings that are missing or beyond their tables.
 - That the results are whole or absent after a crash, a power cut or a failing disk, or when two runs share a folder.
 - Size. A season of 300,000 visits takes about 3 seconds and 500 MB of memory. It takes only seconds, too, if they're all one truck's or one seller's.

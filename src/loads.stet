@@ -28,16 +28,16 @@ pub spec fn Load.is_from(self, visit: Visit) -> Bool {
     and empty.step == :tare(@tare_kg)
 }
 
-pub spec fn is_complete(visit: Visit, max_stay: Duration?) -> Bool {
+pub spec fn is_complete(visit: Visit, max_stay: Duration) -> Bool {
   visit.entries is [full, sampled, empty]
     and full.step is :gross(_, full_kg)
     and sampled.step is :test(_)
     and empty.step is :tare(empty_kg)
     and 0 < empty_kg < full_kg
-    and if max_stay is some(limit) { empty.time - full.time <= limit }
+    and empty.time - full.time <= max_stay
 }
 
-pub fn load_of(visit: Visit, max_stay: Duration?) -> Load {
+pub fn load_of(visit: Visit, max_stay: Duration) -> Load {
   claim if succeeds { result.is_from(visit) }
   claim succeeds == is_complete(visit, max_stay)
 
@@ -46,7 +46,7 @@ pub fn load_of(visit: Visit, max_stay: Duration?) -> Load {
     (first.step, second.step, third.step) else fail defect_in_steps(visit)
 
   // If the log lost the end of one trip and the start of the next, only the times can show it.
-  if max_stay is some(limit) and third.time - first.time > limit { fail Defect.overstayed }
+  if third.time - first.time > max_stay { fail Defect.overstayed }
 
   // A tare of nothing means that the truck was off the scale, and would buy the truck as soybeans.
   if tare_kg == 0 or tare_kg >= gross_kg { fail Defect.impossible_weights(gross_kg, tare_kg) }

@@ -1,7 +1,7 @@
 import ./samples { gross, sample, tare }
 import ./scale_log
 
-fn load_in(log: [Text], max_stay: Duration? = none) -> Load {
+fn load_in(log: [Text], max_stay: Duration = 4h) -> Load {
   [visit] = visits.assemble(scale_log.parse(log.join(""))) else panic("expected one visit")
   load_of(visit, max_stay)
 }

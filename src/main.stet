@@ -13,11 +13,11 @@ import ./visits
 
 // Settles the truck visits in a scale log against the trading desk's open contracts.
 data Options {
-  log: cli.File,         // the shared log of GROSS, TEST and TARE lines
-  deductions: cli.File,  // CSV of factor,up_to_percent,deduct_percent
-  contracts: cli.File,   // CSV of contract,seller,signed,open_kg
-  out: cli.File,         // a new folder for the results
-  max_stay: Duration?,   // list a visit as incomplete if it took longer, such as 4h
+  log: cli.File,            // the shared log of GROSS, TEST and TARE lines
+  deductions: cli.File,     // CSV of factor,up_to_percent,deduct_percent
+  contracts: cli.File,      // CSV of contract,seller,signed,open_kg
+  out: cli.File,            // a new folder for the results
+  max_stay: Duration = 4h,  // list a visit as incomplete if it took longer, such as 4h
 }
 
 Options is cli.Cli { out as "--out FOLDER" }

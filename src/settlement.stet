@@ -19,7 +19,7 @@ pub type Problem = defect(Defect) | ungraded(Ungraded)
 pub type Outcome = settled(Settlement) | incomplete(Problem)
 pub data Ticket { visit: Visit, outcome: Outcome }
 
-spec fn can_be_settled(visit: Visit, tables: [Table], max_stay: Duration?) -> Bool {
+spec fn can_be_settled(visit: Visit, tables: [Table], max_stay: Duration) -> Bool {
   loads.is_complete(visit, max_stay)
     and visit.entries[1].step is :test(readings)
     and every table in tables { table.covers(readings) }
@@ -27,7 +27,7 @@ spec fn can_be_settled(visit: Visit, tables: [Table], max_stay: Duration?) -> Bo
 
 // A visit is settled just when it can be. Its settlement has its own weights and readings, and the
 // deductions that the tables give.
-spec fn Outcome.fits(self, visit: Visit, tables: [Table], max_stay: Duration?) -> Bool {
+spec fn Outcome.fits(self, visit: Visit, tables: [Table], max_stay: Duration) -> Bool {
   :settled(settlement) = self else return not can_be_settled(visit, tables, max_stay)
   load = settlement.load
   can_be_settled(visit, tables, max_stay)
@@ -87,7 +87,7 @@ pub fn settle_all(
   take arrivals: List<Visit>,
   tables: [Table],
   edit book: Book,
-  max_stay: Duration? = none,
+  max_stay: Duration,
 ) -> List<Ticket> {
   claim result.map(ticket => ticket.visit) == old arrivals
   claim every ticket in result { ticket.outcome.fits(ticket.visit, tables, max_stay) }
@@ -102,7 +102,7 @@ pub fn settle_all(
   // Nor is one whose truck stayed too long, since its test and tare may be another trip's.
   claim every ticket in result {
     if ticket.outcome is :settled(_) {
-      max_stay is some(limit) and ticket.visit.last().time - ticket.visit.first().time <= limit
+      ticket.visit.last().time - ticket.visit.first().time <= max_stay
     }
   }
 
@@ -142,7 +142,7 @@ pub fn settle_all(
   tickets
 }
 
-fn settle(visit: Visit, tables: [Table], edit book: Book, max_stay: Duration?) -> Outcome {
+fn settle(visit: Visit, tables: [Table], edit book: Book, max_stay: Duration) -> Outcome {
   claim result.fits(visit, tables, max_stay)
   claim every seller: Code, id: Code {
     result.kg_for(seller, id) + open_kg_of(id, book.contracts_of(seller))
