@@ -3,6 +3,7 @@ import server/scenarios {
   CommandResult, check_all_or_nothing, check_concurrent, read_file, run_command, write_file,
 }
 import ./model
+import ./samples { gross, sample, tare }
 
 const example_log: Str = embed "../example/scale.log"
 const example_tables: Str = embed "../example/deductions.csv"
@@ -39,6 +40,18 @@ fn reasons() -> List<Text> {
 
 // With these readings, a net weight of 28,000 kg is accepted as 26,888 kg.
 const usual_readings = "moisture=15.2% impurities=1.5% damage=3%"
+
+fn trip(
+  truck: Str,
+  gross_kg: Int = 42_000,
+  tare_kg: Int = 14_000,
+  seller: Str = "BOA-VISTA",
+  readings: Str = usual_readings,
+) -> Text {
+  gross("06:10", truck, gross_kg, seller)
+    + sample("06:20", truck, readings)
+    + tare("06:55", truck, tare_kg)
+}
 
 fn expect_refusal(stderr: Str) {
   expect run_command(command) == CommandResult { exit_code: 1, stderr }
@@ -95,6 +108,44 @@ test "--max-stay may allow more than four hours" with scenarios {
     write_file("scale.log", long_stays)
     expect run_command("{command} --max-stay 9h")
       == CommandResult { stdout: "3 visits: 3 settled, 0 incomplete\n" }
+  })
+}
+
+test "a tare below 1,000 kg or a gross above 120,000 kg isn't bought" with scenarios {
+  log = [
+    trip("A", tare_kg: 20),
+    trip("B", tare_kg: 999),
+    trip("C", tare_kg: 1000),
+    trip("D", gross_kg: 120_000),
+    trip("E", gross_kg: 120_001),
+    trip("F", gross_kg: 420_000),
+  ]
+  with_tool(() => {
+    write_file("scale.log", log.join(""))
+    expect run_command(command) == CommandResult { stdout: "6 visits: 2 settled, 4 incomplete\n" }
+    expect reasons() == [
+      "A: tare of 20 kg is impossible with gross of 42000 kg",
+      "B: tare of 999 kg is impossible with gross of 42000 kg",
+      "E: gross of 120001 kg is impossible",
+      "F: gross of 420000 kg is impossible",
+    ]
+  })
+}
+
+test "an impossible gross ranks after the tare's reason, and before a reading's" with scenarios {
+  log = [
+    trip("A", gross_kg: 420_000, tare_kg: 20),
+    trip("B", gross_kg: 420_000, tare_kg: 420_000),
+    trip("C", gross_kg: 420_000, readings: "moisture=99%"),
+  ]
+  with_tool(() => {
+    write_file("scale.log", log.join(""))
+    expect run_command(command).exit_code == 0
+    expect reasons() == [
+      "A: tare of 20 kg is impossible with gross of 420000 kg",
+      "B: tare of 420000 kg is impossible with gross of 420000 kg",
+      "C: gross of 420000 kg is impossible",
+    ]
   })
 }
 
