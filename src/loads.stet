@@ -33,7 +33,7 @@ pub spec fn is_complete(visit: Visit, max_stay: Duration) -> Bool {
     and full.step is :gross(_, full_kg)
     and sampled.step is :test(_)
     and empty.step is :tare(empty_kg)
-    and 0 < empty_kg < full_kg
+    and 1000 <= empty_kg < full_kg <= 120_000
     and empty.time - full.time <= max_stay
 }
 

@@ -44,6 +44,8 @@ type Mishap =
   | no_reading(Factor)
   | beyond_table(Factor)
   | off_the_scale
+  | very_light(Small)
+  | very_heavy(Small)
   | no_heavier_when_full(Small)
 
 type Mishaps = List<Mishap> where it.size <= 2
@@ -164,13 +166,15 @@ fn Trip.delay(self, mishap: Mishap) -> Int {
   if @mishaps.has(mishap) { long_wait } else { 0 }
 }
 
-// No two trips have the same tare, so a weighing that's taken from the wrong one shows.
+// No two ordinary trips have the same tare, so a weighing that's taken from the wrong one shows.
 fn Trip.weights(self, index: Int) -> (Int, Int) {
   var tare = 9000 + index
   var gross = tare + @net
   for mishap in @mishaps {
     if mishap is :no_heavier_when_full(less) { gross = 9000 + index - less }
     if mishap is :off_the_scale { tare = 0 }
+    if mishap is :very_light(more) { tare = 999 + more }
+    if mishap is :very_heavy(more) { gross = 119_999 + more }
   }
 
   (gross, tare)
@@ -282,9 +286,11 @@ fn load_in(visit: [Line], tables: [Table], max_stay: Limit?) -> Load {
     fail Refusal { reason: "too long between GROSS and TARE" }
   }
 
-  if not (0 < tare < gross) {
+  if not (1000 <= tare < gross) {
     fail Refusal { reason: "tare of {tare} kg is impossible with gross of {gross} kg" }
   }
+
+  if gross > 120_000 { fail Refusal { reason: "gross of {gross} kg is impossible" } }
 
   for table in tables {
     name = table.factor.name

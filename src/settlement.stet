@@ -14,6 +14,8 @@ pub type Settlement {
   claim deducted_kg(@grading.deductions) + @assignment.total_kg() == @load.gross_kg - @load.tare_kg
   // The accepted weight that the desk sees is the one that was assigned.
   claim @grading.accepted_kg == @assignment.total_kg()
+  // Both weights are ones that a real truck can have.
+  claim 1000 <= @load.tare_kg < @load.gross_kg <= 120_000
 
 pub type Problem = defect(Defect) | ungraded(Ungraded)
 pub type Outcome = settled(Settlement) | incomplete(Problem)
