@@ -9,7 +9,6 @@ SPEC.md is a brief, so each of these has an answer that the owner should confirm
 - **Which test counts if a load has two?** Neither. The second may come from another trip whose weighings were lost, so the visit is listed as incomplete.
 - **Which weighing counts if a truck is weighed again?** The last `GROSS` and the first `TARE`, even if the other has the same time. The load is settled, and the other weighing is listed as an incomplete visit. The alternative is to hold the load back, but a lone weighing may also be all that's left of another trip.
 - **Can a sample have the same time as a weighing?** If so, the log's order decides. A `TEST` that's printed before its `GROSS` or after its `TARE` misses its visit, which is listed as incomplete. That matters if the clock gives whole minutes. Joining them would be safe only if a truck's `TARE` and its next `GROSS` can never have the same time.
-- **What's the least that an empty truck can weigh?** Only a tare of zero is refused, so a reading of 20 kg from an empty scale buys the truck as soybeans.
 - **Should a seller with no contract, or a reading with no table, be flagged?** Neither is. A misspelled seller's load is all surplus, and a factor that's left out of the tables is never deducted. A desk's file that was cut short can pass in the same way, or with 120 kg open in place of 120000.
 - **Can logs overlap, or be run twice?** The command remembers nothing, so a visit that's in two runs is settled in both. Preventing that needs a record of what has been settled.
 - **May a load fill a contract that was signed after it arrived?** Yes. Every contract in the desk's file counts as open.
@@ -22,7 +21,7 @@ SPEC.md is a brief, so each of these has an answer that the owner should confirm
 4. Deductions are taken in the order that the desk declared, at the rates in its tables.
 5. A load fills its own seller's oldest contract first, and no contract gets more than it has open.
 6. No visit goes missing: each is either settled or listed as incomplete.
-7. No load is settled if its stay was too long, whichever options are left out.
+7. No load is settled if its stay was too long or its weights are impossible, whichever options are left out.
 
 ## Other rules
 - Lines of one truck that have the same time are taken in the log's order, and so are visits that begin at the same time.

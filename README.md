@@ -54,7 +54,7 @@ Loads are assigned in the order that the trucks arrived. What the seller's contr
 | incomplete.csv | each visit that wasn't settled, with its lines in the log and the reason |
 | open-contracts.csv | each contract that's still open, to pass as `--contracts` with the next log |
 
-A visit is incomplete if it lacks a step, has more than one test, has a tare that's zero or not below its gross, took longer than 4 hours or the `--max-stay` that's given, or has a reading that's missing or beyond its table.
+A visit is incomplete if it lacks a step, has more than one test, took longer than 4 hours or the `--max-stay` that's given, has a tare that's below 1,000 kg or not below its gross, has a gross above 120,000 kg, or has a reading that's missing or beyond its table.
 
 The command remembers nothing between runs. After correcting a log, run it with the same contracts file as before, and use the new results in place of the old. Running it with its own open-contracts.csv would allocate its loads a second time.
 
@@ -69,7 +69,7 @@ For every run that gets as far as its results:
 - Each weighing and test is in exactly one visit, with its figures unchanged.
 - A visit is an unbroken run of one truck's lines in order of time. It's cut before each `GROSS`, after each `TARE` and nowhere else, so no other weighing of that truck is timed inside it.
 - Visits come in order of arrival. Equal times go by the log's order, here and within a visit.
-- Each visit is either settled or incomplete, and it's incomplete in just the cases above. So a load with no test result is never settled, and nor is one whose stay was over the limit.
+- Each visit is either settled or incomplete, and it's incomplete in just the cases above. So a load with no test result is never settled, and nor is one whose stay was over the limit or whose weights are impossible.
 
 **Deductions**
 - The tables are just the desk's rows, in their order, and no factor has two tables.

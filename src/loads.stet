@@ -2,6 +2,9 @@
 import ./values { Code, Kg, Readings }
 import ./visits { Visit }
 
+const min_tare_kg = 1000
+const max_gross_kg = 120_000
+
 pub data Load { seller: Code, gross_kg: Kg, tare_kg: Kg, readings: Readings }
   where tare_kg < gross_kg
 
@@ -18,7 +21,8 @@ pub type Defect =
   | missing(List<Gap>)
   | several_tests
   | overstayed
-  | impossible_weights(gross_kg: Kg, tare_kg: Kg)
+  | impossible_tare(gross_kg: Kg, tare_kg: Kg)
+  | impossible_gross(gross_kg: Kg)
 
 // The visit is a full weighing, a test and an empty weighing, and the load has just their figures.
 pub spec fn Load.is_from(self, visit: Visit) -> Bool {
@@ -48,8 +52,9 @@ pub fn load_of(visit: Visit, max_stay: Duration) -> Load {
   // If the log lost the end of one trip and the start of the next, only the times can show it.
   if third.time - first.time > max_stay { fail Defect.overstayed }
 
-  // A tare of nothing means that the truck was off the scale, and would buy the truck as soybeans.
-  if tare_kg == 0 or tare_kg >= gross_kg { fail Defect.impossible_weights(gross_kg, tare_kg) }
+  // So light a tare means that the truck was off the scale, and would buy the truck as soybeans.
+  if tare_kg < min_tare_kg or tare_kg >= gross_kg { fail Defect.impossible_tare(gross_kg, tare_kg) }
+  if gross_kg > max_gross_kg { fail Defect.impossible_gross(gross_kg) }
   Load { seller, gross_kg, tare_kg, readings }
 }
 

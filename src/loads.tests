@@ -34,11 +34,11 @@ test "a limit on the stay catches a morning's gross that meets an afternoon's ta
   expect load_in([full, sampled, empty], max_stay: 40m).net_kg() == 30_000
 }
 
-test "an empty truck weighs something, and less than a full one" {
+test "an empty truck weighs at least 1,000 kg, and less than a full one" {
   expect load_in([
     full,
     sampled,
-    tare("08:40", "A", each(0, 42_000, 42_001)),
-  ]) fails :impossible_weights(42_000, _)
+    tare("08:40", "A", each(0, 999, 42_000, 42_001)),
+  ]) fails :impossible_tare(42_000, _)
   expect load_in([full, sampled, tare("08:40", "A", 41_999)]).net_kg() == 1
 }

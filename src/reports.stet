@@ -95,8 +95,9 @@ fn describe(problem: Problem) -> Text {
     :defect(:missing(gaps)) => gaps.map(gap => "no {gap.prefix}").join(" and ")
     :defect(:several_tests) => "more than one TEST"
     :defect(:overstayed) => "too long between GROSS and TARE"
-    :defect(:impossible_weights(gross_kg, tare_kg)) =>
+    :defect(:impossible_tare(gross_kg, tare_kg)) =>
       "tare of {tare_kg} kg is impossible with gross of {gross_kg} kg"
+    :defect(:impossible_gross(gross_kg)) => "gross of {gross_kg} kg is impossible"
     :ungraded(:no_reading(factor)) => "no {factor.lower()} reading"
     :ungraded(:off_table(factor, reading)) => "{factor.lower()} of {reading}% is beyond its table"
   }

@@ -12,10 +12,12 @@ check_season() {
     print "contract,seller,signed,open_kg" > "contracts.csv"
     for (n = 0; n < loads; n++) {
       who = sprintf("2027-01-08T06:00:00.%06dZ T%d", n % times, n % trucks)
-      printf "GROSS %s S%d %dkg\n", who, n % sellers, 14001 + n
+      # A prime keeps the weights possible, and different for one truck at one time.
+      tare = 14000 + n % 100003
+      printf "GROSS %s S%d %dkg\n", who, n % sellers, tare + 1
       protein = int(n / trucks) % 10000 / 100  # So that no test is a reprint.
       printf "TEST %s moisture=0%% impurities=0%% damage=0%% protein=%.2f%%\n", who, protein
-      printf "TARE %s %dkg\n", who, 14000 + n
+      printf "TARE %s %dkg\n", who, tare
       printf "C%d,S%d,2026-01-01,%d\n", n, n % sellers, open_kg > "contracts.csv"
     }
   }' > scale.log
