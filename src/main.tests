@@ -149,6 +149,58 @@ test "an impossible gross ranks after the tare's reason, and before a reading's"
   })
 }
 
+test "a seller with no contract gets one warning, for the loads that were settled" with scenarios {
+  log = [
+    trip("A", seller: "BOA-VSTA"),
+    trip("B", seller: "boa-vsta"),
+    trip("C", tare_kg: 0, seller: "BOA-VSTA"),
+  ]
+  with_tool(() => {
+    write_file("scale.log", log.join(""))
+    expect run_command(command) == CommandResult {
+      stdout: "3 visits: 2 settled, 1 incomplete\n",
+      stderr: "settle: warning: BOA-VSTA has no contract, so 53776 kg is surplus\n",
+    }
+  })
+}
+
+test "a reading with no table gets a warning" with scenarios {
+  with_tool(() => {
+    write_file("scale.log", trip("A", readings: "moisture=15.2% impurities=1.5% damage=14%"))
+    write_file("tables.csv", example_tables.cut_text("damage").0)
+    expect run_command(command) == CommandResult {
+      stdout: "1 visit: 1 settled, 0 incomplete\n",
+      stderr: "settle: warning: damage has no table, so nothing was deducted for it\n",
+    }
+  })
+}
+
+// An underscore comes after the capitals and before the small letters.
+test "sellers are warned of and then factors, each sorted as they're printed" with scenarios {
+  log = [
+    trip("A", seller: "Z_A", readings: "{usual_readings} oily=1%"),
+    trip("B", seller: "ZA", readings: "{usual_readings} OIL_2=1% oily=2%"),
+  ]
+  with_tool(() => {
+    write_file("scale.log", log.join(""))
+    expect run_command(command).stderr.lines() == [
+      "settle: warning: ZA has no contract, so 26888 kg is surplus",
+      "settle: warning: Z_A has no contract, so 26888 kg is surplus",
+      "settle: warning: oil_2 has no table, so nothing was deducted for it",
+      "settle: warning: oily has no table, so nothing was deducted for it",
+    ]
+  })
+}
+
+test "a contract with nothing open, or an incomplete visit, gets no warning" with scenarios {
+  log = trip("A", seller: "FULL") + trip("B", seller: "NOBODY", readings: "protein=36%")
+  with_tool(() => {
+    write_file("scale.log", log)
+    write_file("contracts.csv", "{example_contracts}PC-1,FULL,2026-01-01,0\n")
+    expect run_command(command) == CommandResult { stdout: "2 visits: 1 settled, 1 incomplete\n" }
+  })
+}
+
 test "a weighing that's printed again in other words is still in just one visit" with scenarios {
   reprint = each(
     "GROSS  2027-01-08T06:10:00-03:00  ABC1D23  BOA-VISTA  42000kg",
@@ -213,7 +265,7 @@ test "an option that's given twice is refused, so that neither value is ignored"
 test "earlier results are never replaced" with scenarios {
   with_tool(() => {
     expect run_command(command).exit_code == 0
-    write_file("scale.log", "")
+    write_file("scale.log", each("", trip("A", seller: "NOBODY")))  // Unsaved, it gets no warning.
     expect run_command(command) == CommandResult {
       exit_code: 3,
       stderr: "settle: day already exists, and --out must be a new folder\n",
