@@ -303,7 +303,9 @@ test "the results match a model of what really happened" (
     write_file("scale.log", log.map(line => line.text).join("\n"))
     write_file("tables.csv", model.tables_of(tables))
     write_file("contracts.csv", model.contracts_of(deals))
-    expect run_command(command + limit).exit_code == 0
+    ran = run_command(command + limit)
+    expect ran.exit_code == 0
+    expect ran.stderr.lines().map(line => Text(line)) == expected.warnings
 
     expect rows_of("settlements.csv") == expected.settlements
     expect rows_of("allocations.csv") == expected.allocations

@@ -4,6 +4,7 @@
 type Small = Int where 0 <= it <= 2
 type Minutes = Int where 0 <= it <= 5
 type Weight = Int where 1 <= it <= 400
+type Room = Int where 0 <= it <= 400
 
 // Percentages are in hundredths. A reading is one of a few levels around its factor's usual value,
 // so that it's often on the edge of a band.
@@ -71,7 +72,7 @@ pub data Trip {
   mishaps: Mishaps,
 }
 
-pub data Deal { seller: Small, day: Small, kg: Weight }
+pub data Deal { seller: Small, day: Small, kg: Room }
 
 // Each level above the lowest either begins a band with a new rate, or is in the band below.
 pub data Table { factor: Factor, lowest_rate: Rate, changes: [Rate?; 4] }
@@ -304,18 +305,20 @@ fn load_in(visit: [Line], tables: [Table], max_stay: Limit?) -> Load {
   Load { seller, gross, tare, levels }
 }
 
-// The expected rows of the four results.
+// The expected rows of the four results, and the lines on standard error.
 pub data Books {
   settlements: List<Text> = [],
   allocations: List<Text> = [],
   incomplete: List<Text> = [],
   open: List<Text> = [],
+  warnings: List<Text> = [],
 }
 
 pub fn books_of(trips: [Trip], drawn_tables: [Table], deals: [Deal], max_stay: Limit?) -> Books {
   log = log_of(trips)
   tables = declared(drawn_tables)
   var books = Books {}, room: List<Int> = deals.map(deal => Int(deal.kg))
+  var settled = List<(Load, Int)>()
   for number, places in visits_in(log, trips.size) {
     first = log[places[0]]
     seller: Text = if first.event is :gross(code, _) { "S{code}" } else { "" }
@@ -337,6 +340,7 @@ pub fn books_of(trips: [Trip], drawn_tables: [Table], deals: [Deal], max_stay: L
       accepted -= kg
     }
 
+    settled.push((load, accepted))
     shares = deliver(load.seller, accepted, deals, edit room)
     allocated = shares.values().sum()
     books.settlements.push(
@@ -356,7 +360,31 @@ pub fn books_of(trips: [Trip], drawn_tables: [Table], deals: [Deal], max_stay: L
     }
   }
 
+  books.warnings = warnings_of(settled, tables, deals).map(text => "settle: warning: {text}")
   books
+}
+
+// Each settled load comes with its accepted weight.
+fn warnings_of(settled: [(Load, Int)], tables: [Table], deals: [Deal]) -> List<Text> {
+  var warnings = List<Text>()
+  for seller in 0..=2 {
+    weights = settled.filter(((load, _)) => load.seller == seller).map(((_, kg)) => kg)
+    if weights.size > 0 and not deals.any(deal => deal.seller == seller) {
+      warnings.push("S{seller} has no contract, so {weights.sum()} kg is surplus")
+    }
+  }
+
+  for name in ["damage", "impurities", "moisture", "protein"] {
+    was_read = settled.any(((load, _)) => {
+      name == "protein" or load.levels.any((factor, _) => factor.name == name)
+    })
+
+    if was_read and not tables.any(table => table.factor.name == name) {
+      warnings.push("{name} has no table, so nothing was deducted for it")
+    }
+  }
+
+  warnings
 }
 
 // Gives each kilogram in turn to the seller's oldest deal that has room for it.
