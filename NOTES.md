@@ -9,7 +9,6 @@ SPEC.md is a brief, so each of these has an answer that the owner should confirm
 - **Which test counts if a load has two?** Neither. The second may come from another trip whose weighings were lost, so the visit is listed as incomplete.
 - **Which weighing counts if a truck is weighed again?** The last `GROSS` and the first `TARE`, even if the other has the same time. The load is settled, and the other weighing is listed as an incomplete visit. The alternative is to hold the load back, but a lone weighing may also be all that's left of another trip.
 - **Can a sample have the same time as a weighing?** If so, the log's order decides. A `TEST` that's printed before its `GROSS` or after its `TARE` misses its visit, which is listed as incomplete. That matters if the clock gives whole minutes. Joining them would be safe only if a truck's `TARE` and its next `GROSS` can never have the same time.
-- **Should a seller with no contract, or a reading with no table, be flagged?** Neither is. A misspelled seller's load is all surplus, and a factor that's left out of the tables is never deducted. A desk's file that was cut short can pass in the same way, or with 120 kg open in place of 120000.
 - **Can logs overlap, or be run twice?** The command remembers nothing, so a visit that's in two runs is settled in both. Preventing that needs a record of what has been settled.
 - **May a load fill a contract that was signed after it arrived?** Yes. Every contract in the desk's file counts as open.
 - **Do settlements carry prices?** No. The brief speaks only of weight.
@@ -22,6 +21,7 @@ SPEC.md is a brief, so each of these has an answer that the owner should confirm
 5. A load fills its own seller's oldest contract first, and no contract gets more than it has open.
 6. No visit goes missing: each is either settled or listed as incomplete.
 7. No load is settled if its stay was too long or its weights are impossible, whichever options are left out.
+8. A settled load's unknown seller, or reading with no table, always gets a warning.
 
 ## Other rules
 - Lines of one truck that have the same time are taken in the log's order, and so are visits that begin at the same time.
@@ -29,5 +29,6 @@ SPEC.md is a brief, so each of these has an answer that the owner should confirm
 - An incomplete visit is given only the first reason that applies, in README.md's order. Readings are looked at in the order of their tables.
 - open-contracts.csv is ordered by seller, and then as the contracts would be filled.
 - A log's lines end in LF or CR LF. If a bare CR joins a comment to a line that isn't one, the log is refused.
-- A reading that has no table, such as protein, is ignored.
+- Nothing is deducted for a reading that has no table, such as protein, and it isn't in the results.
+- Warnings are sorted by the ASCII order of their names as printed: sellers in upper case, and factors in lower case.
 - If the results are saved but the summary can't be printed, the command says so on standard error and exits with 0.

@@ -56,6 +56,13 @@ Loads are assigned in the order that the trucks arrived. What the seller's contr
 
 A visit is incomplete if it lacks a step, has more than one test, took longer than 4 hours or the `--max-stay` that's given, has a tare that's below 1,000 kg or not below its gross, has a gross above 120,000 kg, or has a reading that's missing or beyond its table.
 
+Once the results are saved, two likely slips get a warning on standard error:
+
+    settle: warning: BOA-VSTA has no contract, so 26888 kg is surplus
+    settle: warning: damage has no table, so nothing was deducted for it
+
+Only settled loads count. There's a line for each seller who has no row in the contracts file, with their total surplus, and then one for each factor that was read and has no table. Each group is sorted by name. A row with nothing open still counts as a row, but open-contracts.csv leaves those out, so the next run warns of a seller whose contracts have all been filled. Warnings change neither the summary nor the exit code, even if they can't be printed.
+
 The command remembers nothing between runs. After correcting a log, run it with the same contracts file as before, and use the new results in place of the old. Running it with its own open-contracts.csv would allocate its loads a second time.
 
 The exit code is 0 if the results were written, even with incomplete visits. It's 1 for an input that's unreadable or invalid, 2 for a wrong command line, and 3 if the results couldn't be saved.
@@ -82,10 +89,13 @@ For every run that gets as far as its results:
 - A contract's open weight falls by just what it was allocated, and never goes below zero.
 - The contracts that are carried forward are just those that have weight left, and each seller's keep their order.
 
+**Warnings**
+- The sellers that are found for a warning are just those with a settled load and no contract, each with the total of their surplus. The factors are just those that were read for a settled load and have no table. Sorting and printing them is only tested.
+
 ### Where the proofs stop
 
 - They begin after a line of the log has been turned into values, or a CSV file into rows, and end before the results are formatted. That no row of the desk's files is missed in reading is only tested.
-- They cover each stage by itself: reading, assembling, settling and listing the open contracts. That `run`, in src/main.stet, hands each stage the right values is only tested.
+- They cover each stage by itself: reading, assembling, settling, listing the open contracts and finding what to warn of. That `run`, in src/main.stet, hands each stage the right values is only tested.
 - They're about the lines that are in the log. If it has lost the end of one trip and the start of the next, only the limit on the stay can tell, and only if what's left is longer than that.
 - They don't say that a valid file is accepted, or that the command never crashes.
 
@@ -99,6 +109,6 @@ For every run that gets as far as its results:
 - That the limit on the stay is 4 hours, or what `--max-stay` says.
 - What each line and row is read as, that valid files are accepted, and the messages for invalid ones.
 - Writing the right figures in the four results, and which reason an incomplete visit is given.
-- The whole command, whose four results are compared row by row with a simple model's on generated days. Those have drawn tables, readings in hundredths, equal times, mixed UTC offsets, and waits of minutes or hours, with and without `--max-stay`. Their trips have lost, late and reprinted lines, second tests, impossible weights, and readings that are missing or beyond their tables.
+- The whole command, whose four results and warnings are compared row by row with a simple model's on generated days. Those have drawn tables, readings in hundredths, equal times, mixed UTC offsets, and waits of minutes or hours, with and without `--max-stay`. Their trips have lost, late and reprinted lines, second tests, impossible weights, and readings that are missing or beyond their tables.
 - That the results are whole or absent after a crash, a power cut or a failing disk, or when two runs share a folder.
-- Size. A season of 300,000 visits takes about 3 seconds and 500 MB of memory. It takes only seconds, too, if they're all one truck's or one seller's.
+- Size. A season of 300,000 visits takes about 3 seconds and 500 MB of memory. It takes only seconds, too, if they're all one truck's or one seller's, or each gets its own warnings.

@@ -74,7 +74,9 @@ pub type Book {
   full_counts: Map<Code, Int> = Map(),
 }
   claim every seller, contracts in @by_seller {
-    is_oldest_first(contracts) and every contract in contracts { contract.seller == seller }
+    contracts.size > 0
+      and is_oldest_first(contracts)
+      and every contract in contracts { contract.seller == seller }
   }
   // An allocation names a contract by its id, so that has to mean just one.
   claim every _, contracts in @by_seller { contracts.all_distinct(contract => contract.id) }
@@ -106,6 +108,13 @@ pub fn Book.new(contracts: [Contract]) -> Book {
   var by_seller = contracts.group_by(contract => contract.seller)
   for _, edit own in by_seller { own.sort_by(contract => contract.signed) }
   Book { by_seller }
+}
+
+// A contract counts even if it has nothing open.
+pub fn Book.has_seller(self, seller: Code) -> Bool {
+  claim result == (@contracts_of(seller).size > 0)
+
+  @by_seller.has(seller)
 }
 
 pub fn Book.assign(edit self, seller: Code, kg: Kg) -> Assignment {

@@ -55,6 +55,10 @@ fn run(options: Options) {
   io.write_stdout("{reports.summary(tickets)}\n") catch _ {
     io.print_error("settle: the results were saved, but their summary couldn't be printed")
   }
+
+  for warning in reports.warnings(tickets, tables, book) {
+    io.print_error("settle: warning: {warning}")
+  }
 }
 
 fn read_sheet<T: Owned>(file: cli.File, parse: fn(Str) -> T fails BadSheet) -> T {

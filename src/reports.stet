@@ -3,6 +3,7 @@ import csv
 import ./contracts { Book, Contract }
 import ./deductions { Table }
 import ./settlement { Problem, Settlement, Ticket }
+import ./slips
 import ./visits { Visit }
 
 pub data Report { file_name: Text, contents: Text }
@@ -20,6 +21,13 @@ pub fn summary(tickets: [Ticket]) -> Text {
   settled = tickets.count(ticket => ticket.outcome is :settled(_))
   total = tickets.size.with_noun("visit", "visits")
   "{total}: {settled.with_commas()} settled, {(tickets.size - settled).with_commas()} incomplete"
+}
+
+pub fn warnings(tickets: [Ticket], tables: [Table], book: Book) -> List<Text> {
+  sellers = slips.unknown_sellers(tickets, book).entry_list().sorted_by(entry => Str(entry.key))
+  factors = slips.unknown_factors(tickets, tables).map(factor => factor.lower()).sorted()
+  sellers.map(entry => "{entry.key} has no contract, so {entry.value} kg is surplus")
+    + factors.map(factor => "{factor} has no table, so nothing was deducted for it")
 }
 
 // No cell needs protection from a spreadsheet, since each begins with a letter or a digit.

@@ -5,6 +5,15 @@ set -eu
 
 loads=300000
 
+# Expects every load to be settled in time. The arguments name the season.
+settle_season() {
+  timeout 45 "$PROGRAM" --log scale.log --deductions "$(dirname "$0")/../example/deductions.csv" \
+    --contracts contracts.csv --out season > summary 2> warnings \
+    || { echo "$*: exit code $?, where 124 means that it was too slow"; head warnings; exit 1; }
+
+  grep -q '300,000 settled, 0 incomplete' summary || { echo "$*: $(cat summary)"; exit 1; }
+}
+
 # Shares loads of 1 kg among $1 trucks, $2 sellers and $3 times. For each load there's a contract,
 # with $4 kg open.
 check_season() {
@@ -22,11 +31,7 @@ check_season() {
     }
   }' > scale.log
 
-  timeout 45 "$PROGRAM" --log scale.log --deductions "$(dirname "$0")/../example/deductions.csv" \
-    --contracts contracts.csv --out season > summary \
-    || { echo "$*: exit code $?, where 124 means that it was too slow"; exit 1; }
-
-  grep -q '300,000 settled, 0 incomplete' summary || { echo "$*: $(cat summary)"; exit 1; }
+  settle_season "$*"
 
   # Each load fills the contract that has its own number, if that has room.
   filled=$(awk -F, '$6 == "C" ($1 - 1) { kg += $7 } END { print kg + 0 }' season/allocations.csv)
@@ -38,3 +43,19 @@ check_season 1 $loads $loads 1  # One truck carries for everyone.
 check_season 100 20 1 1         # The terminal's clock has stopped.
 check_season $loads 1 1 0       # One seller's contracts are all full from the start.
 check_season $loads 1 1 1       # One seller's contracts fill up one by one.
+
+# Every load has a seller and a factor of its own, and the desk's files know of none of them.
+awk -v loads=$loads 'BEGIN {
+  for (n = 0; n < loads; n++) {
+    who = "2027-01-08T06:00:00Z T" n
+    printf "GROSS %s UNKNOWN%d 42000kg\n", who, n
+    printf "TEST %s moisture=0%% impurities=0%% damage=0%% f%d=1%%\n", who, n
+    printf "TARE %s 14000kg\n", who
+  }
+}' > scale.log
+
+settle_season 'unknown names'
+for warning in 'has no contract, so 28000 kg is surplus' 'has no table'; do
+  count=$(grep -c "$warning" warnings || true)
+  [ "$count" = $loads ] || { echo "$count warnings said '$warning'"; exit 1; }
+done

@@ -32,6 +32,7 @@ expect_text friday/incomplete.csv 'QRS4E56,SANTA-FE,2 5,no TEST'
 # One run's open contracts are the next one's input. The seller has none left, so all is surplus.
 expect_exit 0 settle friday/open-contracts.csv saturday/
 expect_text saturday/settlements.csv ',26888,0,26888'
+expect_text err 'settle: warning: BOA-VISTA has no contract, so 55445 kg is surplus'
 
 expect_exit 3 settle contracts.csv friday
 expect_text err 'friday already exists'
@@ -44,6 +45,25 @@ without_stdout() {
 expect_exit 0 without_stdout settle contracts.csv unannounced
 expect_text err "the results were saved, but their summary couldn't be printed"
 cmp friday/settlements.csv unannounced/settlements.csv
+
+# A lost summary doesn't cost the warnings.
+expect_exit 0 without_stdout settle friday/open-contracts.csv warned
+expect_text err 'BOA-VISTA has no contract'
+
+# Warnings that can't be printed change nothing else.
+stderr_closed() { "$@" 2>&-; }
+stderr_full() { "$@" 2> /dev/full; }
+stderr_unread() (
+  mkfifo pipe
+  exec 3<> pipe 4> pipe 3<&-  # This leaves a pipe that has no reader.
+  "$@" 2>&4
+)
+
+for fault in stderr_closed stderr_full stderr_unread; do
+  expect_exit 0 $fault settle friday/open-contracts.csv $fault
+  expect_text out '3 visits: 2 settled, 1 incomplete'
+  diff -r saturday $fault
+done
 
 expect_exit 1 settle missing.csv sunday
 expect_text err 'missing.csv: no such file or folder'
