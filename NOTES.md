@@ -22,6 +22,7 @@ SPEC.md is a brief, so each of these has an answer that the owner should confirm
 6. No visit goes missing: each is either settled or listed as incomplete.
 7. No load is settled if its stay was too long or its weights are impossible, whichever options are left out.
 8. A settled load's unknown seller, or reading with no table, always gets a warning.
+9. Every row that the desk filled in is either used or stops the run.
 
 ## Other rules
 - Lines of one truck that have the same time are taken in the log's order, and so are visits that begin at the same time.

@@ -43,6 +43,8 @@ A factor's rows go together, lowest first, and a reading gets the rate of the fi
 
 Loads are assigned in the order that the trucks arrived. What the seller's contracts have no room for is surplus.
 
+In both of the desk's files, a row whose cells are all empty is skipped, and one that's only partly filled in stops the run.
+
 ## What it writes
 
 `--out` names a new folder, which appears whole or not at all. The inputs are never changed. A run that's killed can leave a hidden `.partial-tree-of-` folder beside it, which the next run with that `--out` removes.
@@ -78,6 +80,9 @@ For every run that gets as far as its results:
 - Visits come in order of arrival. Equal times go by the log's order, here and within a visit.
 - Each visit is either settled or incomplete, and it's incomplete in just the cases above. So a load with no test result is never settled, and nor is one whose stay was over the limit or whose weights are impossible.
 
+**The desk's files**
+- As many rows are read as the desk filled in, even partly, so none is skipped. That each is read as what it says is only tested.
+
 **Deductions**
 - The tables are just the desk's rows, in their order, and no factor has two tables.
 - A settlement has its own visit's weights and readings, and its deductions follow the tables, in their order.
@@ -94,7 +99,7 @@ For every run that gets as far as its results:
 
 ### Where the proofs stop
 
-- They begin after a line of the log has been turned into values, or a CSV file into rows, and end before the results are formatted. That no row of the desk's files is missed in reading is only tested.
+- They mostly begin after a line of the log or a row of a CSV file has been turned into values, and they end before the results are formatted.
 - They cover each stage by itself: reading, assembling, settling, listing the open contracts and finding what to warn of. That `run`, in src/main.stet, hands each stage the right values is only tested.
 - They're about the lines that are in the log. If it has lost the end of one trip and the start of the next, only the limit on the stay can tell, and only if what's left is longer than that.
 - They don't say that a valid file is accepted, or that the command never crashes.

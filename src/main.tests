@@ -243,6 +243,22 @@ test "a mistake in one of the desk's files names that file" with scenarios {
   })
 }
 
+test "an empty row doesn't hide the table below it" with scenarios {
+  with_tool(() => {
+    write_file("scale.log", trip("A", readings: "moisture=15.2% impurities=1.5% damage=16%"))
+    write_file("tables.csv", example_tables.replace("damage,8", ",,\ndamage,8"))
+    expect run_command(command) == CommandResult { stdout: "1 visit: 0 settled, 1 incomplete\n" }
+    expect reasons() == ["A: damage of 16.00% is beyond its table"]
+  })
+}
+
+test "a contract with no date stops the run" with scenarios {
+  with_tool(() => {
+    write_file("contracts.csv", example_contracts.replace("2026-09-02", ""))
+    expect_refusal("settle: contracts.csv: signed: must be a date, such as 2026-01-02, on line 3\n")
+  })
+}
+
 test "every file has to be named" with scenarios {
   with_tool(() => { expect run_command("--log scale.log").exit_code == 2 })
 }
