@@ -18,7 +18,7 @@ That prints `3 visits: 2 settled, 1 incomplete`. Each option can be given only o
     TEST  2027-01-08T06:20:00-03:00 ABC1D23 moisture=15.2% impurities=1.5% damage=3%
     TARE  2027-01-08T06:55:00-03:00 ABC1D23 14000kg
 
-Each line has a prefix, a time with its UTC offset, and a truck. `GROSS` also names the seller. Weights are whole kilograms, and percentages have up to two decimal places. Trucks, sellers, factors and contracts are named by ASCII letters, digits and `-_./`, in either case, beginning with a letter or a digit.
+Each line has a prefix, a time with its UTC offset, and a truck. `GROSS` also names the seller. Weights are whole kilograms, and percentages have up to two decimal places. Each must end in its `kg` or `%`, so that one that was cut short is refused. Trucks, sellers, factors and contracts are named by ASCII letters, digits and `-_./`, in either case, beginning with a letter or a digit.
 
 A truck's lines are taken in order of time: `GROSS` always begins a visit, and `TARE` always ends one. A `TEST` can be anywhere in the log, but its time must be when the sample was taken, between the two weighings. If it has the same time as one of them, it has to be printed after that `GROSS` or before that `TARE`.
 
@@ -75,6 +75,7 @@ For every run that gets as far as its results:
 
 **Visits**
 - Every line of the log is read, apart from blanks and comments. A weighing or test that's printed several times counts once, under its first line.
+- A weight or a reading is accepted only if it ends in its unit. Splitting a line into words is only tested.
 - Each weighing and test is in exactly one visit, with its figures unchanged.
 - A visit is an unbroken run of one truck's lines in order of time. It's cut before each `GROSS`, after each `TARE` and nowhere else, so no other weighing of that truck is timed inside it.
 - Visits come in order of arrival. Equal times go by the log's order, here and within a visit.

@@ -234,6 +234,30 @@ test "nothing is settled from a log with unreadable lines" with scenarios {
   })
 }
 
+test "a reading that was cut short isn't settled as a smaller one" with scenarios {
+  with_tool(() => {
+    write_file("scale.log", trip("A", readings: "moisture=15.2% impurities=1.5% damage=1"))
+    expect_refusal(
+      "settle: scale.log: expected readings such as moisture=14.25%, from 0% to 100%, on line 2\n"
+    )
+  })
+}
+
+// A cut between two readings leaves a line that can be read, but the load then lacks a reading.
+test "no load is settled if any of its lines was cut short" with scenarios {
+  lines = trip("A").lines().map(line => Text(line))
+  at = each(0..3)
+  with_tool(
+    () => for size in 0..lines[at].size {
+      var damaged = copy lines
+      damaged[at].truncate(size)
+      write_file("scale.log", damaged.join("\n"))
+      ran = run_command("{command}{size}")
+      expect ran.exit_code == 1 or ran.stdout == "1 visit: 0 settled, 1 incomplete\n"
+    }
+  )
+}
+
 test "a mistake in one of the desk's files names that file" with scenarios {
   with_tool(() => {
     write_file("contracts.csv", example_contracts.replace("PC-150", "PC-101"))

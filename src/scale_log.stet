@@ -144,6 +144,15 @@ fn parse_entry(line: Int, content: [u8]) -> Entry {
 }
 
 fn parse_step(prefix: Str, results: [Str]) -> Step {
+  // A figure that has lost its unit may have lost digits too, so it's never read or passed over.
+  claim if succeeds {
+    match result {
+      :test(_) => every word in results { word.ends_with("%") }
+      :gross(_, _) => results is [_, weight] and weight.ends_with("kg")
+      :tare(_) => results is [weight] and weight.ends_with("kg")
+    }
+  }
+
   match prefix {
     "GROSS" => parse_gross(results) else fail Flaw.bad_gross
     "TEST" => :test(parse_readings(results))

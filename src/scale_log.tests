@@ -87,6 +87,18 @@ test "a weighing that was cut short is refused" {
   for size in 1..line.size { expect flaw_in(line.bytes[..size]) is not none }
 }
 
+test "a reading that was cut short is refused, wherever it is in its line" (percent: Percent) {
+  for reading in ["damage={percent}%", "damage={percent.units / 100}%"] {
+    expect flaw_in("TEST {noon} ABC1 {reading}") is none
+    for size in 1..reading.size {
+      cut = reading[..size]
+      for readings in ["{cut}", "moisture=14% {cut}", "{cut} moisture=14%"] {
+        expect flaw_in("TEST {noon} ABC1 {readings}") == :bad_reading
+      }
+    }
+  }
+}
+
 test "a damaged line is read or reported, and never dropped" (position: u16, new_byte: u8) {
   for line in visit_lines {
     var damaged = copy line.bytes
