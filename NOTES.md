@@ -1,17 +1,7 @@
 # Notes
 
 ## Open questions
-SPEC.md is a brief, so each of these has an answer that the owner should confirm.
-
-- **What do the terminal's files look like?** No sample was given, so the formats in README.md are this program's own.
-- **Which deductions are there?** The brief says both "moisture and damage" and "water and impurities". The desk's tables decide, and may name any factors.
-- **What is a deduction a percentage of?** The weight that the earlier deductions left, since the declared order wouldn't matter otherwise.
-- **Which test counts if a load has two?** Neither. The second may come from another trip whose weighings were lost, so the visit is listed as incomplete.
-- **Which weighing counts if a truck is weighed again?** The last `GROSS` and the first `TARE`, even if the other has the same time. The load is settled, and the other weighing is listed as an incomplete visit. The alternative is to hold the load back, but a lone weighing may also be all that's left of another trip.
-- **Can a sample have the same time as a weighing?** If so, the log's order decides. A `TEST` that's printed before its `GROSS` or after its `TARE` misses its visit, which is listed as incomplete. That matters if the clock gives whole minutes. Joining them would be safe only if a truck's `TARE` and its next `GROSS` can never have the same time.
-- **Can logs overlap, or be run twice?** The command remembers nothing, so a visit that's in two runs is settled in both. Preventing that needs a record of what has been settled.
-- **May a load fill a contract that was signed after it arrived?** Yes. Every contract in the desk's file counts as open.
-- **Do settlements carry prices?** No. The brief speaks only of weight.
+- **May a note in a desk's file run over several lines?** It may today, as CSV allows. So if a file is typed by hand with a lone `"` in the note column of two rows, the second row and any between them become part of the first one's note. Refusing line breaks in cells would stop that, but would also refuse some files that spreadsheets save.
 
 ## Rules that must always hold
 1. Each weighing belongs to at most one visit, even when a truck comes twice in a day.
@@ -25,7 +15,13 @@ SPEC.md is a brief, so each of these has an answer that the owner should confirm
 9. Every row that the desk filled in is either used or stops the run.
 
 ## Other rules
-- Lines of one truck that have the same time are taken in the log's order, and so are visits that begin at the same time.
+- Two tests leave a visit incomplete. Neither counts, since one may be from a trip whose weighings were lost.
+- A truck that's weighed again is settled on its last `GROSS` and first `TARE`, even if the other has the same time. The other weighing is listed as an incomplete visit.
+- The log's order decides equal times, for one truck's lines and for visits. So a `TEST` that's timed with a weighing, but printed before that `GROSS` or after that `TARE`, misses its visit.
+- A visit that's in two runs' logs is settled in both.
+- The desk's tables may name any factors.
+- Settlements carry weights, and no prices.
+- A load may fill a contract that was signed after it arrived.
 - Contracts that were signed on the same day are filled in the file's order.
 - An incomplete visit is given only the first reason that applies, in README.md's order. Readings are looked at in the order of their tables.
 - open-contracts.csv is ordered by seller, and then as the contracts would be filled.

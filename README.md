@@ -43,7 +43,11 @@ A factor's rows go together, lowest first, and a reading gets the rate of the fi
 
 Loads are assigned in the order that the trucks arrived. What the seller's contracts have no room for is surplus.
 
-In both of the desk's files, a row whose cells are all empty is skipped, and one that's only partly filled in stops the run.
+### Both of the desk's files
+
+A row whose cells are all empty is skipped, and one that's only partly filled in stops the run. Other columns, such as notes, are ignored. As in any CSV file, a cell that begins with `"` runs to the closing `"`, even across lines.
+
+A file that was cut short but still reads as valid can't be noticed. It may have lost its last rows, or have 120 kg open in place of 120000.
 
 ## What it writes
 
