@@ -6,14 +6,6 @@ pub data BadSheet { message: Text }
 
 pub data Row<T> { line: Int, value: T }
 
-pub fn rows<T: csv.Csv + Owned>(text: Str) -> List<Row<T>> {
-  decode_rows<T>(text) catch e { fail BadSheet { message: "{e}" } }
-}
-
-pub fn Row.error(self, message: Str) -> BadSheet {
-  BadSheet { message: "{message}, on line {@line}" }
-}
-
 spec fn is_filled_in(cells: [List<u8>]) -> Bool {
   any cell in cells {
     any char in utf8_chars(cell) { not is_blank_char(char) }
@@ -27,8 +19,18 @@ spec fn below_header(text: Str) -> [u8] {
   csv.after_records(csv.without_bom(text, true), ',', false, 1)
 }
 
-fn decode_rows<T: csv.Csv + Owned>(text: Str) -> List<Row<T>> {
+pub fn rows<T: csv.Csv + Owned>(text: Str) -> List<Row<T>> {
   // Every row that the desk filled in, even partly, is returned or stops the run.
+  claim if succeeds { result.size == filled_count(below_header(text)) }
+
+  decode_rows<T>(text) catch e { fail BadSheet { message: "{e}" } }
+}
+
+pub fn Row.error(self, message: Str) -> BadSheet {
+  BadSheet { message: "{message}, on line {@line}" }
+}
+
+fn decode_rows<T: csv.Csv + Owned>(text: Str) -> List<Row<T>> {
   claim if succeeds { result.size == filled_count(below_header(text)) }
 
   var reader = csv.named_reader(text, ','), decoded = List<Row<T>>()
