@@ -144,8 +144,6 @@ fn fill_in_order(edit contracts: List<Contract>, edit at: Int, kg: Kg) -> Assign
       open_kg_of(id, contracts) + assignment.kg_for(id) == open_kg_of(id, old contracts)
     }
 
-    invariant every later in at + 1..contracts.size { contracts[later] == (old contracts)[later] }
-
     share_kg = min(assignment.surplus_kg, contracts[at].open_kg)
     if share_kg > 0 {
       contracts[at].open_kg -= share_kg

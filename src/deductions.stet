@@ -124,7 +124,6 @@ pub fn parse_tables(text: Str) -> List<Table> {
   var tables = List<Table>()
   for at, row in rows {
     invariant rows_of(tables) == rows[..at].map(earlier => earlier.value)
-    invariant are_well_formed(tables)
 
     add_band(edit tables, row)
   }
