@@ -1,7 +1,7 @@
 # Notes
 
 ## Open questions
-- **May a note in a desk's file run over several lines?** It may today, as CSV allows. So if a file is typed by hand with a lone `"` in the note column of two rows, the second row and any between them become part of the first one's note. Refusing line breaks in cells would stop that, but would also refuse some files that spreadsheets save.
+None.
 
 ## Rules that must always hold
 1. Each weighing belongs to at most one visit, even when a truck comes twice in a day.
@@ -9,16 +9,25 @@
 3. A load with no test result is never settled.
 4. Deductions are taken in the order that the desk declared, at the rates in its tables.
 5. A load fills its own seller's oldest contract first, and no contract gets more than it has open.
-6. No visit goes missing: each is either settled or listed as incomplete.
+6. No visit that has a line in the run's log goes missing: each is settled, listed as incomplete or counted as already settled.
 7. No load is settled if its stay was too long or its weights are impossible, whichever options are left out.
-8. A settled load's unknown seller, or reading with no table, always gets a warning.
+8. A settled load's unknown seller, or reading with no table, always gets a warning. A seller with no row isn't unknown if the chain knows contracts of theirs, and all of those have nothing left.
 9. Every row that the desk filled in is either used or stops the run.
+10. Along a chain, no weighing or test is in two settlements, however its logs overlap or repeat.
+11. Along a chain, no contract gets more in all than it had open when it first appeared.
+12. A log in order of time, cut anywhere and run as a chain with the same tables and options, settles the same loads at the same accepted weights as one run.
+13. The folder that a run follows is never changed.
 
 ## Other rules
 - Two tests leave a visit incomplete. Neither counts, since one may be from a trip whose weighings were lost.
 - A truck that's weighed again is settled on its last `GROSS` and first `TARE`, even if the other has the same time. The other weighing is listed as an incomplete visit.
 - The log's order decides equal times, for one truck's lines and for visits. So a `TEST` that's timed with a weighing, but printed before that `GROSS` or after that `TARE`, misses its visit.
-- A visit that's in two runs' logs is settled in both.
+- A visit that's in two runs' logs is settled in both, unless one of them follows the other.
+- A log counts in `log1`, `log2` and so on even if it's empty or has only reprints.
+- A visit's time is spelled as in the line that first gave it, and not as in a reprint.
+- A row that says less than the chain left a contract lowers it for good, with no warning.
+- A contract whose latest row names another seller no longer counts as one of its old seller's.
+- A note in a desk's file may span lines.
 - The desk's tables may name any factors.
 - Settlements carry weights, and no prices.
 - A load may fill a contract that was signed after it arrived.
