@@ -3,13 +3,13 @@ import cli
 import file_trees
 import io
 import system
+import ./chain { Chain }
 import ./contracts
 import ./deductions
 import ./reports { Report }
 import ./scale_log { Entry }
 import ./settlement
 import ./sheet { BadSheet }
-import ./visits
 
 // Settles the truck visits in a scale log against the trading desk's open contracts.
 data Options {
@@ -47,7 +47,8 @@ fn main() -> u8 {
 fn run(options: Options) {
   tables = read_sheet(options.deductions, deductions.parse_tables)
   var book = read_sheet(options.contracts, contracts.parse_book)
-  arrivals = visits.assemble(read_log(options.log))
+  var chain = Chain.new()
+  arrivals = chain.take_up(read_log(options.log, chain))
   tickets = settlement.settle_all(arrivals, tables, edit book, options.max_stay)
   save(options.out, reports.all(tickets, tables, book))
 
@@ -66,11 +67,11 @@ fn read_sheet<T: Owned>(file: cli.File, parse: fn(Str) -> T fails BadSheet) -> T
   parse(text) catch e { fail Failure.bad_input(["{file}: {e.message}"]) }
 }
 
-fn read_log(file: cli.File) -> List<Entry> {
-  claim if succeeds { scale_log.is_in_log_order(result) }
+fn read_log(file: cli.File, chain: Chain) -> List<Entry> {
+  claim if succeeds { chain.can_add(result) }
 
   bytes = io.read(file.path()) catch e { fail Failure.bad_input(["{e.unquoted()}"]) }
-  scale_log.parse(bytes) catch e {
+  scale_log.parse(bytes, chain.log_count + 1) catch e {
     fail Failure.bad_input(e.lines.map(bad => "{file}: {bad.flaw.message}, on line {bad.line}"))
   }
 }

@@ -11,7 +11,17 @@ import ./values { Code, Hundredths, Kg, Percent, Reading, Readings }
 pub type Step = gross(seller: Code, kg: Kg) | test(readings: Readings) | tare(kg: Kg)
 
 // One line of the log. `timestamp` is `time` as the log wrote it, in the terminal's own zone.
-pub data Entry { line: Int, time: Moment, timestamp: Text, truck: Code, step: Step }
+pub data Entry { log: Int, line: Int, time: Moment, timestamp: Text, truck: Code, step: Step }
+
+// A log's number in its chain, and a line's number in that log. Both count from 1.
+pub type Place = (Int, Int)
+
+pub fn Entry.place(self) -> Place { (@log, @line) }
+
+// Lines that have the same one tell of the same weighing or test.
+pub type Event = (Code, Moment, Step)
+
+pub fn Entry.event(self) -> Event { (@truck, @time, @step) }
 
 pub table Flaw     | message: Str {
   not_utf8         | "the line isn't UTF-8"
@@ -29,19 +39,19 @@ pub table Flaw     | message: Str {
 pub data BadLine { line: Int, flaw: Flaw }
 pub data BadLog { lines: List<BadLine> }
 
-// No two of the entries come from the same line, and they're in the order that it was printed.
+// No two of the entries come from the same line, and they're in the order of the logs joined.
 pub spec fn is_in_log_order(entries: [Entry]) -> Bool {
   every later in 0..entries.size {
-    every earlier in 0..later { entries[earlier].line < entries[later].line }
+    every earlier in 0..later { entries[earlier].place() < entries[later].place() }
   }
 }
 
 // The two lines tell of the same weighing or test, however they're spelled.
-spec fn are_same_event(a: Entry, b: Entry) -> Bool {
+pub spec fn are_same_event(a: Entry, b: Entry) -> Bool {
   a.truck == b.truck and a.time == b.time and a.step == b.step
 }
 
-spec fn has_no_reprints(entries: [Entry]) -> Bool {
+pub spec fn has_no_reprints(entries: [Entry]) -> Bool {
   every later in 0..entries.size {
     every earlier in 0..later { not are_same_event(entries[earlier], entries[later]) }
   }
@@ -55,26 +65,32 @@ spec fn is_event(line: [u8]) -> Bool { line.trim().size > 0 and line.trim()[0] !
 // The entries are lines of the log, and each event in it is there under its first line.
 spec fn covers_events(entries: [Entry], printed: [Entry]) -> Bool {
   every entry in entries { printed.has(entry) } and every told in printed {
-    any entry in entries { are_same_event(entry, told) and entry.line <= told.line }
+    any entry in entries {
+      are_same_event(entry, told) and entry.place() <= told.place()
+    }
   }
 }
 
 // Returns the entries in the log's order. If any lines are unreadable, it fails with all of them.
 // Skipping one could join the halves of two visits.
-pub fn parse(log: [u8]) -> List<Entry> {
-  claim if succeeds { is_in_log_order(result) }
+pub fn parse(log: [u8], number: Int = 1) -> List<Entry> {
+  claim if succeeds {
+    is_in_log_order(result) and every entry in result { entry.log == number }
+  }
 
   // No weighing or test is counted twice, which would put it in two visits.
   claim if succeeds { has_no_reprints(result) }
 
   // No weighing or test is dropped, and none is made up.
-  claim if succeeds { covers_events(result, parse_lines(log)) }
+  claim if succeeds { covers_events(result, parse_lines(log, number)) }
 
-  without_reprints(parse_lines(log))
+  without_reprints(parse_lines(log, number))
 }
 
-fn parse_lines(log: [u8]) -> List<Entry> {
-  claim if succeeds { is_in_log_order(result) }
+fn parse_lines(log: [u8], number: Int) -> List<Entry> {
+  claim if succeeds {
+    is_in_log_order(result) and every entry in result { entry.log == number }
+  }
 
   // Only blanks and comments are skipped.
   claim if succeeds {
@@ -84,7 +100,8 @@ fn parse_lines(log: [u8]) -> List<Entry> {
 
   var entries = List<Entry>(), bad_lines = List<BadLine>(), line = 0
   for raw in (log.strip_prefix("\u{feff}") else log).split('\n') {
-    invariant is_in_log_order(entries) and every entry in entries { entry.line <= line }
+    invariant is_in_log_order(entries)
+    invariant every entry in entries { entry.log == number and entry.line <= line }
     invariant 0 <= line <= lines_of(log).size and _rest.remaining() == lines_of(log)[line..]
     invariant bad_lines.size > 0
       or entries.map(entry => entry.line - 1)
@@ -93,7 +110,9 @@ fn parse_lines(log: [u8]) -> List<Entry> {
     line += 1
     content = raw.trim()
     if content.is_empty() or is_comment(content) { continue }
-    entries.push(parse_entry(line, content)) catch flaw { bad_lines.push(BadLine { line, flaw }) }
+    entries.push(parse_entry(number, line, content)) catch flaw {
+      bad_lines.push(BadLine { line, flaw })
+    }
   }
 
   if not bad_lines.is_empty() { fail BadLog { lines: bad_lines } }
@@ -107,15 +126,15 @@ fn without_reprints(take printed: List<Entry>) -> List<Entry> {
   claim has_no_reprints(result)
   claim covers_events(result, old printed)
 
-  var entries = List<Entry>(), seen = Set<(Code, Moment, Step)>()
+  var entries = List<Entry>(), seen = Set<Event>()
   for at, entry in take printed {
     invariant has_no_reprints(entries) and covers_events(entries, (old printed)[..at])
-    invariant every kept in entries { seen.has((kept.truck, kept.time, kept.step)) }
+    invariant every kept in entries { seen.has(kept.event()) }
     invariant every event in seen {
-      any kept in entries { (kept.truck, kept.time, kept.step) == event }
+      any kept in entries { kept.event() == event }
     }
 
-    if seen.add((entry.truck, entry.time, entry.step)) { entries.push(entry) }
+    if seen.add(entry.event()) { entries.push(entry) }
   }
 
   entries
@@ -128,13 +147,14 @@ fn is_comment(content: [u8]) -> Bool {
     and content.split('\r').all(part => part.trim().is_empty() or part.trim().starts_with("#"))
 }
 
-fn parse_entry(line: Int, content: [u8]) -> Entry {
+fn parse_entry(log: Int, line: Int, content: [u8]) -> Entry {
   if content.starts_with("#") { fail Flaw.hidden_line }
   text = content.utf8() else fail Flaw.not_utf8
   words = text.words().list()
   [prefix, timestamp, truck, _, ..] = words else fail Flaw.too_short
   step = parse_step(prefix, words[3..])
   Entry {
+    log,
     line,
     time: time.parse(timestamp) else fail Flaw.bad_time,
     timestamp,

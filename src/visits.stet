@@ -29,7 +29,7 @@ spec fn uses_of(entry: Entry, visits: [Visit]) -> Int {
 
 // The order of events. The log's order only breaks a tie.
 spec fn is_before(a: Entry, b: Entry) -> Bool {
-  a.time < b.time or (a.time == b.time and a.line < b.line)
+  a.time < b.time or (a.time == b.time and a.place() < b.place())
 }
 
 // Of all the truck's lines in the log, `next` is the one that comes just after `previous`.
@@ -78,7 +78,7 @@ pub fn assemble(take entries: List<Entry>) -> List<Visit> {
 
   entries.sort_by(entry => (Str(entry.truck), entry.time))
   var visits = cut_into_visits(entries)
-  visits.sort_by(visit => (visit.first().time, visit.first().line))
+  visits.sort_by(visit => (visit.first().time, visit.first().place()))
   visits
 }
 

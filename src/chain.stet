@@ -1,0 +1,45 @@
+// What a chain of runs knows, so that each can go on from the one before.
+import ./scale_log { Entry, Place, has_no_reprints, is_in_log_order }
+import ./visits { Visit }
+
+pub type Chain {
+  pub readonly log_count: Int,
+  // Every weighing and test in the chain's logs, under the line where it first appeared. None is
+  // ever dropped, since a log may repeat a line of any age.
+  entries: List<Entry>,
+}
+  claim is_in_log_order(@entries) and has_no_reprints(@entries)
+  claim every entry in @entries { entry.log <= @log_count }
+
+pub fn Chain.new() -> Chain { Chain { log_count: 0, entries: [] } }
+
+pub spec fn Chain.can_add(self, log: [Entry]) -> Bool {
+  is_in_log_order(log)
+    and has_no_reprints(log)
+    and every entry in log { entry.log == @log_count + 1 }
+}
+
+// Adds the next log, and returns the visits that have a line in it, in order of arrival.
+pub fn Chain.take_up(edit self, take log: List<Entry>) -> List<Visit> {
+  proved require @can_add(log)
+
+  reprinted = @join(log)
+  var arrivals = visits.assemble(@entries)
+  arrivals.retain(visit => {
+    visit.entries.any(entry => entry.log == @log_count or reprinted.has(entry.place()))
+  })
+
+  arrivals
+}
+
+// Returns the places of the earlier logs' lines that this one reprints.
+fn Chain.join(edit self, take log: List<Entry>) -> Set<Place> {
+  proved require @can_add(log)
+
+  first_places = Map.of(@entries, entry => (entry.event(), entry.place()))
+  reprinted = Set.of(log.filter_map(entry => first_places.get(entry.event())))
+  log.retain(entry => not first_places.has(entry.event()))
+  @entries.append(log)
+  @log_count += 1
+  reprinted
+}

@@ -1,0 +1,40 @@
+import ./samples { gross, sample, tare }
+
+const full = gross("08:00", "A")
+const sampled = sample("08:10", "A")
+const empty = tare("08:40", "A")
+
+// The visits that the last of these logs takes up, with each line as LOG:LINE.
+fn taken_up(logs: [Text]) -> List<Text> {
+  var chain = Chain.new(), arrivals = List<Visit>()
+  for log in logs {
+    arrivals = chain.take_up(scale_log.parse(log, chain.log_count + 1))
+  }
+
+  arrivals.map(visit => visit.entries.map(entry => "{entry.log}:{entry.line}").join(" "))
+}
+
+test "a visit is assembled from several logs, and an empty one counts" {
+  expect taken_up([full, "", empty, sampled]) == ["1:1 4:1 3:1"]
+}
+
+test "only the visits that have a line in the latest log are taken up" {
+  expect taken_up([gross("07:00", "B") + full + sampled, gross("09:00", "C") + empty])
+    == ["1:2 1:3 2:2", "2:1"]
+  expect taken_up([full + sampled + empty, ""]).is_empty()
+}
+
+test "a reprint takes up its visit, under the line where it first appeared" {
+  reprint = "TARE 2027-01-08T05:40:00-03:00 a 12000kg\n"
+  expect taken_up([full + sampled + empty, empty, reprint]) == ["1:1 1:2 1:3"]
+  expect taken_up([full, full, ""]).is_empty()
+}
+
+test "equal times go by the order of the logs before that of their lines" {
+  expect taken_up(["\n\n{full}", sample("08:00", "A")]) == ["1:3 2:1"]
+  expect taken_up(["\n\n{full}", gross("08:00", "B") + sampled]) == ["1:3 2:2", "2:1"]
+}
+
+test "the part of a visit that a new line cuts off isn't taken up" {
+  expect taken_up([full + sampled + empty, gross("08:05", "A")]) == ["2:1 1:2 1:3"]
+}
