@@ -1,5 +1,8 @@
 // What a chain of runs knows, so that each can go on from the one before.
+import ./contracts { Book }
+import ./deductions { Table }
 import ./scale_log { Entry, Place, has_no_reprints, is_in_log_order }
+import ./settlement { Ticket }
 import ./visits { Visit }
 
 pub type Chain {
@@ -7,11 +10,13 @@ pub type Chain {
   // Every weighing and test in the chain's logs, under the line where it first appeared. None is
   // ever dropped, since a log may repeat a line of any age.
   entries: List<Entry>,
+  // The places of those that are in a settlement.
+  settled: Set<Place>,
 }
   claim is_in_log_order(@entries) and has_no_reprints(@entries)
   claim every entry in @entries { entry.log <= @log_count }
 
-pub fn Chain.new() -> Chain { Chain { log_count: 0, entries: [] } }
+pub fn Chain.new() -> Chain { Chain { log_count: 0, entries: [], settled: Set() } }
 
 pub spec fn Chain.can_add(self, log: [Entry]) -> Bool {
   is_in_log_order(log)
@@ -19,8 +24,31 @@ pub spec fn Chain.can_add(self, log: [Entry]) -> Bool {
     and every entry in log { entry.log == @log_count + 1 }
 }
 
+// Makes the chain's next run, and returns a ticket for each visit that has a line in its log.
+pub fn Chain.settle(
+  edit self,
+  take log: List<Entry>,
+  tables: [Table],
+  edit book: Book,
+  max_stay: Duration,
+) -> List<Ticket> {
+  proved require @can_add(log)
+
+  arrivals = @take_up(log)
+  tickets = settlement.settle_all(arrivals, @settled, tables, edit book, max_stay)
+  mark_settled(edit @settled, tickets)
+  tickets
+}
+
+fn mark_settled(edit settled: Set<Place>, tickets: [Ticket]) {
+  for ticket in tickets {
+    if ticket.outcome is not :settled(_) { continue }
+    for entry in ticket.visit.entries { _ = settled.add(entry.place()) }
+  }
+}
+
 // Adds the next log, and returns the visits that have a line in it, in order of arrival.
-pub fn Chain.take_up(edit self, take log: List<Entry>) -> List<Visit> {
+fn Chain.take_up(edit self, take log: List<Entry>) -> List<Visit> {
   proved require @can_add(log)
 
   reprinted = @join(log)

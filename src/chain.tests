@@ -1,4 +1,4 @@
-import ./samples { gross, sample, tare }
+import ./samples { contracts_csv, gross, sample, tables_csv, tare }
 
 const full = gross("08:00", "A")
 const sampled = sample("08:10", "A")
@@ -37,4 +37,47 @@ test "equal times go by the order of the logs before that of their lines" {
 
 test "the part of a visit that a new line cuts off isn't taken up" {
   expect taken_up([full + sampled + empty, gross("08:05", "A")]) == ["2:1 1:2 1:3"]
+}
+
+// What the last of these logs' runs makes of each visit.
+fn outcomes(logs: [Text]) -> List<Text> {
+  var chain = Chain.new(), tickets = List<Ticket>()
+  for log in logs {
+    var book = contracts.parse_book(contracts_csv)
+    entries = scale_log.parse(log, chain.log_count + 1)
+    tickets = chain.settle(entries, deductions.parse_tables(tables_csv), edit book, 4h)
+  }
+
+  tickets.map(ticket => match ticket.outcome {
+    :settled(_) => Text("settled")
+    :already_settled => "already settled"
+    :incomplete(:shares_a_line) => "shares a line"
+    :incomplete(_) => "incomplete"
+  })
+}
+
+const trip = full + sampled + empty
+
+test "a visit is settled by the run that gets its last line, and by no later one" {
+  expect outcomes([full + empty]) == ["incomplete"]
+  expect outcomes([full + empty, sampled]) == ["settled"]
+  expect outcomes([full + empty, sampled, "", each(full, sampled, empty, trip)])
+    == ["already settled"]
+}
+
+test "a visit that mixes settled lines with others is incomplete, each time that it's given" {
+  other = each(sample("08:20", "A"), gross("08:00", "A", 42_500), tare("08:39", "A"))
+  expect outcomes([trip, other]) == ["shares a line"]
+  expect outcomes([trip, other, other]) == ["shares a line"]
+}
+
+test "what's left of a settled visit is still already settled" {
+  expect outcomes([trip, trip + gross("08:05", "A")]) == ["already settled", "shares a line"]
+  expect outcomes([trip, gross("08:20", "A") + tare("08:30", "A"), trip])
+    == ["already settled", "already settled"]
+}
+
+test "a tare that's changed but not timed earlier is a visit of its own" {
+  expect outcomes([trip, full + sampled + tare("08:40", "A", 11_000)])
+    == ["already settled", "incomplete"]
 }

@@ -8,7 +8,6 @@ import ./contracts
 import ./deductions
 import ./reports { Report }
 import ./scale_log { Entry }
-import ./settlement
 import ./sheet { BadSheet }
 
 // Settles the truck visits in a scale log against the trading desk's open contracts.
@@ -48,8 +47,8 @@ fn run(options: Options) {
   tables = read_sheet(options.deductions, deductions.parse_tables)
   var book = read_sheet(options.contracts, contracts.parse_book)
   var chain = Chain.new()
-  arrivals = chain.take_up(read_log(options.log, chain))
-  tickets = settlement.settle_all(arrivals, tables, edit book, options.max_stay)
+  log = read_log(options.log, chain)
+  tickets = chain.settle(log, tables, edit book, options.max_stay)
   save(options.out, reports.all(tickets, tables, book))
 
   // The run has succeeded by now, and its exit code has to say so.

@@ -100,6 +100,7 @@ fn incomplete(tickets: [Ticket]) -> Text {
 
 fn describe(problem: Problem) -> Text {
   match problem {
+    :shares_a_line => "shares a line with a settled visit"
     :defect(:missing(gaps)) => gaps.map(gap => "no {gap.prefix}").join(" and ")
     :defect(:several_tests) => "more than one TEST"
     :defect(:overstayed) => "too long between GROSS and TARE"

@@ -5,7 +5,7 @@ fn report_lines(file_name: Str, log: [Text]) -> List<Text> {
   var book = contracts.parse_book(contracts_csv)
   tables = deductions.parse_tables(tables_csv)
   arrivals = visits.assemble(scale_log.parse(log.join("")))
-  tickets = settlement.settle_all(arrivals, tables, edit book, 4h)
+  tickets = settlement.settle_all(arrivals, Set(), tables, edit book, 4h)
   files = all(tickets, tables, book)
   report = files.first_where(each => each.file_name == file_name) else panic("no such report")
   report.contents.lines().map(line => Text(line))

@@ -2,6 +2,7 @@
 import ./contracts { Assignment, Book, Contract, are_only_filled, open_kg_of }
 import ./deductions { Grading, Table, Ungraded, deducted_kg, follows_tables }
 import ./loads { Defect, Load }
+import ./scale_log { Place }
 import ./values { Code }
 import ./visits { Visit }
 
@@ -17,22 +18,34 @@ pub type Settlement {
   // Both weights are ones that a real truck can have.
   claim 1000 <= @load.tare_kg < @load.gross_kg <= 120_000
 
-pub type Problem = defect(Defect) | ungraded(Ungraded)
-pub type Outcome = settled(Settlement) | incomplete(Problem)
+pub type Problem = shares_a_line | defect(Defect) | ungraded(Ungraded)
+pub type Outcome = settled(Settlement) | incomplete(Problem) | already_settled
 pub data Ticket { visit: Visit, outcome: Outcome }
 
-spec fn can_be_settled(visit: Visit, tables: [Table], max_stay: Duration) -> Bool {
-  loads.is_complete(visit, max_stay)
+spec fn can_be_settled(
+  visit: Visit,
+  used: Set<Place>,
+  tables: [Table],
+  max_stay: Duration,
+) -> Bool {
+  every entry in visit.entries { not used.has(entry.place()) }
+    and loads.is_complete(visit, max_stay)
     and visit.entries[1].step is :test(readings)
     and every table in tables { table.covers(readings) }
 }
 
 // A visit is settled just when it can be. Its settlement has its own weights and readings, and the
 // deductions that the tables give.
-spec fn Outcome.fits(self, visit: Visit, tables: [Table], max_stay: Duration) -> Bool {
-  :settled(settlement) = self else return not can_be_settled(visit, tables, max_stay)
+spec fn Outcome.fits(
+  self,
+  visit: Visit,
+  used: Set<Place>,
+  tables: [Table],
+  max_stay: Duration,
+) -> Bool {
+  :settled(settlement) = self else return not can_be_settled(visit, used, tables, max_stay)
   load = settlement.load
-  can_be_settled(visit, tables, max_stay)
+  can_be_settled(visit, used, tables, max_stay)
     and load.is_from(visit)
     and follows_tables(
       settlement.grading.deductions,
@@ -84,15 +97,16 @@ spec fn is_carried_forward(opening: Book, closing: Book, tickets: [Ticket]) -> B
   }
 }
 
-// Earlier visits get first call on the contracts.
+// Earlier visits get first call on the contracts. `used` has the lines that earlier runs settled.
 pub fn settle_all(
   take arrivals: List<Visit>,
+  used: Set<Place>,
   tables: [Table],
   edit book: Book,
   max_stay: Duration,
 ) -> List<Ticket> {
   claim result.map(ticket => ticket.visit) == old arrivals
-  claim every ticket in result { ticket.outcome.fits(ticket.visit, tables, max_stay) }
+  claim every ticket in result { ticket.outcome.fits(ticket.visit, used, tables, max_stay) }
 
   // A load with no test result is never settled.
   claim every ticket in result {
@@ -127,7 +141,7 @@ pub fn settle_all(
     invariant are_served_in_turn(tickets, old book)
 
     spec earlier = tickets
-    outcome = settle(visit, tables, edit book, max_stay)
+    outcome = settle(visit, used, tables, edit book, max_stay)
     spec latest = outcome
     tickets.push(Ticket { visit, outcome })
     prove every contract: Contract {
@@ -144,8 +158,14 @@ pub fn settle_all(
   tickets
 }
 
-fn settle(visit: Visit, tables: [Table], edit book: Book, max_stay: Duration) -> Outcome {
-  claim result.fits(visit, tables, max_stay)
+fn settle(
+  visit: Visit,
+  used: Set<Place>,
+  tables: [Table],
+  edit book: Book,
+  max_stay: Duration,
+) -> Outcome {
+  claim result.fits(visit, used, tables, max_stay)
   claim every seller: Code, id: Code {
     result.kg_for(seller, id) + open_kg_of(id, book.contracts_of(seller))
       == open_kg_of(id, (old book).contracts_of(seller))
@@ -156,7 +176,7 @@ fn settle(visit: Visit, tables: [Table], edit book: Book, max_stay: Duration) ->
       (old book).contracts_of(done.load.seller),
       book.contracts_of(done.load.seller),
     )
-    :incomplete(_) => identical(book, old book)
+    :incomplete(_) | :already_settled => identical(book, old book)
   }
 
   claim every seller: Code {
@@ -166,6 +186,9 @@ fn settle(visit: Visit, tables: [Table], edit book: Book, max_stay: Duration) ->
           == contract.open_kg
       }
   }
+
+  if visit.entries.all(entry => used.has(entry.place())) { return :already_settled }
+  if visit.entries.any(entry => used.has(entry.place())) { return :incomplete(:shares_a_line) }
 
   load = loads.load_of(visit, max_stay) catch defect { return :incomplete(:defect(defect)) }
   grading = deductions.grade(tables, load.readings, load.net_kg()) catch reason {

@@ -5,7 +5,7 @@ import ./scale_log
 fn destinations(log: [Text]) -> List<Text> {
   var book = contracts.parse_book(contracts_csv)
   arrivals = visits.assemble(scale_log.parse(log.join("")))
-  settle_all(arrivals, deductions.parse_tables(tables_csv), edit book, 4h).map(ticket => {
+  settle_all(arrivals, Set(), deductions.parse_tables(tables_csv), edit book, 4h).map(ticket => {
     :settled(done) = ticket.outcome else return Text("incomplete")
     shares = done.assignment.allocations.map(each => "{each.contract} {each.kg}, ").join("")
     "{shares}surplus {done.assignment.surplus_kg}"
