@@ -1,6 +1,7 @@
 // What a chain of runs knows, so that each can go on from the one before.
 import ./contracts { Book }
 import ./deductions { Table }
+import ./ledger { Ledger }
 import ./scale_log { Entry, Place, has_no_reprints, is_in_log_order }
 import ./settlement { Ticket }
 import ./visits { Visit }
@@ -12,11 +13,14 @@ pub type Chain {
   entries: List<Entry>,
   // The places of those that are in a settlement.
   settled: Set<Place>,
+  pub readonly ledger: Ledger,
 }
   claim is_in_log_order(@entries) and has_no_reprints(@entries)
   claim every entry in @entries { entry.log <= @log_count }
 
-pub fn Chain.new() -> Chain { Chain { log_count: 0, entries: [], settled: Set() } }
+pub fn Chain.new() -> Chain {
+  Chain { log_count: 0, entries: [], settled: Set(), ledger: Map() }
+}
 
 pub spec fn Chain.can_add(self, log: [Entry]) -> Bool {
   is_in_log_order(log)
@@ -35,8 +39,10 @@ pub fn Chain.settle(
   proved require @can_add(log)
 
   arrivals = @take_up(log)
+  book.limit_to(@ledger)
   tickets = settlement.settle_all(arrivals, @settled, tables, edit book, max_stay)
   mark_settled(edit @settled, tickets)
+  ledger.record(edit @ledger, book)
   tickets
 }
 

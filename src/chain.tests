@@ -81,3 +81,44 @@ test "a tare that's changed but not timed earlier is a visit of its own" {
   expect outcomes([trip, full + sampled + tare("08:40", "A", 11_000)])
     == ["already settled", "incomplete"]
 }
+
+// Makes a run for each file of contracts, with one load of 30,000 kg from ANA, and returns where
+// the last one's went.
+fn last_shares(files: [Text]) -> List<Text> {
+  var chain = Chain.new(), shares = List<Text>()
+  for day, rows in files {
+    var book = contracts.parse_book("contract,seller,signed,open_kg\n{rows}")
+    entries = scale_log.parse(trip.replace(" A ", " T{day} "), chain.log_count + 1)
+    tickets = chain.settle(entries, deductions.parse_tables(tables_csv), edit book, 4h)
+    :settled(done) = tickets[0].outcome else panic("expected a settlement")
+    shares = done.assignment.allocations.map(each => "{each.contract} {each.kg}")
+  }
+
+  shares
+}
+
+fn row(id: Str, kg: Int, seller: Str = "ANA", day: Int = 1) -> Text {
+  "{id},{seller},2026-01-0{day},{kg}\n"
+}
+
+test "a contract starts with the smaller of its row's weight and what the chain left it" {
+  expect last_shares([row("C", 40_000), row("c", each(10_000, 10_001, 99_000))]) == ["C 10000"]
+  expect last_shares([row("C", 40_000), row("C", 9999)]) == ["C 9999"]
+}
+
+test "a contract that a row has lowered can't be raised again" {
+  expect last_shares([row("C", 99_000), row("C", 30_007), row("C", 99_000)]) == ["C 7"]
+}
+
+test "a contract is remembered when it's filled or omitted, and filled only when it's listed" {
+  expect last_shares([row("C", 5), "", row("C", 5) + row("D", 8)]) == ["D 8"]
+  expect last_shares([row("C", 30_005), ""]).is_empty()
+  expect last_shares([row("C", 30_005), "", row("C", 30_005)]) == ["C 5"]
+}
+
+test "a contract is matched by name alone, and has its latest row's seller and date" {
+  expect last_shares([row("C", 5, "BENTO"), row("C", 99_000)]) == ["C 5"]
+  expect last_shares([row("C", 99_000), row("C", 99_000, "BENTO")]).is_empty()
+  expect last_shares([row("C", 99_000), row("C", 99_000, day: 3) + row("D", 8, day: 2)])
+    == ["D 8", "C 29992"]
+}

@@ -1,6 +1,7 @@
 // The desk's open purchase contracts, and how a load's accepted weight is assigned to them.
 import csv
 import time
+import ./ledger { Ledger }
 import ./sheet
 import ./values { Code, Kg }
 
@@ -115,6 +116,23 @@ pub fn Book.has_seller(self, seller: Code) -> Bool {
   claim result == (@contracts_of(seller).size > 0)
 
   @by_seller.has(seller)
+}
+
+pub fn Book.all(self) -> List<Contract> {
+  var all = List<Contract>()
+  for _, own in @by_seller { all.extend(own) }
+  all
+}
+
+// Starts each contract with no more than earlier runs left it.
+pub fn Book.limit_to(edit self, ledger: Ledger) {
+  for _, edit own in @by_seller {
+    for edit contract in own {
+      if ledger.get(contract.id) is some(balance) {
+        contract.open_kg = min(contract.open_kg, balance.left_kg)
+      }
+    }
+  }
 }
 
 pub fn Book.assign(edit self, seller: Code, kg: Kg) -> Assignment {
