@@ -1,8 +1,10 @@
 // What a chain of runs knows, so that each can go on from the one before.
+import bytes { Bytes }
+import crc
 import ./contracts { Book }
 import ./deductions { Table }
 import ./ledger { Ledger }
-import ./scale_log { Entry, Place, has_no_reprints, is_in_log_order }
+import ./scale_log { Entry, Event, Place, has_no_reprints, is_in_log_order }
 import ./settlement { Ticket }
 import ./visits { Visit }
 
@@ -76,4 +78,44 @@ fn Chain.join(edit self, take log: List<Entry>) -> Set<Place> {
   @entries.append(log)
   @log_count += 1
   reprinted
+}
+
+// A chain as it's saved. A reader would test Chain's own claims on each pair of entries, which
+// would take hours for a season.
+data Saved { log_count: Int, entries: List<Entry>, settled: Set<Place>, ledger: Ledger }
+
+Saved is Bytes { is_saved = true }
+
+// The bytes end with a checksum, since a damaged weight or name could still be a valid one.
+pub fn Chain.into_bytes(take self) -> List<u8> {
+  Chain { log_count, entries, settled, ledger } = take self
+  var contents = bytes.encode(Saved { log_count, entries, settled, ledger })
+  contents.put_be32(crc.crc32(0, contents))
+  contents
+}
+
+// Returns none if the bytes are damaged or cut short.
+pub fn Chain.from_bytes(contents: [u8]) -> Chain? {
+  checksum = try contents.be32(contents.size - 4)
+  body = contents[..contents.size - 4]
+  if crc.crc32(0, body) != checksum { return none }
+
+  Saved { log_count, entries, settled, ledger } = try bytes.try_decode<Saved>(body)
+  if not are_joined(entries, log_count) { return none }
+  Chain { log_count, entries, settled, ledger }
+}
+
+fn are_joined(entries: [Entry], log_count: Int) -> Bool {
+  claim if result { is_in_log_order(entries) and has_no_reprints(entries) }
+  claim if result {
+    every entry in entries { entry.log <= log_count }
+  }
+
+  var seen = Set<Event>()
+  for at, entry in entries {
+    if entry.log > log_count or not seen.add(entry.event()) { return false }
+    if at > 0 and entry.place() <= entries[at - 1].place() { return false }
+  }
+
+  true
 }

@@ -122,3 +122,40 @@ test "a contract is matched by name alone, and has its latest row's seller and d
   expect last_shares([row("C", 99_000), row("C", 99_000, day: 3) + row("D", 8, day: 2)])
     == ["D 8", "C 29992"]
 }
+
+fn chain_of_two_runs() -> Chain {
+  var chain = Chain.new()
+  for log in [full + empty + gross("08:30", "B"), sampled] {
+    var book = contracts.parse_book(contracts_csv)
+    entries = scale_log.parse(log, chain.log_count + 1)
+    _ = chain.settle(entries, deductions.parse_tables(tables_csv), edit book, 4h)
+  }
+
+  chain
+}
+
+test "a chain reads back as it was saved" {
+  chain = if each(true, false) { chain_of_two_runs() } else { Chain.new() }
+  expect Chain.from_bytes(chain.into_bytes()) == chain
+}
+
+test "a saved chain is refused if it's cut short, added to or has any bit changed" {
+  saved = chain_of_two_runs().into_bytes()
+  expect Chain.from_bytes(saved + [0]) is none
+  for at in 0..saved.size {
+    expect Chain.from_bytes(saved[..at]) is none
+    for bit in 0..8 {
+      var damaged = copy saved
+      damaged[at] ^= u8(1) << bit
+      expect Chain.from_bytes(damaged) is none
+    }
+  }
+}
+
+test "saved lines are refused if they repeat, are out of order or come from a log too many" {
+  [first, second] = scale_log.parse(full + empty) else panic("expected two lines")
+  expect are_joined([first, second], 1)
+  expect not are_joined([first, Entry { ..first, line: 2 }], 1)
+  expect not are_joined([second, first], 1)
+  expect not are_joined([first, Entry { ..second, log: 2 }], 1)
+}

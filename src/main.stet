@@ -21,6 +21,9 @@ data Options {
 
 Options is cli.Cli { out as "--out FOLDER" }
 
+// The file in a run's folder that holds all that a later run needs.
+const chain_file = "chain.bin"
+
 // The ways that a run can fail, with the lines to show the user.
 type Failure = bad_input(List<Text>) | not_saved(Text)
 
@@ -49,7 +52,7 @@ fn run(options: Options) {
   var chain = Chain.new()
   log = read_log(options.log, chain)
   tickets = chain.settle(log, tables, edit book, options.max_stay)
-  save(options.out, reports.all(tickets, tables, book))
+  save(options.out, reports.all(tickets, tables, book), chain.into_bytes())
 
   // The run has succeeded by now, and its exit code has to say so.
   io.write_stdout("{reports.summary(tickets)}\n") catch _ {
@@ -77,10 +80,11 @@ fn read_log(file: cli.File, chain: Chain) -> List<Entry> {
 
 // The folder appears whole or not at all, so its settlements always agree with its open contracts.
 // It never replaces an earlier run's results, which the desk may have paid on.
-fn save(folder: cli.File, files: [Report]) {
+fn save(folder: cli.File, files: [Report], saved_chain: [u8]) {
   options = system.TreeOptions { max_total_bytes: system.no_limit, mode: 0o666 }
   file_trees.save_tree_with(folder.path(), options, tree => {
     for report in files { tree.add_file(report.file_name, add => add(report.contents)) }
+    tree.add_file(chain_file, add => add(saved_chain))
   }) catch e {
     if e.code == "exists" {
       fail Failure.not_saved("{folder} already exists, and --out must be a new folder")

@@ -1,4 +1,5 @@
 // The small values that the log, the deduction tables and the contracts have in common.
+import bytes { Bytes }
 
 pub type Kg = Int where it >= 0, "can't be negative"
 
@@ -32,6 +33,8 @@ pub data Reading { factor: Code, percent: Percent }
 pub type Readings { pub readonly by_factor: List<Reading> }
   claim @by_factor.sorted((a, b) => Str(a.factor) < Str(b.factor))
   claim @by_factor.all_distinct(reading => reading.factor)
+
+pub Readings is Bytes
 
 // Returns none if a factor has two readings.
 pub fn Readings.of(take readings: List<Reading>) -> Readings? {
