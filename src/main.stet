@@ -16,10 +16,11 @@ data Options {
   deductions: cli.File,     // CSV of factor,up_to_percent,deduct_percent
   contracts: cli.File,      // CSV of contract,seller,signed,open_kg
   out: cli.File,            // a new folder for the results
+  after: cli.File?,         // an earlier run's folder of results, to go on from
   max_stay: Duration = 4h,  // list a visit as incomplete if it took longer, such as 4h
 }
 
-Options is cli.Cli { out as "--out FOLDER" }
+Options is cli.Cli { out as "--out FOLDER", after as "--after FOLDER" }
 
 // The file in a run's folder that holds all that a later run needs.
 const chain_file = "chain.bin"
@@ -47,21 +48,33 @@ fn main() -> u8 {
 }
 
 fn run(options: Options) {
+  var chain = if options.after is some(folder) { read_chain(folder) } else { Chain.new() }
   tables = read_sheet(options.deductions, deductions.parse_tables)
   var book = read_sheet(options.contracts, contracts.parse_book)
-  var chain = Chain.new()
   log = read_log(options.log, chain)
   tickets = chain.settle(log, tables, edit book, options.max_stay)
-  save(options.out, reports.all(tickets, tables, book), chain.into_bytes())
+  summary = reports.summary(tickets, chain.log_count)
+  files = reports.all(tickets, tables, book, chain.log_count)
+  save(options.out, files, chain.into_bytes())
 
   // The run has succeeded by now, and its exit code has to say so.
-  io.write_stdout("{reports.summary(tickets)}\n") catch _ {
+  io.write_stdout("{summary}\n") catch _ {
     io.print_error("settle: the results were saved, but their summary couldn't be printed")
   }
 
   for warning in reports.warnings(tickets, tables, book) {
     io.print_error("settle: warning: {warning}")
   }
+}
+
+fn read_chain(folder: cli.File) -> Chain {
+  contents = io.read("{folder.path()}/{chain_file}") catch e {
+    fail Failure.bad_input(["can't go on from {folder}: {e.unquoted()}"])
+  }
+
+  Chain.from_bytes(contents) else fail Failure.bad_input([
+    "can't go on from {folder}: its {chain_file} is damaged or cut short",
+  ])
 }
 
 fn read_sheet<T: Owned>(file: cli.File, parse: fn(Str) -> T fails BadSheet) -> T {

@@ -1,6 +1,7 @@
 // These tests run the real main on a simulated machine, which starts with the files in example/.
 import server/scenarios {
-  CommandResult, check_all_or_nothing, check_concurrent, read_file, run_command, write_file,
+  CommandResult, check_all_or_nothing, check_concurrent, read_file, read_file_bytes, remove_file,
+  run_command, write_file,
 }
 import ./model
 import ./samples { gross, sample, tare }
@@ -25,8 +26,8 @@ fn with_tool(scene: fn()) {
 }
 
 // A result file's rows, without its header.
-fn rows_of(name: Str) -> List<Text> {
-  text = read_file("day/{name}") else panic("the file wasn't written")
+fn rows_of(name: Str, folder: Str = "day") -> List<Text> {
+  text = read_file("{folder}/{name}") else panic("the file wasn't written")
   text.lines()[1..].map(line => Text(line))
 }
 
@@ -294,9 +295,10 @@ test "an option that's given twice is refused, so that neither value is ignored"
     ("--contracts", "contracts.csv"),
     ("--out", "night"),
     ("--max-stay", "2h"),
+    ("--after", "monday"),
   )
   with_tool(() => {
-    expect run_command("{option} {value} {command} --max-stay 4h")
+    expect run_command("{option} {value} {command} --max-stay 4h --after sunday")
       == CommandResult { exit_code: 2, stderr: "settle: {option} was given twice (see --help)\n" }
     expect read_file("day/settlements.csv") is none
   })
@@ -357,5 +359,182 @@ test "the results match a model of what really happened" (
       (rows_of("settlements.csv") + rows_of("incomplete.csv")).flat_map(row => log_lines_in(row))
     expect listed.size == log.count(line => not line.is_reprint)
     for place, line in log { expect listed.has(place + 1) == not line.is_reprint }
+  })
+}
+
+const monday_log = """
+  GROSS 2027-01-11T21:00:00-03:00 AAA1A11 BOA-VISTA 42000kg
+  TEST 2027-01-11T21:10:00-03:00 AAA1A11 {usual_readings}
+  TARE 2027-01-11T21:50:00-03:00 AAA1A11 14000kg
+  GROSS 2027-01-11T22:00:00-03:00 BBB2B22 SANTA-FE 42000kg
+  TARE 2027-01-11T22:45:00-03:00 BBB2B22 14000kg
+  GROSS 2027-01-11T23:40:00-03:00 CCC3C33 BOA-VISTA 42000kg
+  TEST 2027-01-11T23:50:00-03:00 CCC3C33 {usual_readings}
+  """
+
+const tuesday_log = """
+  TARE 2027-01-12T00:50:00Z aaa1a11 14000kg
+  TARE 2027-01-12T00:30:00-03:00 CCC3C33 14000kg
+  TEST 2027-01-11T22:10:00-03:00 BBB2B22 {usual_readings}
+  """
+
+const wednesday_log = """
+  GROSS 2027-01-11T21:00:00-03:00 AAA1A11 BOA-VISTA 42000kg
+  TEST 2027-01-11T21:10:00-03:00 AAA1A11 {usual_readings}
+  TARE 2027-01-11T21:50:00-03:00 AAA1A11 14000kg
+  GROSS 2027-01-13T06:00:00-03:00 AAA1A11 BOA-VISTA 42000kg
+  TEST 2027-01-13T06:10:00-03:00 AAA1A11 {usual_readings}
+  TARE 2027-01-13T06:50:00-03:00 AAA1A11 14000kg
+  """
+
+const thursday_log = """
+  GROSS 2027-01-11T21:00:00-03:00 AAA1A11 BOA-VISTA 42500kg
+  TEST 2027-01-11T21:10:00-03:00 AAA1A11 {usual_readings}
+  TARE 2027-01-11T21:50:00-03:00 AAA1A11 14000kg
+  TEST 2027-01-11T23:55:00-03:00 CCC3C33 moisture=14% impurities=1% damage=3%
+  """
+
+const result_names: List<Text> = [
+  "settlements.csv", "allocations.csv", "incomplete.csv", "open-contracts.csv",
+]
+
+fn command_into(out: Str, options: Str = "", contracts: Str = "contracts.csv") -> Text {
+  "--log scale.log --deductions tables.csv --contracts {contracts} --out {out} {options}".trim()
+}
+
+// Each log takes the place of the one before.
+fn run_log(
+  log: Str,
+  out: Str,
+  options: Str = "",
+  contracts: Str = "contracts.csv",
+) -> CommandResult {
+  write_file("scale.log", log)
+  run_command(command_into(out, options, contracts))
+}
+
+// Runs a log after an earlier run, with the contracts that that one left open.
+fn go_on(log: Str, out: Str, after: Str, options: Str = "") -> CommandResult {
+  run_log(log, out, "--after {after} {options}", "{after}/open-contracts.csv")
+}
+
+fn files_in(folder: Str) -> List<List<u8>?> {
+  (result_names + ["chain.bin"]).map(name => read_file_bytes("{folder}/{name}"))
+}
+
+fn with_monday(scene: fn()) {
+  with_tool(() => {
+    expect run_log(monday_log, "monday")
+      == CommandResult { stdout: "3 visits: 1 settled, 2 incomplete\n" }
+    scene()
+  })
+}
+
+fn expect_tuesday_is_settled() {
+  ran = run_log(tuesday_log, "tuesday", "--after monday")
+  expect ran.stdout == "3 visits: 2 settled, 0 incomplete, 1 already settled\n"
+
+  late_result = "2,2027-01-11T22:00:00-03:00,BBB2B22,SANTA-FE,log1:4 3 log1:5"
+  in_the_yard = "3,2027-01-11T23:40:00-03:00,CCC3C33,BOA-VISTA,log1:6 log1:7 2"
+  weights = "42000,14000,28000,1.50,1.00,280,15.20,3.00,832,3.00,0.00,0,26888"
+  expect rows_of("settlements.csv", "tuesday")
+    == ["{late_result},{weights},26888,0", "{in_the_yard},{weights},23112,3776"]
+  expect rows_of("allocations.csv", "tuesday")
+    == ["{late_result},PC-150,26888", "{in_the_yard},PC-207,23112"]
+  expect rows_of("incomplete.csv", "tuesday").is_empty()
+  expect rows_of("open-contracts.csv", "tuesday") == ["PC-150,SANTA-FE,2026-10-05,93112"]
+}
+
+test "four days in a row settle each load once" with scenarios {
+  with_monday(() => {
+    monday = files_in("monday")
+    expect_tuesday_is_settled()
+    expect files_in("monday") == monday
+
+    for name in result_names + ["chain.bin"] { remove_file("monday/{name}") }
+    expect go_on(wednesday_log, "wednesday", "tuesday").stdout
+      == "2 visits: 1 settled, 0 incomplete, 1 already settled\n"
+    expect go_on(thursday_log, "thursday", "wednesday")
+      == CommandResult { stdout: "2 visits: 0 settled, 2 incomplete, 0 already settled\n" }
+
+    reason = "shares a line with a settled visit"
+    expect rows_of("incomplete.csv", "thursday") == [
+      "1,2027-01-11T21:00:00-03:00,AAA1A11,BOA-VISTA,1 log1:2 log1:3,{reason}",
+      "2,2027-01-11T23:40:00-03:00,CCC3C33,BOA-VISTA,log1:6 log1:7 4 log2:2,{reason}",
+    ]
+  })
+}
+
+test "a longer stay settles an old visit only when one of its lines is given again" with scenarios {
+  long_tare = tare("06:00", "E", 14_000)
+  first_log = gross("06:00", "D")
+    + gross("06:05", "D", 42_020, "BOA-VISTA")
+    + sample("06:15", "D", usual_readings)
+    + tare("06:50", "D", 14_000)
+    + gross("01:00", "E", seller: "BOA-VISTA")
+    + sample("01:10", "E", usual_readings)
+    + long_tare
+  second_log = sample("08:10", "D", usual_readings) + tare("08:40", "D", 14_100)
+  with_tool(() => {
+    expect run_log(first_log, "one").stdout == "3 visits: 1 settled, 2 incomplete\n"
+    expect go_on(second_log, "two", "one", "--max-stay 9h")
+      == CommandResult { stdout: "1 visit: 0 settled, 1 incomplete, 0 already settled\n" }
+    expect go_on(long_tare, "three", "two", "--max-stay 9h")
+      == CommandResult { stdout: "1 visit: 1 settled, 0 incomplete, 0 already settled\n" }
+    expect rows_of("allocations.csv", "three")[0].contains(",log1:5 log1:6 log1:7,")
+  })
+}
+
+test "editing or deleting the four results has no effect on a later run" with scenarios {
+  is_edited = each(true, false)
+  with_monday(() => {
+    for name in result_names {
+      if is_edited { write_file("monday/{name}", "paid") } else { remove_file("monday/{name}") }
+    }
+
+    expect_tuesday_is_settled()
+  })
+}
+
+fn expect_no_run_after(folder: Str, why: Str) {
+  expect run_log(tuesday_log, "tuesday", "--after {folder}")
+    == CommandResult { exit_code: 1, stderr: "settle: can't go on from {folder}: {why}\n" }
+  expect files_in("tuesday").all(file => file is none)
+}
+
+test "a folder that's missing, or has only the four results, can't be followed" with scenarios {
+  with_monday(() => {
+    expect_no_run_after("sunday", "sunday/chain.bin: no such file or folder")
+    remove_file("monday/chain.bin")
+    expect_no_run_after("monday", "monday/chain.bin: no such file or folder")
+  })
+}
+
+test "a folder whose chain is damaged or cut short can't be followed" with scenarios {
+  with_monday(() => {
+    saved = read_file_bytes("monday/chain.bin") else panic("the chain wasn't saved")
+    for damaged in [List<u8>(), copy saved[..saved.size - 1], saved.replace("CCC3C33", "CCC3C34")] {
+      write_file("monday/chain.bin", damaged)
+      expect_no_run_after("monday", "its chain.bin is damaged or cut short")
+    }
+  })
+}
+
+test "whatever fails, a later run's results are whole or absent" with scenarios {
+  with_monday(() => {
+    write_file("scale.log", tuesday_log)
+    check_all_or_nothing(command_into("tuesday", "--after monday"))
+  })
+}
+
+test "runs that follow one folder at the same time don't disturb each other" with scenarios {
+  other = each("tuesday", "again")
+  with_monday(() => {
+    write_file("scale.log", tuesday_log)
+    check_concurrent(
+      command_into("tuesday", "--after monday"),
+      command_into(other, "--after monday"),
+      busy: ["busy"],
+    )
   })
 }

@@ -2,25 +2,30 @@
 import csv
 import ./contracts { Book, Contract }
 import ./deductions { Table }
+import ./scale_log { Entry }
 import ./settlement { Problem, Settlement, Ticket }
 import ./slips
 import ./visits { Visit }
 
 pub data Report { file_name: Text, contents: Text }
 
-pub fn all(tickets: [Ticket], tables: [Table], book: Book) -> List<Report> {
+// `own_log` is the number of this run's log in its chain.
+pub fn all(tickets: [Ticket], tables: [Table], book: Book, own_log: Int) -> List<Report> {
   [
-    Report { file_name: "settlements.csv", contents: settlements(tickets, tables) },
-    Report { file_name: "allocations.csv", contents: allocations(tickets) },
-    Report { file_name: "incomplete.csv", contents: incomplete(tickets) },
+    Report { file_name: "settlements.csv", contents: settlements(tickets, tables, own_log) },
+    Report { file_name: "allocations.csv", contents: allocations(tickets, own_log) },
+    Report { file_name: "incomplete.csv", contents: incomplete(tickets, own_log) },
     Report { file_name: "open-contracts.csv", contents: open_contracts(book) },
   ]
 }
 
-pub fn summary(tickets: [Ticket]) -> Text {
+pub fn summary(tickets: [Ticket], own_log: Int) -> Text {
   settled = tickets.count(ticket => ticket.outcome is :settled(_))
+  incomplete = tickets.count(ticket => ticket.outcome is :incomplete(_))
+  earlier = tickets.count(ticket => ticket.outcome is :already_settled)
   total = tickets.size.with_noun("visit", "visits")
-  "{total}: {settled.with_commas()} settled, {(tickets.size - settled).with_commas()} incomplete"
+  figures = "{total}: {settled.with_commas()} settled, {incomplete.with_commas()} incomplete"
+  if own_log == 1 { figures } else { "{figures}, {earlier.with_commas()} already settled" }
 }
 
 pub fn warnings(tickets: [Ticket], tables: [Table], book: Book) -> List<Text> {
@@ -35,19 +40,23 @@ fn new_sheet() -> csv.Writer { csv.Writer.for_programs(',', line_ending: :lf) }
 
 const visit_columns: List<Text> = ["visit", "time", "truck", "seller", "log_lines"]
 
-fn visit_cells(index: Int, visit: Visit) -> List<Text> {
+fn line_label(entry: Entry, own_log: Int) -> Text {
+  if entry.log == own_log { "{entry.line}" } else { "log{entry.log}:{entry.line}" }
+}
+
+fn visit_cells(index: Int, visit: Visit, own_log: Int) -> List<Text> {
   first = visit.first()
   seller: Text = if first.step is :gross(code, _) { "{code}" } else { "" }
-  lines = visit.entries.map(entry => "{entry.line}").join(" ")
+  lines = visit.entries.map(entry => line_label(entry, own_log)).join(" ")
   ["{index + 1}", first.timestamp, "{first.truck}", seller, lines]
 }
 
-fn settlements(tickets: [Ticket], tables: [Table]) -> Text {
+fn settlements(tickets: [Ticket], tables: [Table], own_log: Int) -> Text {
   var sheet = new_sheet()
   sheet.write_row(visit_columns + weight_columns(tables))
   for index, ticket in tickets {
     :settled(done) = ticket.outcome else continue
-    sheet.write_row(visit_cells(index, ticket.visit) + weight_cells(done))
+    sheet.write_row(visit_cells(index, ticket.visit, own_log) + weight_cells(done))
   }
 
   sheet.take_text()
@@ -74,25 +83,27 @@ fn weight_cells(done: Settlement) -> List<Text> {
   cells + ["{done.grading.accepted_kg}", "{allocated_kg}", "{done.assignment.surplus_kg}"]
 }
 
-fn allocations(tickets: [Ticket]) -> Text {
+fn allocations(tickets: [Ticket], own_log: Int) -> Text {
   var sheet = new_sheet()
   sheet.write_row(visit_columns + ["contract", "kg"])
   for index, ticket in tickets {
     :settled(done) = ticket.outcome else continue
     for share in done.assignment.allocations {
-      sheet.write_row(visit_cells(index, ticket.visit) + ["{share.contract}", "{share.kg}"])
+      sheet.write_row(
+        visit_cells(index, ticket.visit, own_log) + ["{share.contract}", "{share.kg}"]
+      )
     }
   }
 
   sheet.take_text()
 }
 
-fn incomplete(tickets: [Ticket]) -> Text {
+fn incomplete(tickets: [Ticket], own_log: Int) -> Text {
   var sheet = new_sheet()
   sheet.write_row(visit_columns + ["problem"])
   for index, ticket in tickets {
     :incomplete(problem) = ticket.outcome else continue
-    sheet.write_row(visit_cells(index, ticket.visit) + [describe(problem)])
+    sheet.write_row(visit_cells(index, ticket.visit, own_log) + [describe(problem)])
   }
 
   sheet.take_text()

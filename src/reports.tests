@@ -6,7 +6,7 @@ fn report_lines(file_name: Str, log: [Text]) -> List<Text> {
   tables = deductions.parse_tables(tables_csv)
   arrivals = visits.assemble(scale_log.parse(log.join("")))
   tickets = settlement.settle_all(arrivals, Set(), tables, edit book, 4h)
-  files = all(tickets, tables, book)
+  files = all(tickets, tables, book, 1)
   report = files.first_where(each => each.file_name == file_name) else panic("no such report")
   report.contents.lines().map(line => Text(line))
 }
