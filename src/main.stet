@@ -55,6 +55,7 @@ fn run(options: Options) {
   tickets = chain.settle(log, tables, edit book, options.max_stay)
   summary = reports.summary(tickets, chain.log_count)
   files = reports.all(tickets, tables, book, chain.log_count)
+  if options.after is some(followed) { check_is_outside(options.out, followed) }
   save(options.out, files, chain.into_bytes())
 
   // The run has succeeded by now, and its exit code has to say so.
@@ -88,6 +89,18 @@ fn read_log(file: cli.File, chain: Chain) -> List<Entry> {
   bytes = io.read(file.path()) catch e { fail Failure.bad_input(["{e.unquoted()}"]) }
   scale_log.parse(bytes, chain.log_count + 1) catch e {
     fail Failure.bad_input(e.lines.map(bad => "{file}: {bad.flaw.message}, on line {bad.line}"))
+  }
+}
+
+// The folder that's followed is never changed. If it's `out` itself, `save` says that it exists.
+fn check_is_outside(out: cli.File, followed: cli.File) {
+  is_inside = (io.is_within(out.path(), followed.path())
+      and not io.is_within(followed.path(), out.path())) catch e {
+    fail Failure.not_saved("couldn't save the results in {out}: {e.unquoted()}")
+  }
+
+  if is_inside {
+    fail Failure.not_saved("{out} is inside {followed}, which --after never changes")
   }
 }
 

@@ -520,6 +520,25 @@ test "a folder whose chain is damaged or cut short can't be followed" with scena
   })
 }
 
+test "the results can't go in the folder that's followed" with scenarios {
+  with_monday(() => {
+    monday = files_in("monday")
+    expect run_log(tuesday_log, "monday/tuesday", "--after monday") == CommandResult {
+      exit_code: 3,
+      stderr: "settle: monday/tuesday is inside monday, which --after never changes\n",
+    }
+
+    expect run_log(tuesday_log, "monday", "--after monday") == CommandResult {
+      exit_code: 3,
+      stderr: "settle: monday already exists, and --out must be a new folder\n",
+    }
+
+    expect files_in("monday/tuesday").all(file => file is none)
+    expect files_in("monday") == monday
+    expect run_log(tuesday_log, "monday2", "--after monday").exit_code == 0
+  })
+}
+
 test "whatever fails, a later run's results are whole or absent" with scenarios {
   with_monday(() => {
     write_file("scale.log", tuesday_log)

@@ -19,7 +19,9 @@ expect_text() {
 }
 
 settle() {
-  "$PROGRAM" --log scale.log --deductions deductions.csv --contracts "$1" --out "$2"
+  contracts=$1 folder=$2
+  shift 2
+  "$PROGRAM" --log scale.log --deductions deductions.csv --contracts "$contracts" --out "$folder" "$@"
 }
 
 cp "$(dirname "$0")"/../example/* .
@@ -63,6 +65,26 @@ for fault in stderr_closed stderr_full stderr_unread; do
   expect_exit 0 $fault settle friday/open-contracts.csv $fault
   expect_text out '3 visits: 2 settled, 1 incomplete'
   diff -r saturday $fault
+done
+
+# The folder that's followed is never changed, however the two folders are spelled.
+cp -R friday before
+ln -s friday latest
+for inside in friday/next latest/next saturday/../friday/next ./friday/next/; do
+  for followed in friday friday/ latest; do
+    expect_exit 3 settle contracts.csv $inside --after $followed
+    expect_text err 'which --after never changes'
+  done
+done
+
+expect_exit 3 settle contracts.csv latest --after friday
+expect_exit 0 settle latest/open-contracts.csv next --after latest/
+expect_text out '3 visits: 0 settled, 1 incomplete, 2 already settled'
+diff -r before friday
+
+for followed in missing scale.log; do
+  expect_exit 1 settle contracts.csv sunday --after $followed
+  expect_text err "can't go on from $followed"
 done
 
 expect_exit 1 settle missing.csv sunday
