@@ -9,6 +9,7 @@ import ./deductions
 import ./reports { Report }
 import ./scale_log { Entry }
 import ./sheet { BadSheet }
+import ./slips
 
 // Settles the truck visits in a scale log against the trading desk's open contracts.
 data Options {
@@ -52,9 +53,14 @@ fn run(options: Options) {
   tables = read_sheet(options.deductions, deductions.parse_tables)
   var book = read_sheet(options.contracts, contracts.parse_book)
   log = read_log(options.log, chain)
+
+  // This comes first, since settling changes both the book and the ledger.
+  overstated = slips.overstated_rows(book, chain.ledger)
   tickets = chain.settle(log, tables, edit book, options.max_stay)
   summary = reports.summary(tickets, chain.log_count)
+  warnings = reports.warnings(tickets, tables, book, chain.ledger, overstated)
   files = reports.all(tickets, tables, book, chain.log_count)
+
   if options.after is some(followed) { check_is_outside(options.out, followed) }
   save(options.out, files, chain.into_bytes())
 
@@ -63,9 +69,7 @@ fn run(options: Options) {
     io.print_error("settle: the results were saved, but their summary couldn't be printed")
   }
 
-  for warning in reports.warnings(tickets, tables, book) {
-    io.print_error("settle: warning: {warning}")
-  }
+  for warning in warnings { io.print_error("settle: warning: {warning}") }
 }
 
 fn read_chain(folder: cli.File) -> Chain {

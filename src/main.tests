@@ -431,8 +431,11 @@ fn with_monday(scene: fn()) {
 }
 
 fn expect_tuesday_is_settled() {
-  ran = run_log(tuesday_log, "tuesday", "--after monday")
-  expect ran.stdout == "3 visits: 2 settled, 0 incomplete, 1 already settled\n"
+  expect run_log(tuesday_log, "tuesday", "--after monday") == CommandResult {
+    stdout: "3 visits: 2 settled, 0 incomplete, 1 already settled\n",
+    stderr: "settle: warning: PC-101 starts with 0 kg open, not 20000\n"
+      + "settle: warning: PC-207 starts with 23112 kg open, not 30000\n",
+  }
 
   late_result = "2,2027-01-11T22:00:00-03:00,BBB2B22,SANTA-FE,log1:4 3 log1:5"
   in_the_yard = "3,2027-01-11T23:40:00-03:00,CCC3C33,BOA-VISTA,log1:6 log1:7 2"
@@ -452,8 +455,9 @@ test "four days in a row settle each load once" with scenarios {
     expect files_in("monday") == monday
 
     for name in result_names + ["chain.bin"] { remove_file("monday/{name}") }
-    expect go_on(wednesday_log, "wednesday", "tuesday").stdout
-      == "2 visits: 1 settled, 0 incomplete, 1 already settled\n"
+    expect go_on(wednesday_log, "wednesday", "tuesday")
+      == CommandResult { stdout: "2 visits: 1 settled, 0 incomplete, 1 already settled\n" }
+    expect rows_of("settlements.csv", "wednesday")[0].ends_with(",26888,0,26888")
     expect go_on(thursday_log, "thursday", "wednesday")
       == CommandResult { stdout: "2 visits: 0 settled, 2 incomplete, 0 already settled\n" }
 
@@ -482,6 +486,49 @@ test "a longer stay settles an old visit only when one of its lines is given aga
     expect go_on(long_tare, "three", "two", "--max-stay 9h")
       == CommandResult { stdout: "1 visit: 1 settled, 0 incomplete, 0 already settled\n" }
     expect rows_of("allocations.csv", "three")[0].contains(",log1:5 log1:6 log1:7,")
+  })
+}
+
+fn write_contracts(rows: [Text]) {
+  write_file("contracts.csv", "contract,seller,signed,open_kg\n" + rows.join("\n"))
+}
+
+test "rows that say more than was left are warned of last, sorted by contract" with scenarios {
+  with_tool(() => {
+    write_contracts(["Z,A,2026-01-01,5", "B,B,2026-01-01,5", "SAME,B,2026-01-01,5"])
+    expect run_log("", "one").exit_code == 0
+
+    write_contracts(["Z,A,2026-01-01,6", "B,B,2026-01-01,7", "SAME,B,2026-01-01,5"])
+    log = trip("A", seller: "ZZ", readings: "{usual_readings} zinc=1%")
+    expect run_log(log, "two", "--after one").stderr.lines() == [
+      "settle: warning: ZZ has no contract, so 26888 kg is surplus",
+      "settle: warning: zinc has no table, so nothing was deducted for it",
+      "settle: warning: B starts with 5 kg open, not 7",
+      "settle: warning: Z starts with 5 kg open, not 6",
+    ]
+
+    // A visit that's already settled gets no warning.
+    write_contracts([])
+    expect run_log(log, "three", "--after two")
+      == CommandResult { stdout: "1 visit: 0 settled, 0 incomplete, 1 already settled\n" }
+  })
+}
+
+test "a seller with no row is warned of unless all their known contracts are full" with scenarios {
+  log = ["FULL", "PARTLY", "MOVED", "NEW"].map(seller => trip(seller, seller: seller)).join("")
+  with_tool(() => {
+    write_contracts([
+      "F,FULL,2026-01-01,0", "P1,PARTLY,2026-01-01,0", "P2,PARTLY,2026-01-01,1",
+      "M,MOVED,2026-01-01,0",
+    ])
+    expect run_log("", "one").exit_code == 0
+
+    write_contracts(["M,OTHER,2026-01-01,0"])
+    expect run_log(log, "two", "--after one").stderr.lines() == [
+      "settle: warning: MOVED has no contract, so 26888 kg is surplus",
+      "settle: warning: NEW has no contract, so 26888 kg is surplus",
+      "settle: warning: PARTLY has no contract, so 26888 kg is surplus",
+    ]
   })
 }
 

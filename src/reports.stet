@@ -2,9 +2,10 @@
 import csv
 import ./contracts { Book, Contract }
 import ./deductions { Table }
+import ./ledger { Ledger }
 import ./scale_log { Entry }
 import ./settlement { Problem, Settlement, Ticket }
-import ./slips
+import ./slips { Overstated }
 import ./visits { Visit }
 
 pub data Report { file_name: Text, contents: Text }
@@ -28,11 +29,20 @@ pub fn summary(tickets: [Ticket], own_log: Int) -> Text {
   if own_log == 1 { figures } else { "{figures}, {earlier.with_commas()} already settled" }
 }
 
-pub fn warnings(tickets: [Ticket], tables: [Table], book: Book) -> List<Text> {
-  sellers = slips.unknown_sellers(tickets, book).entry_list().sorted_by(entry => Str(entry.key))
+pub fn warnings(
+  tickets: [Ticket],
+  tables: [Table],
+  book: Book,
+  ledger: Ledger,
+  overstated: [Overstated],
+) -> List<Text> {
+  sellers =
+    slips.unknown_sellers(tickets, book, ledger).entry_list().sorted_by(entry => Str(entry.key))
   factors = slips.unknown_factors(tickets, tables).map(factor => factor.lower()).sorted()
+  rows = overstated.sorted_by(row => Str(row.contract))
   sellers.map(entry => "{entry.key} has no contract, so {entry.value} kg is surplus")
     + factors.map(factor => "{factor} has no table, so nothing was deducted for it")
+    + rows.map(row => "{row.contract} starts with {row.left_kg} kg open, not {row.row_kg}")
 }
 
 // No cell needs protection from a spreadsheet, since each begins with a letter or a digit.

@@ -1,6 +1,7 @@
-// Finds what a settled load has that the desk's files never mention, which is probably a slip.
+// Finds where the desk's files disagree with the loads or the chain, which is probably a slip.
 import ./contracts { Book }
 import ./deductions { Table }
+import ./ledger { Ledger }
 import ./settlement { Ticket }
 import ./values { Code, Kg }
 
@@ -13,19 +14,41 @@ spec fn surplus_kg_from(ticket: Ticket, seller: Code) -> Int {
   if done.load.seller == seller { done.assignment.surplus_kg } else { 0 }
 }
 
-// The total surplus of each seller who has a settled load and no contract, open or full.
-pub fn unknown_sellers(tickets: [Ticket], book: Book) -> Map<Code, Kg> {
+// The chain knows contracts of the seller's, and all of those have nothing left.
+spec fn has_filled_all(seller: Code, ledger: Ledger) -> Bool {
+  (any _, balance in ledger { balance.seller == seller })
+    and every _, balance in ledger { balance.seller != seller or balance.left_kg == 0 }
+}
+
+fn sellers_who_filled_all(ledger: Ledger) -> Set<Code> {
+  claim every seller: Code { result.has(seller) == has_filled_all(seller, ledger) }
+
+  var known = Set<Code>(), still_open = Set<Code>()
+  for _, balance in ledger {
+    _ = known.add(balance.seller)
+    if balance.left_kg > 0 { _ = still_open.add(balance.seller) }
+  }
+
+  known.difference(still_open)
+}
+
+// The total surplus of each seller who has a settled load and no row, unless they've filled all of
+// their contracts, which open-contracts.csv then leaves out.
+pub fn unknown_sellers(tickets: [Ticket], book: Book, ledger: Ledger) -> Map<Code, Kg> {
   claim every seller: Code {
     result.has(seller)
-      == (book.contracts_of(seller).size == 0 and tickets.any(each => is_load_from(each, seller)))
+      == (book.contracts_of(seller).size == 0
+        and not has_filled_all(seller, ledger)
+        and tickets.any(each => is_load_from(each, seller)))
   }
 
   claim every seller, kg in result { kg == tickets.sum(each => surplus_kg_from(each, seller)) }
 
+  finished = sellers_who_filled_all(ledger)
   var surplus_kg = Map<Code, Kg>()
   for ticket in tickets {
     :settled(done) = ticket.outcome else continue
-    if not book.has_seller(done.load.seller) {
+    if not book.has_seller(done.load.seller) and not finished.has(done.load.seller) {
       surplus_kg.get_or_insert(done.load.seller, 0) += done.assignment.surplus_kg
     }
   }
@@ -56,4 +79,18 @@ pub fn unknown_factors(tickets: [Ticket], tables: [Table]) -> Set<Code> {
   }
 
   unknown
+}
+
+pub data Overstated { contract: Code, row_kg: Kg, left_kg: Kg }
+
+// The rows that say more than earlier runs left.
+pub fn overstated_rows(desk: Book, earlier: Ledger) -> List<Overstated> {
+  var found = List<Overstated>()
+  for row in desk.all() {
+    if earlier.get(row.id) is some(balance) and row.open_kg > balance.left_kg {
+      found.push(Overstated { contract: row.id, row_kg: row.open_kg, left_kg: balance.left_kg })
+    }
+  }
+
+  found
 }
