@@ -332,6 +332,26 @@ fn log_lines_in(row: Str) -> List<Int> {
   row.split(',').list()[4].words().map(word => word.to_int() else panic("expected a line number"))
 }
 
+// Writes the desk's files, and returns the option for its limit on the stay.
+fn set_up(desk: model.Desk) -> Text {
+  write_file("tables.csv", model.tables_of(desk.tables))
+  write_file("contracts.csv", model.contracts_of(desk.deals))
+  if desk.max_stay is some(given) { "--max-stay {given.minutes()}m" } else { "" }
+}
+
+fn text_of(log: [model.Line]) -> Text { log.map(line => line.text).join("\n") }
+
+fn expect_books(ran: CommandResult, folder: Str, expected: model.Books) {
+  expect ran.exit_code == 0
+  expect ran.stdout == "{expected.summary}\n"
+  expect ran.stderr.lines().map(line => Text(line)) == expected.warnings
+
+  expect rows_of("settlements.csv", folder) == expected.settlements
+  expect rows_of("allocations.csv", folder) == expected.allocations
+  expect rows_of("incomplete.csv", folder) == expected.incomplete
+  expect rows_of("open-contracts.csv", folder) == expected.open
+}
+
 test "the results match a model of what really happened" (
   trips: List<model.Trip>,
   tables: model.Tables,
@@ -339,20 +359,9 @@ test "the results match a model of what really happened" (
   max_stay: model.Limit?,
 ) with scenarios {
   log = model.log_of(trips)
-  expected = model.books_of(trips, tables, deals, max_stay)
-  limit: Text = if max_stay is some(given) { " --max-stay {given.minutes()}m" } else { "" }
+  desk = model.Desk { tables, deals: deals.map(deal => some(deal)), max_stay }
   with_tool(() => {
-    write_file("scale.log", log.map(line => line.text).join("\n"))
-    write_file("tables.csv", model.tables_of(tables))
-    write_file("contracts.csv", model.contracts_of(deals))
-    ran = run_command(command + limit)
-    expect ran.exit_code == 0
-    expect ran.stderr.lines().map(line => Text(line)) == expected.warnings
-
-    expect rows_of("settlements.csv") == expected.settlements
-    expect rows_of("allocations.csv") == expected.allocations
-    expect rows_of("incomplete.csv") == expected.incomplete
-    expect rows_of("open-contracts.csv") == expected.open
+    expect_books(run_log(text_of(log), "day", set_up(desk)), "day", model.books_of(trips, desk))
 
     // Apart from reprints, each line of the log is in just one visit, settled or not.
     listed =
@@ -602,5 +611,100 @@ test "runs that follow one folder at the same time don't disturb each other" wit
       command_into(other, "--after monday"),
       busy: ["busy"],
     )
+  })
+}
+
+// Runs one log of a chain whose folders are run0, run1 and so on.
+fn run_in_chain(index: Int, log: [model.Line], desk: model.Desk) -> CommandResult {
+  after: Text = if index > 0 { "--after run{index - 1} " } else { "" }
+  run_log(text_of(log), "run{index}", after + set_up(desk))
+}
+
+test "a chain's results match the model's, whatever its logs repeat, lose or change" (
+  trips: List<model.Trip>,
+  days: model.Days,
+) with scenarios {
+  with_tool(() => {
+    var past = model.Past {}
+    for index, day in days {
+      log = day.log_of(trips)
+      expect_books(run_in_chain(index, log, day.desk), "run{index}", past.run(log, day.desk))
+    }
+  })
+}
+
+fn cells_of(name: Str, folder: Str) -> List<List<Text>> {
+  rows_of(name, folder).map(row => row.split(',').map(cell => Text(cell)))
+}
+
+fn number_in(text: Str) -> Int { text.to_int() else panic("expected a number") }
+
+test "along a chain, no line is settled twice and no contract is overfilled" (
+  trips: List<model.Trip>,
+  days: model.Days,
+) with scenarios {
+  logs = days.map(day => day.log_of(trips))
+  with_tool(() => {
+    var settled = List<model.Line>(), room = Map<Text, Int>()
+    for index, day in days {
+      expect run_in_chain(index, logs[index], day.desk).exit_code == 0
+      for row in cells_of("contracts.csv", ".") {
+        _ = room.get_or_insert(row[0], number_in(row[3]))
+      }
+
+      for row in cells_of("allocations.csv", "run{index}") { room[row[5]] -= number_in(row[6]) }
+      expect room.all((_, kg) => kg >= 0)
+
+      for row in cells_of("settlements.csv", "run{index}") {
+        for label in row[4].words() {
+          line = match label.trim_prefix("log").cut(':') {
+            (log, some(number)) => logs[number_in(log) - 1][number_in(number) - 1]
+            (number, none) => logs[index][number_in(number) - 1]
+          }
+
+          expect not settled.any(earlier => earlier.repeats(line))
+          settled.push(line)
+        }
+      }
+    }
+  })
+}
+
+// Each settlement, without its number, its lines or the two columns that depend on the contracts.
+fn loads_in(folder: Str) -> List<Text> {
+  cells_of("settlements.csv", folder).map(row => (row[1..4] + row[5..row.size - 2]).join(","))
+}
+
+type Cuts = List<u8> where it.size <= 4
+
+test "a log in order of time, cut anywhere, settles the same loads as one run" (
+  trips: List<model.Trip>,
+  desk: model.Desk,
+  cuts: Cuts,
+) with scenarios {
+  log = model.log_of(trips).sorted_by(line => line.minute)
+  edges = (cuts.map(cut => Int(cut) % (log.size + 1)) + [0, log.size]).sorted()
+  with_tool(() => {
+    var loads = List<Text>()
+    for index in 0..edges.size - 1 {
+      expect run_in_chain(index, log[edges[index]..edges[index + 1]], desk).exit_code == 0
+      loads.append(loads_in("run{index}"))
+    }
+
+    expect run_log(text_of(log), "whole", set_up(desk)).exit_code == 0
+    expect loads.sorted() == loads_in("whole").sorted()
+  })
+}
+
+test "the example, cut at any two lines, settles both of its loads once" with scenarios {
+  lines = example_log.lines()
+  first = each(0..=lines.size)
+  second = each(first..=lines.size)
+  with_tool(() => {
+    expect run_command(command).exit_code == 0
+    expect run_log(lines[..first].join("\n"), "a").exit_code == 0
+    expect go_on(lines[first..second].join("\n"), "b", "a").exit_code == 0
+    expect go_on(lines[second..].join("\n"), "c", "b").exit_code == 0
+    expect loads_in("a") + loads_in("b") + loads_in("c") == loads_in("day")
   })
 }

@@ -109,10 +109,20 @@ pub fn tables_of(tables: [Table]) -> Text {
   text
 }
 
-pub fn contracts_of(deals: [Deal]) -> Text {
+// A deal's place in the list is its name. One that's none is omitted from the file.
+pub fn contracts_of(deals: [Deal?]) -> Text {
   var text = "contract,seller,signed,open_kg\n"
-  for index, deal in deals { text.add("{contract_row(index, deal, deal.kg)}\n") }
+  for index, deal in listed(deals) { text.add("{contract_row(index, deal, deal.kg)}\n") }
   text
+}
+
+fn listed(deals: [Deal?]) -> Map<Int, Deal> {
+  var rows = Map<Int, Deal>()
+  for index, row in deals {
+    if row is some(deal) { rows[index] = deal }
+  }
+
+  rows
 }
 
 fn contract_row(index: Int, deal: Deal, kg: Int) -> Text {
@@ -128,6 +138,7 @@ pub data Line {
   minute: Int,
   stamp: Text,
   event: Event,
+  protein: Int,
   text: Text,
   is_reprint: Bool = false,
 }
@@ -141,7 +152,8 @@ fn Line.reprinted(self, spelling: Spelling) -> Line {
     :more_zeros => @text.replace("=", "=0")
   }
 
-  Line { ..self, text, is_reprint: true }
+  stamp = if spelling == :in_utc { stamp_of(@minute, :utc) } else { @stamp }
+  Line { ..self, stamp, text, is_reprint: true }
 }
 
 // The day begins just before midnight in UTC, so the zones differ in their dates too.
@@ -199,7 +211,7 @@ fn Trip.line(self, index: Int, minute: Int, event: Event, protein: Int = 0) -> L
     :tare(kg) => "TARE {who} {kg}kg"
   }
 
-  Line { trip: index, truck: @truck, minute, stamp, event, text }
+  Line { trip: index, truck: @truck, minute, stamp, event, protein, text }
 }
 
 // The log, in the order that it was printed.
@@ -242,6 +254,36 @@ pub fn log_of(trips: [Trip]) -> List<Line> {
   }
 
   printed.sorted_by(((minute, _)) => minute).map(((_, line)) => line)
+}
+
+// What a run's log has in place of a line that was printed. Most lines are there, so that many
+// visits are settled, and later logs then repeat them or disagree with them.
+type Fate = Int where 0 <= it <= 9
+
+pub data Day { fates: [Fate; 7], desk: Desk }
+pub type Days = List<Day> where it.size <= 4
+
+pub fn Day.log_of(self, trips: [Trip]) -> List<Line> {
+  var log = List<Line>()
+  for place, line in log_of(trips) {
+    match @fates[place % 7] {
+      1 | 2 | 3 => {}
+      4 => log.push(trips[line.trip].changed(line))
+      5 => log.insert(0, line.reprinted(:in_utc))
+      else => log.push(line)
+    }
+  }
+
+  log
+}
+
+// A weighing with another weight, or a retest.
+fn Trip.changed(self, line: Line) -> Line {
+  match line.event {
+    :gross(seller, kg) => @line(line.trip, line.minute, :gross(seller, kg + 1))
+    :test(_) => @line(line.trip, line.minute, line.event, line.protein + 5000)
+    :tare(kg) => @line(line.trip, line.minute - 1, :tare(kg + 1))
+  }
 }
 
 // Each visit's places in the log, in order of arrival. A visit is what's left of one trip, except
@@ -305,8 +347,9 @@ fn load_in(visit: [Line], tables: [Table], max_stay: Limit?) -> Load {
   Load { seller, gross, tare, levels }
 }
 
-// The expected rows of the four results, and the lines on standard error.
+// The expected summary, rows of the four results, and lines on standard error.
 pub data Books {
+  summary: Text = "",
   settlements: List<Text> = [],
   allocations: List<Text> = [],
   incomplete: List<Text> = [],
@@ -314,21 +357,100 @@ pub data Books {
   warnings: List<Text> = [],
 }
 
-pub fn books_of(trips: [Trip], drawn_tables: [Table], deals: [Deal], max_stay: Limit?) -> Books {
+// What a run is given besides its log.
+pub data Desk { tables: Tables, deals: List<Deal?>, max_stay: Limit? }
+
+// A line, with its log's number and its own.
+data Logged { line: Line, log: Int, number: Int }
+
+// All that has happened in a chain. `room` and `sellers` have each deal that it ever had.
+pub data Past {
+  logs: List<List<Line>> = [],
+  settled: List<Line> = [],
+  room: Map<Int, Int> = Map(),
+  sellers: Map<Int, Int> = Map(),
+}
+
+pub fn books_of(trips: [Trip], desk: Desk) -> Books {
   log = log_of(trips)
-  tables = declared(drawn_tables)
-  var books = Books {}, room: List<Int> = deals.map(deal => Int(deal.kg))
-  var settled = List<(Load, Int)>()
-  for number, places in visits_in(log, trips.size) {
-    first = log[places[0]]
+  visits = visits_in(log, trips.size)
+    .map(places => places.map(place => Logged { line: log[place], log: 1, number: place + 1 }))
+  var past = Past { logs: [log] }
+  past.settle(visits, desk)
+}
+
+pub fn Line.repeats(self, other: Line) -> Bool {
+  (@truck, @minute, @event, @protein) == (other.truck, other.minute, other.event, other.protein)
+}
+
+// A run that follows the past's. Its log may have any lines, so its visits can't be told from
+// trips.
+pub fn Past.run(edit self, own_log: [Line], desk: Desk) -> Books {
+  @logs.push(copy own_log)
+  var joined = List<Logged>()
+  for index, log in @logs {
+    for place, line in log {
+      if not joined.any(earlier => earlier.line.repeats(line)) {
+        joined.push(Logged { line, log: index + 1, number: place + 1 })
+      }
+    }
+  }
+
+  var visits = List<List<Logged>>()
+  for next in joined.sorted_by(each => each.line.minute) {
+    if visits.find_last_where(visit => visit[0].line.truck == next.line.truck) is some(at)
+        and not visits[at].any(each => each.line.event is :tare(_))
+        and next.line.event is not :gross(_, _) {
+      visits[at].push(next)
+    } else {
+      visits.push([next])
+    }
+  }
+
+  visits.retain(visit => visit.any(each => own_log.any(line => line.repeats(each.line))))
+  @settle(visits, desk)
+}
+
+fn Past.settle(edit self, visits: [List<Logged>], desk: Desk) -> Books {
+  (tables, deals) = (declared(desk.tables), listed(desk.deals))
+  var books = Books {}, settled = List<(Load, Int)>(), settled_before = 0, lowered = List<Text>()
+  for index, deal in deals {
+    left = @room.get(index) else Int(deal.kg)
+    if deal.kg > left {
+      lowered.push("C{index} starts with {left} kg open, not {deal.kg}")
+    }
+
+    @room[index] = min(left, Int(deal.kg))
+    @sellers[index] = deal.seller
+  }
+
+  for number, visit in visits {
+    lines = visit.map(each => each.line)
+    first = lines[0]
     seller: Text = if first.event is :gross(code, _) { "S{code}" } else { "" }
-    lines = places.map(place => "{place + 1}").join(" ")
-    who = "{number + 1},{first.stamp},T{first.truck},{seller},{lines}"
-    load = load_in(places.map(place => log[place]), tables, max_stay) catch refusal {
+    labels = visit.map(each => {
+      mark: Text = if each.log < @logs.size { "log{each.log}:" } else { "" }
+      "{mark}{each.number}"
+    })
+
+    who = "{number + 1},{first.stamp},T{first.truck},{seller},{labels.join(" ")}"
+    shared_count = lines.count(line => @settled.has(line))
+    if shared_count == lines.size {
+      settled_before += 1
+      continue
+    }
+
+    if shared_count > 0 {
+      books.incomplete.push("{who},shares a line with a settled visit")
+      continue
+    }
+
+    load = load_in(lines, tables, desk.max_stay) catch refusal {
       books.incomplete.push("{who},{refusal.reason}")
       continue
     }
 
+    @settled.extend(lines)
     net = load.gross - load.tare
     var accepted = net, deductions = ""
     for table in tables {
@@ -341,7 +463,7 @@ pub fn books_of(trips: [Trip], drawn_tables: [Table], deals: [Deal], max_stay: L
     }
 
     settled.push((load, accepted))
-    shares = deliver(load.seller, accepted, deals, edit room)
+    shares = deliver(load.seller, accepted, deals, edit @room)
     allocated = shares.values().sum()
     books.settlements.push(
       "{who},{load.gross},{load.tare},{net},"
@@ -353,23 +475,36 @@ pub fn books_of(trips: [Trip], drawn_tables: [Table], deals: [Deal], max_stay: L
   for seller in 0..=2 {
     for day in 0..=2 {
       for index, deal in deals {
-        if deal.seller == seller and deal.day == day and room[index] > 0 {
-          books.open.push(contract_row(index, deal, room[index]))
+        if deal.seller == seller and deal.day == day and @room[index] > 0 {
+          books.open.push(contract_row(index, deal, @room[index]))
         }
       }
     }
   }
 
-  books.warnings = warnings_of(settled, tables, deals).map(text => "settle: warning: {text}")
+  books.summary = "{visits.size} visit{if visits.size == 1 { "" } else { "s" }}: "
+    + "{settled.size} settled, {books.incomplete.size} incomplete"
+  if @logs.size > 1 { books.summary.add(", {settled_before} already settled") }
+  books.warnings =
+    (@warnings_of(settled, tables, deals) + lowered.sorted()).map(text => "settle: warning: {text}")
   books
 }
 
 // Each settled load comes with its accepted weight.
-fn warnings_of(settled: [(Load, Int)], tables: [Table], deals: [Deal]) -> List<Text> {
+fn Past.warnings_of(
+  self,
+  settled: [(Load, Int)],
+  tables: [Table],
+  deals: Map<Int, Deal>,
+) -> List<Text> {
   var warnings = List<Text>()
   for seller in 0..=2 {
     weights = settled.filter(((load, _)) => load.seller == seller).map(((_, kg)) => kg)
-    if weights.size > 0 and not deals.any(deal => deal.seller == seller) {
+    known = @sellers.keys().filter(index => @sellers[index] == seller)
+    has_filled_all = known.size > 0 and known.all(index => @room[index] == 0)
+    if weights.size > 0
+        and not deals.any((_, deal) => deal.seller == seller)
+        and not has_filled_all {
       warnings.push("S{seller} has no contract, so {weights.sum()} kg is surplus")
     }
   }
@@ -388,7 +523,7 @@ fn warnings_of(settled: [(Load, Int)], tables: [Table], deals: [Deal]) -> List<T
 }
 
 // Gives each kilogram in turn to the seller's oldest deal that has room for it.
-fn deliver(seller: Int, kg: Int, deals: [Deal], edit room: List<Int>) -> Map<Int, Int> {
+fn deliver(seller: Int, kg: Int, deals: Map<Int, Deal>, edit room: Map<Int, Int>) -> Map<Int, Int> {
   var shares = Map<Int, Int>()
   for _ in 0..kg {
     var oldest: Int? = none
