@@ -139,6 +139,18 @@ test "a chain reads back as it was saved" {
   expect Chain.from_bytes(chain.into_bytes()) == chain
 }
 
+test "a line with an extreme time or figure is still a reprint once it has been saved" {
+  log = each(
+    "TARE 0000-01-01T00:00:00-23:59 A 0kg",
+    "GROSS 9999-12-31T23:59:59.999999999+23:59 A b 9223372036854775807kg",
+    "TEST 2016-12-31T23:59:60Z A z=100% a=0.01%",
+  )
+  var chain = Chain.new()
+  _ = chain.take_up(scale_log.parse(log))
+  var next = Chain.from_bytes(chain.into_bytes()) else panic("the chain didn't read back")
+  expect next.take_up(scale_log.parse(log, 2)).map(visit => visit.last().place()) == [(1, 1)]
+}
+
 test "a saved chain is refused if it's cut short, added to or has any bit changed" {
   saved = chain_of_two_runs().into_bytes()
   expect Chain.from_bytes(saved + [0]) is none

@@ -69,3 +69,8 @@ test "a mistake in the contracts is explained" {
 test "a weight with a thousands mark isn't read as a fraction" {
   expect complaint("{header}C1,A,2026-05-01,20.000").starts_with("open_kg: ")
 }
+
+test "a note may span lines" {
+  book = parse_book("{header.trim()},note\nA,ANA,2026-01-01,1,\"one\ntwo\"\nB,ANA,2026-01-02,2,")
+  expect book.balances() == ["A 1", "B 2"]
+}

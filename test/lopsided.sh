@@ -5,13 +5,15 @@ set -eu
 
 loads=300000
 
-# Expects every load to be settled in time. The arguments name the season.
+# Expects every load to be settled in time. $1 names the season, and the rest are more options.
 settle_season() {
+  name=$1
+  shift
   timeout 45 "$PROGRAM" --log scale.log --deductions "$(dirname "$0")/../example/deductions.csv" \
-    --contracts contracts.csv --out season > summary 2> warnings \
-    || { echo "$*: exit code $?, where 124 means that it was too slow"; head warnings; exit 1; }
+    --contracts contracts.csv --out season "$@" > summary 2> warnings \
+    || { echo "$name: exit code $?, where 124 means that it was too slow"; head warnings; exit 1; }
 
-  grep -q '300,000 settled, 0 incomplete' summary || { echo "$*: $(cat summary)"; exit 1; }
+  grep -q '300,000 settled, 0 incomplete' summary || { echo "$name: $(cat summary)"; exit 1; }
 }
 
 # Shares loads of 1 kg among $1 trucks, $2 sellers and $3 times. For each load there's a contract,
@@ -59,3 +61,11 @@ for warning in 'has no contract, so 28000 kg is surplus' 'has no table'; do
   count=$(grep -c "$warning" warnings || true)
   [ "$count" = $loads ] || { echo "$count warnings said '$warning'"; exit 1; }
 done
+
+# The next run has as many loads again, and every contract's row says more than was left.
+sed -i.old 's/2027-01-08/2027-01-09/' scale.log
+sed -i.old 's/,1$/,2/' contracts.csv
+mv season earlier
+settle_season 'a later run' --after earlier
+count=$(grep -c 'starts with 1 kg open, not 2' warnings || true)
+[ "$count" = $loads ] || { echo "$count warnings were about a contract's weight"; exit 1; }

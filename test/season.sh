@@ -46,3 +46,25 @@ still_open=$(total open-contracts.csv open_kg)
 expect_equal summary "$(cat summary)" '300,000 visits: 297,000 settled, 3,000 incomplete'
 expect_equal 'net weight' $((deducted + allocated + surplus)) "$(total settlements.csv net_kg)"
 expect_equal 'contracted weight' $((allocated + still_open)) $((20000 * 400000))
+
+# The next run's log repeats the whole season, and has the 3,000 results that were missing.
+awk 'BEGIN {
+  for (trip = 0; trip < 300; trip++) {
+    day = int(trip / 2)
+    hour = sprintf("2027-%02d-%02dT%02d", 1 + day / 25, 1 + day % 25, 6 + trip % 2 * 8)
+    for (truck = 0; truck < 1000; truck++)
+      if ((truck + trip) % 100 == 0)
+        printf "TEST %s:10:00Z T%d moisture=14%% impurities=1%% damage=3%%\n", hour, truck
+  }
+}' >> scale.log
+
+mv season earlier
+rm earlier/*.csv
+timeout 45 "$PROGRAM" --log scale.log --deductions "$(dirname "$0")/../example/deductions.csv" \
+  --contracts contracts.csv --out season --after earlier > summary 2> warnings \
+  || { echo "exit code $?, where 124 means that it was too slow"; head warnings; exit 1; }
+
+expect_equal 'later summary' "$(cat summary)" \
+  '300,000 visits: 3,000 settled, 0 incomplete, 297,000 already settled'
+expect_equal 'weight that was left' \
+  $(($(total allocations.csv kg) + $(total open-contracts.csv open_kg))) "$still_open"
