@@ -25,6 +25,16 @@ fn sellers_who_filled_all(ledger: Ledger) -> Set<Code> {
 
   var known = Set<Code>(), still_open = Set<Code>()
   for _, balance in ledger {
+    invariant every seller: Code {
+      known.has(seller) == any id, seen in ledger { not _rest.has(id) and seen.seller == seller }
+    }
+
+    invariant every seller: Code {
+      still_open.has(seller) == any id, seen in ledger {
+        not _rest.has(id) and seen.seller == seller and seen.left_kg > 0
+      }
+    }
+
     _ = known.add(balance.seller)
     if balance.left_kg > 0 { _ = still_open.add(balance.seller) }
   }
@@ -46,7 +56,15 @@ pub fn unknown_sellers(tickets: [Ticket], book: Book, ledger: Ledger) -> Map<Cod
 
   finished = sellers_who_filled_all(ledger)
   var surplus_kg = Map<Code, Kg>()
-  for ticket in tickets {
+  for at, ticket in tickets {
+    invariant every seller: Code {
+      if not book.has_seller(seller) and not finished.has(seller) {
+        (surplus_kg.get(seller) else 0) == tickets[..at].sum(each => surplus_kg_from(each, seller))
+      } else {
+        not surplus_kg.has(seller)
+      }
+    }
+
     :settled(done) = ticket.outcome else continue
     if not book.has_seller(done.load.seller) and not finished.has(done.load.seller) {
       surplus_kg.get_or_insert(done.load.seller, 0) += done.assignment.surplus_kg

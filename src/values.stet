@@ -1,5 +1,4 @@
 // The small values that the log, the deduction tables and the contracts have in common.
-import bytes { Bytes }
 
 pub type Kg = Int where it >= 0, "can't be negative"
 
@@ -34,7 +33,12 @@ pub type Readings { pub readonly by_factor: List<Reading> }
   claim @by_factor.sorted((a, b) => Str(a.factor) < Str(b.factor))
   claim @by_factor.all_distinct(reading => reading.factor)
 
-pub Readings is Bytes
+pub Readings is StandIn {
+  rejection = "a factor has two readings"
+
+  fn stand_in(self) -> List<Reading> { copy @by_factor }
+  fn from_stand_in(take readings: List<Reading>) -> Readings? { Readings.of(readings) }
+}
 
 // Returns none if a factor has two readings.
 pub fn Readings.of(take readings: List<Reading>) -> Readings? {
