@@ -4,9 +4,9 @@ import crc
 import ./contracts { Book }
 import ./deductions { Table }
 import ./ledger { Ledger }
-import ./scale_log { Entry, Event, Place, has_no_reprints, is_in_log_order }
+import ./scale_log { Entry, Event, Place, are_same_event, has_no_reprints, is_in_log_order }
 import ./settlement { Ticket }
-import ./visits { Visit }
+import ./visits { Visit, uses_of }
 
 pub type Chain {
   pub readonly log_count: Int,
@@ -19,6 +19,7 @@ pub type Chain {
 }
   claim is_in_log_order(@entries) and has_no_reprints(@entries)
   claim every entry in @entries { entry.log <= @log_count }
+  claim every place in @settled { place.0 <= @log_count }
 
 pub fn Chain.new() -> Chain {
   Chain { log_count: 0, entries: [], settled: Set(), ledger: Map() }
@@ -28,6 +29,48 @@ pub spec fn Chain.can_add(self, log: [Entry]) -> Bool {
   is_in_log_order(log)
     and has_no_reprints(log)
     and every entry in log { entry.log == @log_count + 1 }
+}
+
+// The weighing or test is in one of the chain's settlements, under whichever line.
+spec fn Chain.has_settled(self, told: Entry) -> Bool {
+  any entry in @entries { are_same_event(entry, told) and @settled.has(entry.place()) }
+}
+
+spec fn tells_of(entries: [Entry], told: Entry) -> Bool {
+  any entry in entries { are_same_event(entry, told) }
+}
+
+spec fn settles(ticket: Ticket, told: Entry) -> Bool {
+  ticket.outcome is :settled(_) and tells_of(ticket.visit.entries, told)
+}
+
+// Each line is one of the chain's, and no weighing or test is in two of the visits.
+spec fn are_drawn_from(arrivals: [Visit], entries: [Entry]) -> Bool {
+  every visit in arrivals {
+    every entry in visit.entries { entries.has(entry) }
+  } and every told: Entry { arrivals.count(visit => tells_of(visit.entries, told)) <= 1 }
+}
+
+proof fn are_kept_apart(arrivals: [Visit], entries: [Entry]) {
+  require has_no_reprints(entries)
+  require every entry: Entry { uses_of(entry, arrivals) == entries.count_of(entry) }
+  claim are_drawn_from(arrivals, entries)
+
+  prove every visit in arrivals {
+    every entry in visit.entries { entries.has(entry) }
+  }
+
+  prove every entry: Entry { entries.count_of(entry) <= 1 }
+  prove every told: Entry { arrivals.count(visit => tells_of(visit.entries, told)) <= 1 } by {
+    if entries.find_where(entry => are_same_event(entry, told)) is some(at) {
+      first = entries[at]
+      prove every visit in arrivals {
+        if tells_of(visit.entries, told) { visit.entries.count_of(first) >= 1 }
+      }
+
+      prove arrivals.count(visit => tells_of(visit.entries, told)) <= uses_of(first, arrivals)
+    }
+  }
 }
 
 // Makes the chain's next run, and returns a ticket for each visit that has a line in its log.
@@ -40,15 +83,54 @@ pub fn Chain.settle(
 ) -> List<Ticket> {
   proved require @can_add(log)
 
+  // No weighing or test is in two settlements, since this run and all the earlier ones have 0 or 1
+  // between them. The chain remembers just those that are in one.
+  claim every told: Entry {
+    Int((old self).has_settled(told)) + result.count(ticket => settles(ticket, told))
+      == Int(@has_settled(told))
+  }
+
   arrivals = @take_up(log)
+  prove every told: Entry { @has_settled(told) == (old self).has_settled(told) }
+  spec joined = self
+  spec taken = arrivals
   book.limit_to(@ledger)
   tickets = settlement.settle_all(arrivals, @settled, tables, edit book, max_stay)
+  prove every ticket in tickets { taken.has(ticket.visit) }
+  prove every ticket in tickets {
+    every entry in ticket.visit.entries { @entries.has(entry) }
+  }
+
+  prove every told: Entry { tickets.count(ticket => settles(ticket, told)) <= 1 } by {
+    prove tickets.count(ticket => tells_of(ticket.visit.entries, told))
+      == taken.count(visit => tells_of(visit.entries, told))
+  }
+
+  prove every told: Entry {
+    if joined.has_settled(told) {
+      every ticket in tickets { not settles(ticket, told) }
+    }
+  }
+
   mark_settled(edit @settled, tickets)
+  prove every told: Entry {
+    @has_settled(told)
+      == (joined.has_settled(told) or any ticket in tickets { settles(ticket, told) })
+  }
+
   ledger.record(edit @ledger, book)
   tickets
 }
 
 fn mark_settled(edit settled: Set<Place>, tickets: [Ticket]) {
+  claim every place: Place {
+    settled.has(place)
+      == ((old settled).has(place) or any ticket in tickets {
+        ticket.outcome is :settled(_)
+          and any entry in ticket.visit.entries { entry.place() == place }
+      })
+  }
+
   for ticket in tickets {
     if ticket.outcome is not :settled(_) { continue }
     for entry in ticket.visit.entries { _ = settled.add(entry.place()) }
@@ -58,19 +140,50 @@ fn mark_settled(edit settled: Set<Place>, tickets: [Ticket]) {
 // Adds the next log, and returns the visits that have a line in it, in order of arrival.
 fn Chain.take_up(edit self, take log: List<Entry>) -> List<Visit> {
   proved require @can_add(log)
+  claim @is_joined(old self, old log)
+  claim are_drawn_from(result, @entries)
+
+  // The visits are those of the joined logs, and it's just those with a line in this one, even a
+  // reprint, that are taken up.
+  claim result == visits.assemble(@entries)
+    .filter(visit => visit.entries.any(entry => tells_of(old log, entry)))
 
   reprinted = @join(log)
   var arrivals = visits.assemble(@entries)
+  spec all = arrivals
+  proof are_kept_apart(all, @entries)
   arrivals.retain(visit => {
     visit.entries.any(entry => entry.log == @log_count or reprinted.has(entry.place()))
   })
 
+  prove every told: Entry {
+    arrivals.count(visit => tells_of(visit.entries, told))
+      <= all.count(visit => tells_of(visit.entries, told))
+  }
+
+  prove every visit in all {
+    visit.entries.any(entry => entry.log == @log_count or reprinted.has(entry.place()))
+      == visit.entries.any(entry => tells_of(old log, entry))
+  }
+
   arrivals
+}
+
+// The chain has gained just the lines of the log that it didn't have in any spelling.
+spec fn Chain.is_joined(self, before: Chain, log: [Entry]) -> Bool {
+  @entries == before.entries + log.filter(entry => not tells_of(before.entries, entry))
+    and @log_count == before.log_count + 1
+    and identical(@settled, before.settled)
+    and identical(@ledger, before.ledger)
 }
 
 // Returns the places of the earlier logs' lines that this one reprints.
 fn Chain.join(edit self, take log: List<Entry>) -> Set<Place> {
   proved require @can_add(log)
+  claim @is_joined(old self, old log)
+  claim every entry in @entries {
+    (entry.log == @log_count or result.has(entry.place())) == tells_of(old log, entry)
+  }
 
   first_places = Map.of(@entries, entry => (entry.event(), entry.place()))
   reprinted = Set.of(log.filter_map(entry => first_places.get(entry.event())))
@@ -101,7 +214,10 @@ pub fn Chain.from_bytes(contents: [u8]) -> Chain? {
   if crc.crc32(0, body) != checksum { return none }
 
   Saved { log_count, entries, settled, ledger } = try bytes.try_decode<Saved>(body)
-  if not are_joined(entries, log_count) { return none }
+  if not are_joined(entries, log_count) or settled.any(((log, _)) => log > log_count) {
+    return none
+  }
+
   Chain { log_count, entries, settled, ledger }
 }
 

@@ -34,9 +34,17 @@ spec fn can_be_settled(
     and every table in tables { table.covers(readings) }
 }
 
+// Earlier runs' lines come before any other reason.
+pub spec fn Outcome.heeds(self, visit: Visit, used: Set<Place>) -> Bool {
+  are_all_used = every entry in visit.entries { used.has(entry.place()) }
+  is_any_used = any entry in visit.entries { used.has(entry.place()) }
+  (self is :already_settled) == are_all_used
+    and (self is :incomplete(:shares_a_line)) == (is_any_used and not are_all_used)
+}
+
 // A visit is settled just when it can be. Its settlement has its own weights and readings, and the
 // deductions that the tables give.
-spec fn Outcome.fits(
+pub spec fn Outcome.fits(
   self,
   visit: Visit,
   used: Set<Place>,
@@ -107,6 +115,7 @@ pub fn settle_all(
 ) -> List<Ticket> {
   claim result.map(ticket => ticket.visit) == old arrivals
   claim every ticket in result { ticket.outcome.fits(ticket.visit, used, tables, max_stay) }
+  claim every ticket in result { ticket.outcome.heeds(ticket.visit, used) }
 
   // A load with no test result is never settled.
   claim every ticket in result {
@@ -165,7 +174,7 @@ fn settle(
   edit book: Book,
   max_stay: Duration,
 ) -> Outcome {
-  claim result.fits(visit, used, tables, max_stay)
+  claim result.fits(visit, used, tables, max_stay) and result.heeds(visit, used)
   claim every seller: Code, id: Code {
     result.kg_for(seller, id) + open_kg_of(id, book.contracts_of(seller))
       == open_kg_of(id, (old book).contracts_of(seller))

@@ -23,7 +23,7 @@ pub fn Visit.first(self) -> read Entry { @entries[0] }
 pub fn Visit.last(self) -> read Entry { @entries[@entries.size - 1] }
 
 // How many times these visits use an entry of the log.
-spec fn uses_of(entry: Entry, visits: [Visit]) -> Int {
+pub spec fn uses_of(entry: Entry, visits: [Visit]) -> Int {
   visits.sum(visit => visit.entries.count_of(entry))
 }
 
