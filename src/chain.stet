@@ -1,12 +1,13 @@
 // What a chain of runs knows, so that each can go on from the one before.
 import bytes { Bytes }
 import crc
-import ./contracts { Book }
+import ./contracts { Book, Contract }
 import ./deductions { Table }
-import ./ledger { Ledger }
+import ./ledger { Ledger, is_recorded, starting_kg }
 import ./scale_log { Entry, Event, Place, are_same_event, has_no_reprints, is_in_log_order }
-import ./settlement { Ticket }
+import ./settlement { Ticket, are_given_by, is_carried_forward, kg_given }
 import ./visits { Visit, uses_of }
+import ./values { Code }
 
 pub type Chain {
   pub readonly log_count: Int,
@@ -73,6 +74,40 @@ proof fn are_kept_apart(arrivals: [Visit], entries: [Entry]) {
   }
 }
 
+// Follows each contract from its row, through the weight that it starts with, to its new balance.
+proof fn is_accounted_for(
+  desk: Book,
+  opening: Book,
+  closing: Book,
+  tickets: [Ticket],
+  before: Ledger,
+  after: Ledger,
+) {
+  require opening.is_limited(desk, before) and is_carried_forward(opening, closing, tickets)
+  require are_given_by(opening, tickets) and is_recorded(closing, before, after)
+  claim every row: Contract {
+    if desk.lists(row) {
+      after.get(row.id) is some(balance)
+        and balance.seller == row.seller
+        and kg_given(row.id, tickets) + balance.left_kg == starting_kg(row, before)
+    }
+  } by {
+    if desk.contracts_of(row.seller).find_where(each => each == row) is some(at) {
+      prove opening.lists(opening.contracts_of(row.seller)[at])
+      prove closing.lists(closing.contracts_of(row.seller)[at])
+    }
+  }
+
+  claim every id: Code {
+    if desk.omits(id) {
+      kg_given(id, tickets) == 0 and after.get(id) == before.get(id)
+    }
+  } by {
+    prove if desk.omits(id) { opening.omits(id) }
+    prove if desk.omits(id) { closing.omits(id) }
+  }
+}
+
 // Makes the chain's next run, and returns a ticket for each visit that has a line in its log.
 pub fn Chain.settle(
   edit self,
@@ -90,11 +125,35 @@ pub fn Chain.settle(
       == Int(@has_settled(told))
   }
 
+  // A listed contract is left its starting weight less what it's given, under its row's seller.
+  claim every row: Contract {
+    if (old book).lists(row) {
+      @ledger.get(row.id) is some(after)
+        and after.seller == row.seller
+        and kg_given(row.id, result) + after.left_kg == starting_kg(row, old @ledger)
+    }
+  }
+
+  // One that's omitted gets nothing, and is remembered as it was.
+  claim every id: Code {
+    if (old book).omits(id) {
+      kg_given(id, result) == 0 and @ledger.get(id) == (old @ledger).get(id)
+    }
+  }
+
+  // So no contract gets more in all than it first had open: none is forgotten, and what it's given
+  // always comes out of what it had left.
+  claim every id, before in old @ledger {
+    @ledger.get(id) is some(after) and kg_given(id, result) + after.left_kg <= before.left_kg
+  }
+
   arrivals = @take_up(log)
   prove every told: Entry { @has_settled(told) == (old self).has_settled(told) }
   spec joined = self
   spec taken = arrivals
+  spec desk = book
   book.limit_to(@ledger)
+  spec opening = book
   tickets = settlement.settle_all(arrivals, @settled, tables, edit book, max_stay)
   prove every ticket in tickets { taken.has(ticket.visit) }
   prove every ticket in tickets {
@@ -119,6 +178,7 @@ pub fn Chain.settle(
   }
 
   ledger.record(edit @ledger, book)
+  proof is_accounted_for(desk, opening, book, tickets, joined.ledger, @ledger)
   tickets
 }
 

@@ -1,7 +1,7 @@
 // The desk's open purchase contracts, and how a load's accepted weight is assigned to them.
 import csv
 import time
-import ./ledger { Ledger }
+import ./ledger { Ledger, starting_kg }
 import ./sheet
 import ./values { Code, Kg }
 
@@ -81,11 +81,29 @@ pub type Book {
   }
   // An allocation names a contract by its id, so that has to mean just one.
   claim every _, contracts in @by_seller { contracts.all_distinct(contract => contract.id) }
+  // A chain knows a contract by its id alone, so no two sellers share one.
+  claim every seller, own in @by_seller {
+    every other, theirs in @by_seller {
+      other == seller or every a in own {
+        every b in theirs { a.id != b.id }
+      }
+    }
+  }
   claim every seller, contracts in @by_seller {
     are_full(contracts, @full_counts.get(seller) else 0)
   }
 
 pub spec fn Book.contracts_of(self, seller: Code) -> [Contract] { @by_seller.get(seller) else [] }
+
+pub spec fn Book.lists(self, contract: Contract) -> Bool {
+  @contracts_of(contract.seller).has(contract)
+}
+
+pub spec fn Book.omits(self, id: Code) -> Bool {
+  every seller: Code {
+    every contract in @contracts_of(seller) { contract.id != id }
+  }
+}
 
 // Each seller has just their own contracts from the list, unchanged, and those that were signed on
 // the same day are still in the list's order.
@@ -119,18 +137,44 @@ pub fn Book.has_seller(self, seller: Code) -> Bool {
 }
 
 pub fn Book.all(self) -> List<Contract> {
+  claim every contract: Contract { result.has(contract) == @lists(contract) }
+
   var all = List<Contract>()
-  for _, own in @by_seller { all.extend(own) }
+  for _, own in @by_seller {
+    invariant every contract: Contract {
+      all.has(contract) == (@lists(contract) and not _rest.has(contract.seller))
+    }
+
+    all.extend(own)
+  }
+
   all
+}
+
+spec fn are_limited(contracts: [Contract], rows: [Contract], ledger: Ledger) -> Bool {
+  are_only_filled(rows, contracts)
+    and every at, row in rows { contracts[at].open_kg == starting_kg(row, ledger) }
+}
+
+pub spec fn Book.is_limited(self, desk: Book, ledger: Ledger) -> Bool {
+  every seller: Code {
+    are_limited(@contracts_of(seller), desk.contracts_of(seller), ledger)
+  }
 }
 
 // Starts each contract with no more than earlier runs left it.
 pub fn Book.limit_to(edit self, ledger: Ledger) {
-  for _, edit own in @by_seller {
-    for edit contract in own {
-      if ledger.get(contract.id) is some(balance) {
-        contract.open_kg = min(contract.open_kg, balance.left_kg)
-      }
+  claim @is_limited(old self, ledger)
+
+  for _, edit own in @by_seller { limit_each(edit own, ledger) }
+}
+
+fn limit_each(edit contracts: List<Contract>, ledger: Ledger) {
+  claim are_limited(contracts, old contracts, ledger)
+
+  for edit contract in contracts {
+    if ledger.get(contract.id) is some(balance) {
+      contract.open_kg = min(contract.open_kg, balance.left_kg)
     }
   }
 }

@@ -68,6 +68,15 @@ spec fn Outcome.kg_for(self, seller: Code, contract: Code) -> Int {
   if settlement.load.seller == seller { settlement.assignment.kg_for(contract) } else { 0 }
 }
 
+// All that these tickets give to a contract, whoever their sellers are.
+pub spec fn kg_given(id: Code, tickets: [Ticket]) -> Int {
+  tickets.sum(ticket => if ticket.outcome is :settled(done) {
+    done.assignment.kg_for(id)
+  } else {
+    0
+  })
+}
+
 // What's left of one of the desk's contracts once these tickets have had their shares.
 spec fn kg_left(contract: Contract, tickets: [Ticket]) -> Int {
   contract.open_kg - tickets.sum(ticket => ticket.outcome.kg_for(contract.seller, contract.id))
@@ -96,12 +105,55 @@ spec fn are_served_in_turn(tickets: [Ticket], opening: Book) -> Bool {
 }
 
 // The closing book has the opening one's contracts, each with just what the tickets left of it.
-spec fn is_carried_forward(opening: Book, closing: Book, tickets: [Ticket]) -> Bool {
+pub spec fn is_carried_forward(opening: Book, closing: Book, tickets: [Ticket]) -> Bool {
   every seller: Code {
     are_only_filled(opening.contracts_of(seller), closing.contracts_of(seller))
       and every at, contract in opening.contracts_of(seller) {
         closing.contracts_of(seller)[at].open_kg == kg_left(contract, tickets)
       }
+  }
+}
+
+// Only the book's contracts get anything, and each only from its own seller.
+pub spec fn are_given_by(book: Book, tickets: [Ticket]) -> Bool {
+  every id: Code {
+    if book.omits(id) { kg_given(id, tickets) == 0 }
+  }
+    and every row: Contract {
+      if book.lists(row) {
+        kg_given(row.id, tickets) == row.open_kg - kg_left(row, tickets)
+      }
+    }
+}
+
+spec fn Outcome.keeps_to(self, book: Book) -> Bool {
+  :settled(done) = self else return true
+  every id: Code {
+    done.assignment.kg_for(id) == 0
+      or any contract in book.contracts_of(done.load.seller) { contract.id == id }
+  }
+}
+
+proof fn gives_only_to_own(book: Book, tickets: [Ticket]) {
+  require every ticket in tickets { ticket.outcome.keeps_to(book) }
+  claim are_given_by(book, tickets)
+
+  prove every id: Code {
+    if book.omits(id) { kg_given(id, tickets) == 0 }
+  }
+
+  prove every row: Contract {
+    if book.lists(row) {
+      kg_given(row.id, tickets) == row.open_kg - kg_left(row, tickets)
+    }
+  } by {
+    prove if book.lists(row) {
+      every ticket in tickets {
+        if ticket.outcome is :settled(done) {
+          done.load.seller == row.seller or done.assignment.kg_for(row.id) == 0
+        }
+      }
+    }
   }
 }
 
@@ -139,6 +191,7 @@ pub fn settle_all(
   }
 
   claim is_carried_forward(old book, book, result)
+  claim are_given_by(old book, result)
 
   // Each load in turn fills its seller's oldest open contract first, and only the rest is surplus.
   claim are_served_in_turn(result, old book)
@@ -148,10 +201,12 @@ pub fn settle_all(
     invariant tickets.map(ticket => ticket.visit) == (old arrivals)[..at]
     invariant is_carried_forward(old book, book, tickets)
     invariant are_served_in_turn(tickets, old book)
+    invariant every ticket in tickets { ticket.outcome.keeps_to(old book) }
 
     spec earlier = tickets
     outcome = settle(visit, used, tables, edit book, max_stay)
     spec latest = outcome
+    prove latest.keeps_to(old book)
     tickets.push(Ticket { visit, outcome })
     prove every contract: Contract {
       kg_left(contract, tickets)
@@ -164,6 +219,7 @@ pub fn settle_all(
     }
   }
 
+  proof gives_only_to_own(old book, tickets)
   tickets
 }
 
@@ -175,6 +231,7 @@ fn settle(
   max_stay: Duration,
 ) -> Outcome {
   claim result.fits(visit, used, tables, max_stay) and result.heeds(visit, used)
+  claim result.keeps_to(old book)
   claim every seller: Code, id: Code {
     result.kg_for(seller, id) + open_kg_of(id, book.contracts_of(seller))
       == open_kg_of(id, (old book).contracts_of(seller))

@@ -1,7 +1,7 @@
 // Finds where the desk's files disagree with the loads or the chain, which is probably a slip.
 import ./contracts { Book }
 import ./deductions { Table }
-import ./ledger { Ledger }
+import ./ledger { Ledger, starting_kg }
 import ./settlement { Ticket }
 import ./values { Code, Kg }
 
@@ -103,12 +103,21 @@ pub data Overstated { contract: Code, row_kg: Kg, left_kg: Kg }
 
 // The rows that say more than earlier runs left.
 pub fn overstated_rows(desk: Book, earlier: Ledger) -> List<Overstated> {
-  var found = List<Overstated>()
+  claim result.map(found => (found.contract, found.row_kg, Int(found.left_kg)))
+    == desk.all()
+      .filter(row => starting_kg(row, earlier) < row.open_kg)
+      .map(row => (row.id, row.open_kg, starting_kg(row, earlier)))
+
+  var overstated = List<Overstated>()
   for row in desk.all() {
     if earlier.get(row.id) is some(balance) and row.open_kg > balance.left_kg {
-      found.push(Overstated { contract: row.id, row_kg: row.open_kg, left_kg: balance.left_kg })
+      overstated.push(Overstated {
+        contract: row.id,
+        row_kg: row.open_kg,
+        left_kg: balance.left_kg,
+      })
     }
   }
 
-  found
+  overstated
 }
