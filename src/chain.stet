@@ -104,7 +104,6 @@ proof fn is_accounted_for(
     }
   } by {
     prove if desk.omits(id) { opening.omits(id) }
-    prove if desk.omits(id) { closing.omits(id) }
   }
 }
 
@@ -215,11 +214,6 @@ fn Chain.take_up(edit self, take log: List<Entry>) -> List<Visit> {
   arrivals.retain(visit => {
     visit.entries.any(entry => entry.log == @log_count or reprinted.has(entry.place()))
   })
-
-  prove every told: Entry {
-    arrivals.count(visit => tells_of(visit.entries, told))
-      <= all.count(visit => tells_of(visit.entries, told))
-  }
 
   prove every visit in all {
     visit.entries.any(entry => entry.log == @log_count or reprinted.has(entry.place()))

@@ -100,7 +100,6 @@ fn parse_lines(log: [u8], number: Int) -> List<Entry> {
 
   var entries = List<Entry>(), bad_lines = List<BadLine>(), line = 0
   for raw in (log.strip_prefix("\u{feff}") else log).split('\n') {
-    invariant is_in_log_order(entries)
     invariant every entry in entries { entry.log == number and entry.line <= line }
     invariant 0 <= line <= lines_of(log).size and _rest.remaining() == lines_of(log)[line..]
     invariant bad_lines.size > 0

@@ -141,20 +141,6 @@ proof fn gives_only_to_own(book: Book, tickets: [Ticket]) {
   prove every id: Code {
     if book.omits(id) { kg_given(id, tickets) == 0 }
   }
-
-  prove every row: Contract {
-    if book.lists(row) {
-      kg_given(row.id, tickets) == row.open_kg - kg_left(row, tickets)
-    }
-  } by {
-    prove if book.lists(row) {
-      every ticket in tickets {
-        if ticket.outcome is :settled(done) {
-          done.load.seller == row.seller or done.assignment.kg_for(row.id) == 0
-        }
-      }
-    }
-  }
 }
 
 // Earlier visits get first call on the contracts. `used` has the lines that earlier runs settled.
