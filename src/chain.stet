@@ -52,61 +52,6 @@ spec fn are_drawn_from(arrivals: [Visit], entries: [Entry]) -> Bool {
   } and every told: Entry { arrivals.count(visit => tells_of(visit.entries, told)) <= 1 }
 }
 
-proof fn are_kept_apart(arrivals: [Visit], entries: [Entry]) {
-  require has_no_reprints(entries)
-  require every entry: Entry { uses_of(entry, arrivals) == entries.count_of(entry) }
-  claim are_drawn_from(arrivals, entries)
-
-  prove every visit in arrivals {
-    every entry in visit.entries { entries.has(entry) }
-  }
-
-  prove every entry: Entry { entries.count_of(entry) <= 1 }
-  prove every told: Entry { arrivals.count(visit => tells_of(visit.entries, told)) <= 1 } by {
-    if entries.find_where(entry => are_same_event(entry, told)) is some(at) {
-      first = entries[at]
-      prove every visit in arrivals {
-        if tells_of(visit.entries, told) { visit.entries.count_of(first) >= 1 }
-      }
-
-      prove arrivals.count(visit => tells_of(visit.entries, told)) <= uses_of(first, arrivals)
-    }
-  }
-}
-
-// Follows each contract from its row, through the weight that it starts with, to its new balance.
-proof fn is_accounted_for(
-  desk: Book,
-  opening: Book,
-  closing: Book,
-  tickets: [Ticket],
-  before: Ledger,
-  after: Ledger,
-) {
-  require opening.is_limited(desk, before) and is_carried_forward(opening, closing, tickets)
-  require are_given_by(opening, tickets) and is_recorded(closing, before, after)
-  claim every row: Contract {
-    if desk.lists(row) {
-      after.get(row.id) is some(balance)
-        and balance.seller == row.seller
-        and kg_given(row.id, tickets) + balance.left_kg == starting_kg(row, before)
-    }
-  } by {
-    if desk.contracts_of(row.seller).find_where(each => each == row) is some(at) {
-      prove opening.lists(opening.contracts_of(row.seller)[at])
-      prove closing.lists(closing.contracts_of(row.seller)[at])
-    }
-  }
-
-  claim every id: Code {
-    if desk.omits(id) {
-      kg_given(id, tickets) == 0 and after.get(id) == before.get(id)
-    }
-  } by {
-    prove if desk.omits(id) { opening.omits(id) }
-  }
-}
-
 // Makes the chain's next run, and returns a ticket for each visit that has a line in its log.
 pub fn Chain.settle(
   edit self,
@@ -159,36 +104,26 @@ pub fn Chain.settle(
     every entry in ticket.visit.entries { @entries.has(entry) }
   }
 
-  prove every told: Entry { tickets.count(ticket => settles(ticket, told)) <= 1 } by {
-    prove tickets.count(ticket => tells_of(ticket.visit.entries, told))
-      == taken.count(visit => tells_of(visit.entries, told))
-  }
-
-  prove every told: Entry {
-    if joined.has_settled(told) {
-      every ticket in tickets { not settles(ticket, told) }
-    }
-  }
-
   mark_settled(edit @settled, tickets)
-  prove every told: Entry {
-    @has_settled(told)
-      == (joined.has_settled(told) or any ticket in tickets { settles(ticket, told) })
-  }
-
   ledger.record(edit @ledger, book)
+
+  proof is_settled_once(joined, self, taken, tickets)
   proof is_accounted_for(desk, opening, book, tickets, joined.ledger, @ledger)
   tickets
 }
 
-fn mark_settled(edit settled: Set<Place>, tickets: [Ticket]) {
-  claim every place: Place {
-    settled.has(place)
-      == ((old settled).has(place) or any ticket in tickets {
+spec fn are_marked(tickets: [Ticket], before: Set<Place>, after: Set<Place>) -> Bool {
+  every place: Place {
+    after.has(place)
+      == (before.has(place) or any ticket in tickets {
         ticket.outcome is :settled(_)
           and any entry in ticket.visit.entries { entry.place() == place }
       })
   }
+}
+
+fn mark_settled(edit settled: Set<Place>, tickets: [Ticket]) {
+  claim are_marked(tickets, old settled, settled)
 
   for ticket in tickets {
     if ticket.outcome is not :settled(_) { continue }
@@ -288,4 +223,92 @@ fn are_joined(entries: [Entry], log_count: Int) -> Bool {
   }
 
   true
+}
+
+proof fn are_kept_apart(arrivals: [Visit], entries: [Entry]) {
+  require has_no_reprints(entries)
+  require every entry: Entry { uses_of(entry, arrivals) == entries.count_of(entry) }
+  claim are_drawn_from(arrivals, entries)
+
+  prove every visit in arrivals {
+    every entry in visit.entries { entries.has(entry) }
+  }
+
+  prove every entry: Entry { entries.count_of(entry) <= 1 }
+  prove every told: Entry { arrivals.count(visit => tells_of(visit.entries, told)) <= 1 } by {
+    if entries.find_where(entry => are_same_event(entry, told)) is some(at) {
+      first = entries[at]
+      prove every visit in arrivals {
+        if tells_of(visit.entries, told) { visit.entries.count_of(first) >= 1 }
+      }
+
+      prove arrivals.count(visit => tells_of(visit.entries, told)) <= uses_of(first, arrivals)
+    }
+  }
+}
+
+// Follows each contract from its row, through the weight that it starts with, to its new balance.
+proof fn is_accounted_for(
+  desk: Book,
+  opening: Book,
+  closing: Book,
+  tickets: [Ticket],
+  before: Ledger,
+  after: Ledger,
+) {
+  require opening.is_limited(desk, before) and is_carried_forward(opening, closing, tickets)
+  require are_given_by(opening, tickets) and is_recorded(closing, before, after)
+  claim every row: Contract {
+    if desk.lists(row) {
+      after.get(row.id) is some(balance)
+        and balance.seller == row.seller
+        and kg_given(row.id, tickets) + balance.left_kg == starting_kg(row, before)
+    }
+  } by {
+    if desk.contracts_of(row.seller).find_where(each => each == row) is some(at) {
+      prove opening.lists(opening.contracts_of(row.seller)[at])
+      prove closing.lists(closing.contracts_of(row.seller)[at])
+    }
+  }
+
+  claim every id: Code {
+    if desk.omits(id) {
+      kg_given(id, tickets) == 0 and after.get(id) == before.get(id)
+    }
+  } by {
+    prove if desk.omits(id) { opening.omits(id) }
+  }
+}
+
+// A line's place stands for its weighing or test, since the chain has each of those just once.
+proof fn is_settled_once(before: Chain, after: Chain, arrivals: [Visit], tickets: [Ticket]) {
+  require identical(after.entries, before.entries) and are_drawn_from(arrivals, before.entries)
+  require tickets.map(ticket => ticket.visit) == arrivals
+  require every ticket in tickets { ticket.outcome.heeds(ticket.visit, before.settled) }
+  require are_marked(tickets, before.settled, after.settled)
+  claim every told: Entry {
+    Int(before.has_settled(told)) + tickets.count(ticket => settles(ticket, told))
+      == Int(after.has_settled(told))
+  }
+
+  prove every ticket in tickets { arrivals.has(ticket.visit) }
+  prove every ticket in tickets {
+    every entry in ticket.visit.entries { before.entries.has(entry) }
+  }
+
+  prove every told: Entry { tickets.count(ticket => settles(ticket, told)) <= 1 } by {
+    prove tickets.count(ticket => tells_of(ticket.visit.entries, told))
+      == arrivals.count(visit => tells_of(visit.entries, told))
+  }
+
+  prove every told: Entry {
+    if before.has_settled(told) {
+      every ticket in tickets { not settles(ticket, told) }
+    }
+  }
+
+  prove every told: Entry {
+    after.has_settled(told)
+      == (before.has_settled(told) or any ticket in tickets { settles(ticket, told) })
+  }
 }

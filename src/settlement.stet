@@ -44,7 +44,7 @@ pub spec fn Outcome.heeds(self, visit: Visit, used: Set<Place>) -> Bool {
 
 // A visit is settled just when it can be. Its settlement has its own weights and readings, and the
 // deductions that the tables give.
-pub spec fn Outcome.fits(
+spec fn Outcome.fits(
   self,
   visit: Visit,
   used: Set<Place>,
