@@ -8,7 +8,14 @@ To build it and settle the example day:
     tmp/settle --log example/scale.log --deductions example/deductions.csv \
       --contracts example/contracts.csv --out tmp/friday
 
-That prints `3 visits: 2 settled, 1 incomplete`. Each option can be given only once, so to settle several logs together, join them into one.
+That prints `3 visits: 2 settled, 1 incomplete`, since one truck's result isn't in yet. The next day goes on from there:
+
+    tmp/settle --log example/saturday.log --deductions example/deductions.csv \
+      --contracts tmp/friday/open-contracts.csv --out tmp/saturday --after tmp/friday
+
+That prints `3 visits: 1 settled, 1 incomplete, 1 already settled`. The late result settles Friday's load, one truck is still in the yard, and a line that's in both logs isn't paid twice.
+
+Each option can be given only once, so to settle several logs in one run, join them into one.
 
 ## What it reads
 
@@ -60,18 +67,51 @@ A file that was cut short but still reads as valid can't be noticed. It may have
 | incomplete.csv | each visit that wasn't settled, with its lines in the log and the reason |
 | open-contracts.csv | each contract that's still open, to pass as `--contracts` with the next log |
 
-A visit is incomplete if it lacks a step, has more than one test, took longer than 4 hours or the `--max-stay` that's given, has a tare that's below 1,000 kg or not below its gross, has a gross above 120,000 kg, or has a reading that's missing or beyond its table.
+The folder also holds chain.bin, which is all that a later run needs from it.
+
+A visit is incomplete if it shares a line with a settled visit, lacks a step, has more than one test, took longer than 4 hours or the `--max-stay` that's given, has a tare that's below 1,000 kg or not below its gross, has a gross above 120,000 kg, or has a reading that's missing or beyond its table.
 
 Once the results are saved, two likely slips get a warning on standard error:
 
     settle: warning: BOA-VSTA has no contract, so 26888 kg is surplus
     settle: warning: damage has no table, so nothing was deducted for it
 
-Only settled loads count. There's a line for each seller who has no row in the contracts file, with their total surplus, and then one for each factor that was read and has no table. Each group is sorted by name. A row with nothing open still counts as a row, but open-contracts.csv leaves those out, so the next run warns of a seller whose contracts have all been filled. Warnings change neither the summary nor the exit code, even if they can't be printed.
+Only settled loads count. There's a line for each seller who has no row in the contracts file, with their total surplus, and then one for each factor that was read and has no table. Each group is sorted by name. A row with nothing open still counts as a row. open-contracts.csv leaves those out, so without `--after`, the next run warns of a seller whose contracts have all been filled. Warnings change neither the summary nor the exit code, even if they can't be printed.
 
-The command remembers nothing between runs. After correcting a log, run it with the same contracts file as before, and use the new results in place of the old. Running it with its own open-contracts.csv would allocate its loads a second time.
+Without `--after`, the command remembers nothing of earlier runs. After correcting a log, run it with the same contracts file as before, and use the new results in place of the old. Running it with its own open-contracts.csv would allocate its loads a second time.
 
 The exit code is 0 if the results were written, even with incomplete visits. It's 1 for an input that's unreadable or invalid, 2 for a wrong command line, and 3 if the results couldn't be saved.
+
+## Going on from an earlier run
+
+`--after FOLDER` names an earlier run's results, and runs that follow one another form a chain. Each folder holds all that a later run needs, so older folders and logs can be deleted. Editing or deleting its four CSV files has no effect, unless you pass one as `--contracts`.
+
+If the folder is missing, or its chain.bin is absent, damaged or cut short, the run names it, writes nothing and exits with 1. A folder from before `--after` existed has no chain.bin, so run its log again first. The folder is never changed, so an `--out` that's inside it is refused, with exit code 3.
+
+### Visits
+
+Visits are assembled as if the chain's logs were joined, oldest first, and reprints are recognized across logs. A run takes up just the visits that have a line in its own log, even a reprint, and numbers them from 1 in order of arrival. So a wider table or a longer stay settles an old incomplete visit only when you give one of its lines again.
+
+- A visit whose lines were all settled earlier keeps its number, but gets no row, allocation or warning. It's the summary's third figure.
+- One that mixes settled lines with others, such as a later retest or a changed weight, is incomplete: it `shares a line with a settled visit`. The earlier settlement stands.
+- The rest go by the rules above, with this run's tables, contracts and options.
+
+`log_lines` gives each line where it first appeared. In `log1:2 2 log1:5`, lines 2 and 5 of the chain's first log are on either side of line 2 of this run's.
+
+### Contracts
+
+Only the contracts in `--contracts` are filled. One that any earlier run had, matched by name alone, starts with the smaller of its row's weight and what the chain left it, even if it was filled or omitted since. Its seller and date come from the latest row. So you can pass either the last open-contracts.csv or the desk's own file. Rows that say more than was left get a warning, after the others and sorted by contract:
+
+    settle: warning: PC-207 starts with 23112 kg open, not 30000
+
+A seller with no row gets no "has no contract" warning if the chain knows contracts of theirs, and all of those have nothing left. Their loads are still surplus.
+
+### Limits
+
+- Runs that follow the same folder don't know of each other, so both may settle a load or fill a contract. Keep the results of only one.
+- To correct a line, run its day and each later day again, starting from the folder before that day. So keep the folders and logs of any days that you may still correct.
+- A contract can't be enlarged along a chain, so extra weight needs a new one. That goes for a row that was too small by mistake, too, unless you run its day again.
+- A chain never forgets a line, so chain.bin grows by about 200 bytes for each visit.
 
 ## What's proved
 
@@ -83,7 +123,7 @@ For every run that gets as far as its results:
 - Each weighing and test is in exactly one visit, with its figures unchanged.
 - A visit is an unbroken run of one truck's lines in order of time. It's cut before each `GROSS`, after each `TARE` and nowhere else, so no other weighing of that truck is timed inside it.
 - Visits come in order of arrival. Equal times go by the log's order, here and within a visit.
-- Each visit is either settled or incomplete, and it's incomplete in just the cases above. So a load with no test result is never settled, and nor is one whose stay was over the limit or whose weights are impossible.
+- Each visit that a run takes up is settled, incomplete or already settled, in just the cases above. So a load with no test result is never settled, and nor is one whose stay was over the limit or whose weights are impossible.
 
 **The desk's files**
 - As many rows are read as the desk filled in, even partly, so none is skipped. That each is read as what it says is only tested.
@@ -94,31 +134,42 @@ For every run that gets as far as its results:
 - Deductions, contract allocations and surplus add up to the net kilograms exactly, and the last two add up to the accepted weight.
 
 **Contracts**
-- Every contract in the desk's file starts the run under its own seller, with its whole open weight.
+- Every contract in the desk's file starts the run under its own seller, with its whole open weight, or what the chain left it if that's less.
 - Loads take their turns in order of arrival, and go only to their seller's contracts. None gets anything while an older one is open, or one of the same day that's earlier in the file. Nothing is surplus while any is open.
 - A contract's open weight falls by just what it was allocated, and never goes below zero.
 - The contracts that are carried forward are just those that have weight left, and each seller's keep their order.
 
+**Chains**
+
+These are proved of each run, from the chain that it's given to the one that it leaves. That a chain reads back as it was saved is only tested.
+- The chain keeps every line that it had, and gains just those of the new log that aren't reprints. The visits that are taken up are just those with a line in that log.
+- No weighing or test is in two settlements, however the logs overlap or repeat.
+- No contract gets more in all than it had open when it first appeared. A listed one is left just its starting weight less what it's given, and one that's omitted gets nothing and is remembered as it was.
+
 **Warnings**
-- The sellers that are found for a warning are just those with a settled load and no contract, each with the total of their surplus. The factors are just those that were read for a settled load and have no table. Sorting and printing them is only tested.
+- The sellers that are found for a warning are just those with a settled load and no row, apart from those whose known contracts all have nothing left. Each has the total of their surplus. The factors are just those that were read for a settled load and have no table. The contracts are just those whose rows say more than was left. Sorting and printing them is only tested.
 
 ### Where the proofs stop
 
 - They mostly begin after a line of the log or a row of a CSV file has been turned into values, and they end before the results are formatted.
-- They cover each stage by itself: reading, assembling, settling, listing the open contracts and finding what to warn of. That `run`, in src/main.stet, hands each stage the right values is only tested.
+- They cover each stage by itself: reading, assembling, settling, listing the open contracts and finding what to warn of. That `run`, in src/main.stet, and `Chain.settle` hand each stage the right values is only tested, except as far as the rules for chains say.
 - They're about the lines that are in the log. If it has lost the end of one trip and the start of the next, only the limit on the stay can tell, and only if what's left is longer than that.
 - They don't say that a valid file is accepted, or that the command never crashes.
 
 ## What's checked on every run
 
 - Each weight, percentage, time, date and name is checked as it's read, and a bad one stops the run.
-- The command can read only its three inputs, and write only `--out` and the hidden folder in which that's prepared.
+- A chain.bin has to match its checksum. That catches accidents, but not a file that was forged on purpose.
+- The command can read only its three inputs and the folder that it follows, and write only `--out` and the hidden folder in which that's prepared.
 
 ## What's only tested
 
 - That the limit on the stay is 4 hours, or what `--max-stay` says.
 - What each line and row is read as, that valid files are accepted, and the messages for invalid ones.
-- Writing the right figures in the four results, and which reason an incomplete visit is given.
+- Writing the right figures in the four results, and which of the other reasons is given to an incomplete visit that shares no line.
 - The whole command, whose four results and warnings are compared row by row with a simple model's on generated days. Those have drawn tables, readings in hundredths, equal times, mixed UTC offsets, and waits of minutes or hours, with and without `--max-stay`. Their trips have lost, late and reprinted lines, second tests, impossible weights, and readings that are missing or beyond their tables.
+- Drawn chains of up to four runs, in the same way. Their logs repeat, lose, reorder and change lines, and their tables, contracts and limits change from run to run.
+- That a log in order of time, cut between any lines and run as a chain with the same tables and options, settles the same loads at the same accepted weights as one run.
+- That the folder that's followed is never changed, and that a damaged one is refused.
 - That the results are whole or absent after a crash, a power cut or a failing disk, or when two runs share a folder.
-- Size. A season of 300,000 visits takes about 3 seconds and 500 MB of memory. It takes only seconds, too, if they're all one truck's or one seller's, or each gets its own warnings.
+- Size. A season of 300,000 visits takes about 3 seconds and 700 MB of memory, and following it takes 2 seconds, or 3 if the new log repeats it all. A season takes only seconds, too, if they're all one truck's or one seller's, or each gets its own warnings.

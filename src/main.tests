@@ -7,6 +7,7 @@ import ./model
 import ./samples { gross, sample, tare }
 
 const example_log: Str = embed "../example/scale.log"
+const saturday_log: Str = embed "../example/saturday.log"
 const example_tables: Str = embed "../example/deductions.csv"
 const example_contracts: Str = embed "../example/contracts.csv"
 
@@ -455,6 +456,16 @@ fn expect_tuesday_is_settled() {
     == ["{late_result},PC-150,26888", "{in_the_yard},PC-207,23112"]
   expect rows_of("incomplete.csv", "tuesday").is_empty()
   expect rows_of("open-contracts.csv", "tuesday") == ["PC-150,SANTA-FE,2026-10-05,93112"]
+}
+
+test "the example's second day settles the load whose result came late" with scenarios {
+  with_tool(() => {
+    expect run_log(example_log, "friday").exit_code == 0
+    expect go_on(saturday_log, "saturday", "friday")
+      == CommandResult { stdout: "3 visits: 1 settled, 1 incomplete, 1 already settled\n" }
+    expect rows_of("allocations.csv", "saturday")
+      == ["1,2027-01-08T06:15:00-03:00,QRS4E56,SANTA-FE,log1:2 2 log1:5,PC-150,25905"]
+  })
 }
 
 test "four days in a row settle each load once" with scenarios {
