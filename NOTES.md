@@ -1,7 +1,7 @@
 # Notes
 
 ## Open questions
-None.
+- Should a forgotten load be settled again if a later log repeats it? The ticket for `--forget-before` has later runs "go on without the forgotten visits", which would pay it twice, against rule 10. Rule 10 is kept. So a chain holds a fingerprint of each settled line that it forgot, and still grows, though far more slowly. To stop that, the desk would have to give up rule 10 for old lines, or refuse every load from before some time.
 
 ## Rules that must always hold
 1. Each weighing belongs to at most one visit, even when a truck comes twice in a day.
@@ -13,10 +13,12 @@ None.
 7. No load is settled if its stay was too long or its weights are impossible, whichever options are left out.
 8. A settled load's unknown seller, or reading with no table, always gets a warning. A seller with no row isn't unknown if the chain knows contracts of theirs, and all of those have nothing left.
 9. Every row that the desk filled in is either used or stops the run.
-10. Along a chain, no weighing or test is in two settlements, however its logs overlap or repeat.
+10. Along a chain, no weighing or test is in two settlements, however its logs overlap or repeat, and whatever it has forgotten.
 11. Along a chain, no contract gets more in all than it had open when it first appeared.
 12. A log in order of time, cut anywhere and run as a chain with the same tables and options, settles the same loads at the same accepted weights as one run.
 13. The folder that a run follows is never changed.
+14. `--forget-before` never changes its own run's four results or warnings.
+15. A visit that has a line at or after the time given to `--forget-before` loses none of its lines.
 
 ## Other rules
 - Two tests leave a visit incomplete. Neither counts, since one may be from a trip whose weighings were lost.
@@ -39,3 +41,5 @@ None.
 - Nothing is deducted for a reading that has no table, such as protein, and it isn't in the results.
 - Warnings are sorted by the ASCII order of their names as printed: sellers in upper case, and factors in lower case.
 - If the results are saved but the summary can't be printed, the command says so on standard error and exits with 0.
+- A forgotten line that's given again is a new line, under its new number. That it was settled only counts once its visit would otherwise be settled. Until then, the visit is listed with its usual reason, and counts as not settled if it's forgotten again.
+- `--forget-before` may name any time, even one that's after every line, or before an earlier run's. It applies to that run alone, and brings nothing back.
