@@ -3,6 +3,7 @@ import bytes { Bytes }
 import crc
 import ./contracts { Book, Contract }
 import ./deductions { Table }
+import ./forgetting
 import ./ledger { Ledger, is_recorded, starting_kg }
 import ./scale_log { Entry, Event, Place, are_same_event, has_no_reprints, is_in_log_order }
 import ./settlement { Ticket, are_given_by, is_carried_forward, kg_given }
@@ -11,8 +12,8 @@ import ./values { Code }
 
 pub type Chain {
   pub readonly log_count: Int,
-  // Every weighing and test in the chain's logs, under the line where it first appeared. None is
-  // ever dropped, since a log may repeat a line of any age.
+  // Every weighing and test in the chain's logs that isn't forgotten, under the line where it first
+  // appeared.
   entries: List<Entry>,
   // The places of those that are in a settlement.
   settled: Set<Place>,
@@ -180,6 +181,21 @@ fn Chain.join(edit self, take log: List<Entry>) -> Set<Place> {
   @entries.append(log)
   @log_count += 1
   reprinted
+}
+
+// How many visits were forgotten, and how many of those had a line that's in no settlement.
+pub data Forgotten { visits: Int, not_settled: Int }
+
+// Forgets each visit whose lines are all before the cutoff, unless its truck may be in the yard.
+pub fn Chain.forget_before(edit self, cutoff: Moment) -> Forgotten {
+  old_visits = forgetting.old_visits(visits.assemble(@entries), cutoff)
+  not_settled =
+    old_visits.count(visit => visit.entries.any(entry => not @settled.has(entry.place())))
+
+  places = Set.of(old_visits.flat_map(visit => visit.entries.map(entry => entry.place())))
+  @entries.retain(entry => not places.has(entry.place()))
+  @settled.retain(place => not places.has(place))
+  Forgotten { visits: old_visits.size, not_settled }
 }
 
 // A chain as it's saved. A reader would test Chain's own claims on each pair of entries, which

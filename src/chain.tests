@@ -1,3 +1,4 @@
+import time
 import ./samples { contracts_csv, gross, sample, tables_csv, tare }
 
 const full = gross("08:00", "A")
@@ -39,21 +40,24 @@ test "the part of a visit that a new line cuts off isn't taken up" {
   expect taken_up([full + sampled + empty, gross("08:05", "A")]) == ["2:1 1:2 1:3"]
 }
 
-// What the last of these logs' runs makes of each visit.
-fn outcomes(logs: [Text]) -> List<Text> {
-  var chain = Chain.new(), tickets = List<Ticket>()
-  for log in logs {
-    var book = contracts.parse_book(contracts_csv)
-    entries = scale_log.parse(log, chain.log_count + 1)
-    tickets = chain.settle(entries, deductions.parse_tables(tables_csv), edit book, 4h)
-  }
-
+// Makes the chain's next run, and returns what it makes of each visit.
+fn Chain.run(edit self, log: Str) -> List<Text> {
+  var book = contracts.parse_book(contracts_csv)
+  entries = scale_log.parse(log, @log_count + 1)
+  tickets = @settle(entries, deductions.parse_tables(tables_csv), edit book, 4h)
   tickets.map(ticket => match ticket.outcome {
     :settled(_) => Text("settled")
     :already_settled => "already settled"
     :incomplete(:shares_a_line) => "shares a line"
     :incomplete(_) => "incomplete"
   })
+}
+
+// What the last of these logs' runs makes of each visit.
+fn outcomes(logs: [Text]) -> List<Text> {
+  var chain = Chain.new(), latest = List<Text>()
+  for log in logs { latest = chain.run(log) }
+  latest
 }
 
 const trip = full + sampled + empty
@@ -123,16 +127,54 @@ test "a contract is matched by name alone, and has its latest row's seller and d
     == ["D 8", "C 29992"]
 }
 
-fn chain_of_two_runs() -> Chain {
+fn chain_of(logs: [Text]) -> Chain {
   var chain = Chain.new()
-  for log in [full + empty + gross("08:30", "B"), sampled] {
-    var book = contracts.parse_book(contracts_csv)
-    entries = scale_log.parse(log, chain.log_count + 1)
-    _ = chain.settle(entries, deductions.parse_tables(tables_csv), edit book, 4h)
-  }
-
+  for log in logs { _ = chain.run(log) }
   chain
 }
+
+fn Chain.forget_at(edit self, clock: Str) -> Forgotten {
+  @forget_before(time.parse(samples.at(clock)) else panic("expected hours and minutes"))
+}
+
+// The lines that the log's chain keeps.
+fn kept_at(clock: Str, log: Text) -> List<Int> {
+  var chain = chain_of([log])
+  _ = chain.forget_at(clock)
+  chain.entries.map(entry => entry.line)
+}
+
+test "a visit is kept whole until all its lines are before the cutoff" {
+  expect kept_at(each("07:00", "08:00", "08:20", "08:40"), trip) == [1, 2, 3]
+  expect kept_at("08:41", trip).is_empty()
+  expect kept_at("08:41", gross("07:00", "B") + trip + tare("09:00", "B")) == [1, 5]
+}
+
+test "a truck's last visit is kept if it has a GROSS and no TARE" {
+  expect kept_at("23:00", full + sampled + trip.replace(" A ", " B ")) == [1, 2]
+  expect kept_at("23:00", gross("09:00", "A") + trip) == [1]
+  expect kept_at("23:00", gross("08:00", "A", 41_000) + full) == [2]
+  expect kept_at("07:30", gross("07:00", "A") + trip) == [2, 3, 4]
+  expect kept_at("23:00", each(sampled, empty, sampled + empty, full + empty)).is_empty()
+}
+
+test "a forgotten visit isn't settled if any of its lines is in no settlement" {
+  var chain =
+    chain_of([trip + trip.replace(" A ", " B ") + tare("08:00", "C"), sample("08:20", "B")])
+  expect chain.forget_at("08:00") == Forgotten { visits: 0, not_settled: 0 }
+  expect chain.forget_at("09:00") == Forgotten { visits: 3, not_settled: 2 }
+  expect chain.settled.is_empty()
+}
+
+test "later runs go on without the forgotten visits, and logs and lines keep their numbers" {
+  var chain = chain_of([full + empty, gross("07:00", "B")])
+  _ = chain.forget_at("09:00")
+  arrivals = chain.take_up(scale_log.parse(sampled + tare("07:30", "B"), 3))
+  expect arrivals.map(visit => visit.entries.map(entry => entry.place()))
+    == [[(2, 1), (3, 2)], [(3, 1)]]
+}
+
+fn chain_of_two_runs() -> Chain { chain_of([full + empty + gross("08:30", "B"), sampled]) }
 
 test "a chain reads back as it was saved" {
   chain = if each(true, false) { chain_of_two_runs() } else { Chain.new() }
