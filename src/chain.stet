@@ -3,6 +3,7 @@ import bytes { Bytes }
 import crc
 import ./contracts { Book, Contract }
 import ./deductions { Table }
+import ./fingerprints { Fingerprint, fingerprint_of }
 import ./forgetting
 import ./ledger { Ledger, is_recorded, starting_kg }
 import ./scale_log { Entry, Event, Place, are_same_event, has_no_reprints, is_in_log_order }
@@ -17,6 +18,9 @@ pub type Chain {
   entries: List<Entry>,
   // The places of those that are in a settlement.
   settled: Set<Place>,
+  // All that's left of the settled lines that were forgotten, since a log may repeat one of any
+  // age.
+  forgotten: Set<Fingerprint>,
   pub readonly ledger: Ledger,
 }
   claim is_in_log_order(@entries) and has_no_reprints(@entries)
@@ -24,7 +28,7 @@ pub type Chain {
   claim every place in @settled { place.0 <= @log_count }
 
 pub fn Chain.new() -> Chain {
-  Chain { log_count: 0, entries: [], settled: Set(), ledger: Map() }
+  Chain { log_count: 0, entries: [], settled: Set(), forgotten: Set(), ledger: Map() }
 }
 
 pub spec fn Chain.can_add(self, log: [Entry]) -> Bool {
@@ -94,6 +98,7 @@ pub fn Chain.settle(
 
   arrivals = @take_up(log)
   prove every told: Entry { @has_settled(told) == (old self).has_settled(told) }
+  @settled.add_all(@forgotten_repeats(arrivals, tables, max_stay))
   spec joined = self
   spec taken = arrivals
   spec desk = book
@@ -111,6 +116,26 @@ pub fn Chain.settle(
   proof is_settled_once(joined, self, taken, tickets)
   proof is_accounted_for(desk, opening, book, tickets, joined.ledger, @ledger)
   tickets
+}
+
+// The places of the lines that would be settled a second time, having been forgotten and given
+// again. A visit that can't be settled anyway is treated as if its lines were new.
+fn Chain.forgotten_repeats(
+  self,
+  arrivals: [Visit],
+  tables: [Table],
+  max_stay: Duration,
+) -> Set<Place> {
+  var places = Set<Place>()
+  if @forgotten.is_empty() { return places }
+  for visit in arrivals {
+    if not settlement.would_settle(visit, @settled, tables, max_stay) { continue }
+    for entry in visit.entries {
+      if @forgotten.has(fingerprint_of(entry.event())) { _ = places.add(entry.place()) }
+    }
+  }
+
+  places
 }
 
 spec fn are_marked(tickets: [Ticket], before: Set<Place>, after: Set<Place>) -> Bool {
@@ -193,6 +218,12 @@ pub fn Chain.forget_before(edit self, cutoff: Moment) -> Forgotten {
     old_visits.count(visit => visit.entries.any(entry => not @settled.has(entry.place())))
 
   places = Set.of(old_visits.flat_map(visit => visit.entries.map(entry => entry.place())))
+  for entry in @entries {
+    if places.has(entry.place()) and @settled.has(entry.place()) {
+      _ = @forgotten.add(fingerprint_of(entry.event()))
+    }
+  }
+
   @entries.retain(entry => not places.has(entry.place()))
   @settled.retain(place => not places.has(place))
   Forgotten { visits: old_visits.size, not_settled }
@@ -200,14 +231,20 @@ pub fn Chain.forget_before(edit self, cutoff: Moment) -> Forgotten {
 
 // A chain as it's saved. A reader would test Chain's own claims on each pair of entries, which
 // would take hours for a season.
-data Saved { log_count: Int, entries: List<Entry>, settled: Set<Place>, ledger: Ledger }
+data Saved {
+  log_count: Int,
+  entries: List<Entry>,
+  settled: Set<Place>,
+  forgotten: Set<Fingerprint> = Set(),
+  ledger: Ledger,
+}
 
 Saved is Bytes { is_saved = true }
 
 // The bytes end with a checksum, since a damaged weight or name could still be a valid one.
 pub fn Chain.into_bytes(take self) -> List<u8> {
-  Chain { log_count, entries, settled, ledger } = take self
-  var contents = bytes.encode(Saved { log_count, entries, settled, ledger })
+  Chain { log_count, entries, settled, forgotten, ledger } = take self
+  var contents = bytes.encode(Saved { log_count, entries, settled, forgotten, ledger })
   contents.put_be32(crc.crc32(0, contents))
   contents
 }
@@ -218,12 +255,12 @@ pub fn Chain.from_bytes(contents: [u8]) -> Chain? {
   body = contents[..contents.size - 4]
   if crc.crc32(0, body) != checksum { return none }
 
-  Saved { log_count, entries, settled, ledger } = try bytes.try_decode<Saved>(body)
+  Saved { log_count, entries, settled, forgotten, ledger } = try bytes.try_decode<Saved>(body)
   if not are_joined(entries, log_count) or settled.any(((log, _)) => log > log_count) {
     return none
   }
 
-  Chain { log_count, entries, settled, ledger }
+  Chain { log_count, entries, settled, forgotten, ledger }
 }
 
 fn are_joined(entries: [Entry], log_count: Int) -> Bool {

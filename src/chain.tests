@@ -174,7 +174,49 @@ test "later runs go on without the forgotten visits, and logs and lines keep the
     == [[(2, 1), (3, 2)], [(3, 1)]]
 }
 
-fn chain_of_two_runs() -> Chain { chain_of([full + empty + gross("08:30", "B"), sampled]) }
+fn chain_that_forgot(log: Text) -> Chain {
+  var chain = chain_of([log])
+  _ = chain.forget_at("09:00")
+  chain
+}
+
+test "a forgotten load is never settled again, whole or in part" {
+  (log, outcome) = each(
+    (trip, "already settled"),
+    (gross("08:00", "A", 42_500) + sampled + empty, "shares a line"),
+    (full + sample("08:20", "A") + tare("08:50", "A"), "shares a line"),
+    (gross("07:50", "A") + sampled + tare("08:50", "A"), "shares a line"),
+    (gross("07:50", "A") + sample("08:20", "A") + empty, "shares a line"),
+  )
+  var chain = chain_that_forgot(trip)
+  expect chain.run(log) == [outcome]
+  expect chain.run(log) == [outcome]
+  not_settled = Int(outcome != "already settled")
+  expect chain.forget_at("09:00") == Forgotten { visits: 1, not_settled }
+  expect chain.run(trip) == ["already settled"]
+}
+
+test "a forgotten load's lines are like new ones until they would be settled again" {
+  var chain = chain_that_forgot(trip)
+  expect chain.run(empty) == ["incomplete"]
+  expect chain.forget_at("09:00") == Forgotten { visits: 1, not_settled: 1 }
+  expect chain.run(full) == ["incomplete"]
+  expect chain.run(empty) == ["incomplete"]
+  expect chain.run(sampled) == ["already settled"]
+}
+
+test "an old load that was never settled still can be, if all of it is given" {
+  var chain = chain_that_forgot(each(full + empty, trip.replace("T08:", "T07:")))
+  expect chain.run(trip) == ["settled"]
+}
+
+// It has a settled visit that's forgotten, one that's kept, and one that isn't settled.
+fn chain_of_two_runs() -> Chain {
+  earlier = trip.replace("T08:", "T07:")
+  var chain = chain_of([earlier + full + empty + gross("08:30", "B"), sampled])
+  _ = chain.forget_at("08:00")
+  chain
+}
 
 test "a chain reads back as it was saved" {
   chain = if each(true, false) { chain_of_two_runs() } else { Chain.new() }

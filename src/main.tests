@@ -11,6 +11,9 @@ const saturday_log: Str = embed "../example/saturday.log"
 const example_tables: Str = embed "../example/deductions.csv"
 const example_contracts: Str = embed "../example/contracts.csv"
 
+// The example's first day, as it was saved before a chain could forget.
+const first_format_chain: [u8] = embed "../test/first-format-chain.bin"
+
 const command = "--log scale.log --deductions tables.csv --contracts contracts.csv --out day"
 
 fn with_tool(scene: fn()) {
@@ -465,6 +468,16 @@ test "the example's second day settles the load whose result came late" with sce
       == CommandResult { stdout: "3 visits: 1 settled, 1 incomplete, 1 already settled\n" }
     expect rows_of("allocations.csv", "saturday")
       == ["1,2027-01-08T06:15:00-03:00,QRS4E56,SANTA-FE,log1:2 2 log1:5,PC-150,25905"]
+  })
+}
+
+test "a folder from before chains could forget can still be followed" with scenarios {
+  with_tool(() => {
+    expect run_log(example_log, "friday").exit_code == 0
+    expected = go_on(saturday_log, "saturday", "friday")
+    write_file("friday/chain.bin", first_format_chain)
+    expect go_on(saturday_log, "again", "friday") == expected
+    expect files_in("again") == files_in("saturday")
   })
 }
 

@@ -34,6 +34,14 @@ spec fn can_be_settled(
     and every table in tables { table.covers(readings) }
 }
 
+// Whether `settle_all` would settle the visit.
+pub fn would_settle(visit: Visit, used: Set<Place>, tables: [Table], max_stay: Duration) -> Bool {
+  if visit.entries.any(entry => used.has(entry.place())) { return false }
+  load = loads.load_of(visit, max_stay) catch _ { return false }
+  _ = deductions.grade(tables, load.readings, load.net_kg()) catch _ { return false }
+  true
+}
+
 // Earlier runs' lines come before any other reason.
 pub spec fn Outcome.heeds(self, visit: Visit, used: Set<Place>) -> Bool {
   are_all_used = every entry in visit.entries { used.has(entry.place()) }
