@@ -7,7 +7,7 @@ import ./chain { Chain }
 import ./contracts
 import ./deductions
 import ./reports { Report }
-import ./scale_log { Entry }
+import ./scale_log { Entry, LogTime }
 import ./sheet { BadSheet }
 import ./slips
 
@@ -19,9 +19,12 @@ data Options {
   out: cli.File,            // a new folder for the results
   after: cli.File?,         // an earlier run's folder of results, to go on from
   max_stay: Duration = 4h,  // list a visit as incomplete if it took longer, such as 4h
+  forget_before: LogTime?,  // after the run, forget the visits that ended before this time
 }
 
-Options is cli.Cli { out as "--out FOLDER", after as "--after FOLDER" }
+Options is cli.Cli {
+  out as "--out FOLDER", after as "--after FOLDER", forget_before as "--forget-before TIME"
+}
 
 // The file in a run's folder that holds all that a later run needs.
 const chain_file = "chain.bin"
@@ -57,9 +60,14 @@ fn run(options: Options) {
   // This comes first, since settling changes both the book and the ledger.
   overstated = slips.overstated_rows(book, chain.ledger)
   tickets = chain.settle(log, tables, edit book, options.max_stay)
-  summary = reports.summary(tickets, chain.log_count)
+  var summary = reports.summary(tickets, chain.log_count)
   warnings = reports.warnings(tickets, tables, book, chain.ledger, overstated)
   files = reports.all(tickets, tables, book, chain.log_count)
+
+  // This comes last, so that it can't change the run's own results.
+  if options.forget_before is some(cutoff) {
+    summary.add("\n{reports.forgotten(chain.forget_before(cutoff.moment))}")
+  }
 
   if options.after is some(followed) { check_is_outside(options.out, followed) }
   save(options.out, files, chain.into_bytes())

@@ -300,9 +300,11 @@ test "an option that's given twice is refused, so that neither value is ignored"
     ("--out", "night"),
     ("--max-stay", "2h"),
     ("--after", "monday"),
+    ("--forget-before", "2027-01-11T00:00:00-03:00"),
   )
   with_tool(() => {
-    expect run_command("{option} {value} {command} --max-stay 4h --after sunday")
+    optional = "--max-stay 4h --after sunday --forget-before 2027-01-12T00:00:00-03:00"
+    expect run_command("{option} {value} {command} {optional}")
       == CommandResult { exit_code: 2, stderr: "settle: {option} was given twice (see --help)\n" }
     expect read_file("day/settlements.csv") is none
   })
@@ -635,6 +637,106 @@ test "runs that follow one folder at the same time don't disturb each other" wit
       command_into(other, "--after monday"),
       busy: ["busy"],
     )
+  })
+}
+
+const week_log = """
+  GROSS 2027-01-05T06:00:00-03:00 AAA1A11 BOA-VISTA 42000kg
+  TEST 2027-01-05T06:10:00-03:00 AAA1A11 {usual_readings}
+  TARE 2027-01-05T06:50:00-03:00 AAA1A11 14000kg
+  GROSS 2027-01-05T07:00:00-03:00 BBB2B22 SANTA-FE 42000kg
+  TARE 2027-01-05T07:45:00-03:00 BBB2B22 14000kg
+  GROSS 2027-01-10T21:00:00-03:00 DDD4D44 SANTA-FE 42000kg
+  GROSS 2027-01-10T23:40:00-03:00 CCC3C33 SANTA-FE 42000kg
+  TARE 2027-01-11T00:30:00-03:00 CCC3C33 14000kg
+  GROSS 2027-01-12T06:00:00-03:00 EEE5E55 SANTA-FE 42000kg
+  TEST 2027-01-12T06:10:00-03:00 EEE5E55 {usual_readings}
+  TARE 2027-01-12T06:50:00-03:00 EEE5E55 14000kg
+  """
+
+const stragglers_log = """
+  TEST 2027-01-10T23:50:00-03:00 CCC3C33 {usual_readings}
+  TEST 2027-01-10T21:10:00-03:00 DDD4D44 {usual_readings}
+  TARE 2027-01-10T21:50:00-03:00 DDD4D44 14000kg
+  TARE 2027-01-12T06:50:00-03:00 EEE5E55 14000kg
+  """
+
+const next_trip_log = """
+  GROSS 2027-01-13T06:00:00-03:00 AAA1A11 BOA-VISTA 42000kg
+  TEST 2027-01-13T06:10:00-03:00 AAA1A11 {usual_readings}
+  TARE 2027-01-13T06:50:00-03:00 AAA1A11 14000kg
+  """
+
+const forget_old_visits = "--forget-before 2027-01-11T00:00:00-03:00"
+
+// The folder "one" forgets the first two visits, of which one was settled.
+fn with_week(scene: fn()) {
+  with_tool(() => {
+    expect run_log(week_log, "one", forget_old_visits) == CommandResult {
+      stdout: "5 visits: 2 settled, 3 incomplete\nforgot 2 visits, 1 not settled\n",
+    }
+
+    scene()
+  })
+}
+
+test "a chain that forgets keeps its recent visits, its open ones and its contracts"
+    with scenarios {
+  with_week(() => {
+    expect go_on(stragglers_log, "two", "one")
+      == CommandResult { stdout: "3 visits: 2 settled, 0 incomplete, 1 already settled\n" }
+    expect cells_of("settlements.csv", "two").map(row => "{row[2]} {row[4]}")
+      == ["DDD4D44 log1:6 2 3", "CCC3C33 log1:7 1 log1:8"]
+    expect rows_of("open-contracts.csv", "two").has("PC-150,SANTA-FE,2026-10-05,39336")
+
+    // One visit's last line has just this time, so it's kept for a second more.
+    three = run_log(next_trip_log, "three", "--after two --forget-before 2027-01-12T09:50:00Z")
+    expect three.stdout
+      == "1 visit: 1 settled, 0 incomplete, 0 already settled\nforgot 2 visits, 0 not settled\n"
+    expect three.stderr.contains("settle: warning: PC-101 starts with 0 kg open, not 20000")
+    expect go_on(
+      "# no trucks today",
+      "four",
+      "three",
+      "--forget-before 2027-01-12T09:50:01Z",
+    ).stdout
+      == "0 visits: 0 settled, 0 incomplete, 0 already settled\nforgot 1 visit, 0 not settled\n"
+  })
+}
+
+test "a late result for a forgotten load is listed by itself" with scenarios {
+  late_result = "TEST 2027-01-05T07:10:00-03:00 BBB2B22 {usual_readings}"
+  with_week(() => {
+    expect go_on(late_result, "late", "one", "--forget-before 2027-01-01T00:00:00-03:00").stdout
+      == "1 visit: 0 settled, 1 incomplete, 0 already settled\nforgot 0 visits, 0 not settled\n"
+    expect rows_of("incomplete.csv", "late")
+      == ["1,2027-01-05T07:10:00-03:00,BBB2B22,,1,no GROSS and no TARE"]
+  })
+}
+
+test "a log that's run again after its visits were forgotten pays nothing twice" with scenarios {
+  with_week(() => {
+    expect go_on("", "two", "one").exit_code == 0
+    expect go_on(week_log, "again", "two")
+      == CommandResult { stdout: "5 visits: 0 settled, 3 incomplete, 2 already settled\n" }
+  })
+}
+
+test "--forget-before takes only a time that a log could have" with scenarios {
+  wrong = each(
+    "2027-01-11T00:00:00",
+    "2027-01-11",
+    "2027-01-11 00:00:00Z",
+    " 2027-01-11T00:00:00Z",
+    "2027-02-30T00:00:00Z",
+    "7d",
+    "",
+  )
+  with_tool(() => {
+    ran = run_command("{command} --forget-before '{wrong}'")
+    expect ran.exit_code == 2 and ran.stdout == ""
+    expect ran.stderr.contains("--forget-before") and ran.stderr.contains("a time with its offset")
+    expect files_in("day").all(file => file is none)
   })
 }
 

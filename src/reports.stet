@@ -1,5 +1,6 @@
 // Writes the results as CSV. A visit has the same number in every file: its place in arrival order.
 import csv
+import ./chain { Forgotten }
 import ./contracts { Book, Contract }
 import ./deductions { Table }
 import ./ledger { Ledger }
@@ -27,6 +28,12 @@ pub fn summary(tickets: [Ticket], own_log: Int) -> Text {
   total = tickets.size.with_noun("visit", "visits")
   figures = "{total}: {settled.with_commas()} settled, {incomplete.with_commas()} incomplete"
   if own_log == 1 { figures } else { "{figures}, {earlier.with_commas()} already settled" }
+}
+
+// The summary's second line.
+pub fn forgotten(counts: Forgotten) -> Text {
+  total = counts.visits.with_noun("visit", "visits")
+  "forgot {total}, {counts.not_settled.with_commas()} not settled"
 }
 
 pub fn warnings(

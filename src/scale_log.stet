@@ -23,6 +23,20 @@ pub type Event = (Code, Moment, Step)
 
 pub fn Entry.event(self) -> Event { (@truck, @time, @step) }
 
+// A time that's given elsewhere, but written as a log's line would have it.
+pub data LogTime { moment: Moment }
+
+pub LogTime is Shown, FromText {
+  misfit = "must be a time with its offset, such as 2027-01-08T06:10:00-03:00"
+
+  fn text(self) -> Text { time.format(@moment) }
+
+  // `time.parse` takes a space in place of the T, but in a log that would end the time.
+  fn read(text: Str) -> LogTime? {
+    if text.has(' ') { none } else { LogTime { moment: try time.parse(text) } }
+  }
+}
+
 pub table Flaw     | message: Str {
   not_utf8         | "the line isn't UTF-8"
   unknown_prefix   | "expected GROSS, TEST or TARE"
