@@ -338,11 +338,14 @@ fn log_lines_in(row: Str) -> List<Int> {
   row.split(',').list()[4].words().map(word => word.to_int() else panic("expected a line number"))
 }
 
-// Writes the desk's files, and returns the option for its limit on the stay.
+// Writes the desk's files, and returns its options.
 fn set_up(desk: model.Desk) -> Text {
   write_file("tables.csv", model.tables_of(desk.tables))
   write_file("contracts.csv", model.contracts_of(desk.deals))
-  if desk.max_stay is some(given) { "--max-stay {given.minutes()}m" } else { "" }
+  var options = ""
+  if desk.max_stay is some(given) { options.add(" --max-stay {given.minutes()}m") }
+  if desk.forget_before is some(cutoff) { options.add(" --forget-before {cutoff.stamp()}") }
+  options
 }
 
 fn text_of(log: [model.Line]) -> Text { log.map(line => line.text).join("\n") }
@@ -365,7 +368,7 @@ test "the results match a model of what really happened" (
   max_stay: model.Limit?,
 ) with scenarios {
   log = model.log_of(trips)
-  desk = model.Desk { tables, deals: deals.map(deal => some(deal)), max_stay }
+  desk = model.Desk { tables, deals: deals.map(deal => some(deal)), max_stay, forget_before: none }
   with_tool(() => {
     expect_books(run_log(text_of(log), "day", set_up(desk)), "day", model.books_of(trips, desk))
 
@@ -746,7 +749,7 @@ fn run_in_chain(index: Int, log: [model.Line], desk: model.Desk) -> CommandResul
   run_log(text_of(log), "run{index}", after + set_up(desk))
 }
 
-test "a chain's results match the model's, whatever its logs repeat, lose or change" (
+test "a chain's results match the model's, whatever it forgets and its logs repeat, lose or change" (
   trips: List<model.Trip>,
   days: model.Days,
 ) with scenarios {
@@ -794,6 +797,27 @@ test "along a chain, no line is settled twice and no contract is overfilled" (
       }
     }
   })
+}
+
+test "--forget-before never changes its own run's results or warnings" (
+  trips: List<model.Trip>,
+  days: model.Days,
+) with scenarios {
+  with_tool(
+    () => for index, day in days {
+      log = day.log_of(trips)
+      after: Text = if index > 0 { "--after run{index - 1}" } else { "" }
+      options = after + set_up(model.Desk { ..day.desk, forget_before: none })
+      plain = run_log(text_of(log), "plain{index}", options)
+      ran = run_in_chain(index, log, day.desk)
+      expect ran.exit_code == 0
+        and ran.stdout.starts_with(plain.stdout)
+        and ran.stderr == plain.stderr
+      for name in result_names {
+        expect read_file("run{index}/{name}") == read_file("plain{index}/{name}")
+      }
+    }
+  )
 }
 
 // Each settlement, without its number, its lines or the two columns that depend on the contracts.

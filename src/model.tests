@@ -25,6 +25,12 @@ pub fn Limit.minutes(self) -> Int {
   @extra + if @is_long { long_wait } else { 0 }
 }
 
+// What's given as --forget-before. It's often at one of the log's lines, or just beside one.
+pub data Cutoff { long_waits: Small, extra: [Minutes; 2], zone: Zone }
+
+fn Cutoff.minute(self) -> Int { @long_waits * long_wait + @extra[0] + @extra[1] }
+pub fn Cutoff.stamp(self) -> Text { stamp_of(@minute(), @zone) }
+
 pub table Factor | lowest: Int {
   moisture       | 1398
   impurities     | 0
@@ -347,6 +353,11 @@ fn load_in(visit: [Line], tables: [Table], max_stay: Limit?) -> Load {
   Load { seller, gross, tare, levels }
 }
 
+fn has_load(visit: [Line], tables: [Table], max_stay: Limit?) -> Bool {
+  _ = load_in(visit, tables, max_stay) catch _ { return false }
+  true
+}
+
 // The expected summary, rows of the four results, and lines on standard error.
 pub data Books {
   summary: Text = "",
@@ -358,15 +369,18 @@ pub data Books {
 }
 
 // What a run is given besides its log.
-pub data Desk { tables: Tables, deals: List<Deal?>, max_stay: Limit? }
+pub data Desk { tables: Tables, deals: List<Deal?>, max_stay: Limit?, forget_before: Cutoff? }
 
 // A line, with its log's number and its own.
 data Logged { line: Line, log: Int, number: Int }
 
-// All that has happened in a chain. `room` and `sellers` have each deal that it ever had.
+// All that has happened in a chain. `joined` and `settled` leave out the lines that it forgot, but
+// `paid` has every line that it ever settled, and `room` and `sellers` each deal that it ever had.
 pub data Past {
-  logs: List<List<Line>> = [],
+  log_count: Int = 0,
+  joined: List<Logged> = [],
   settled: List<Line> = [],
+  paid: List<Line> = [],
   room: Map<Int, Int> = Map(),
   sellers: Map<Int, Int> = Map(),
 }
@@ -375,7 +389,7 @@ pub fn books_of(trips: [Trip], desk: Desk) -> Books {
   log = log_of(trips)
   visits = visits_in(log, trips.size)
     .map(places => places.map(place => Logged { line: log[place], log: 1, number: place + 1 }))
-  var past = Past { logs: [log] }
+  var past = Past { log_count: 1 }
   past.settle(visits, desk)
 }
 
@@ -386,18 +400,15 @@ pub fn Line.repeats(self, other: Line) -> Bool {
 // A run that follows the past's. Its log may have any lines, so its visits can't be told from
 // trips.
 pub fn Past.run(edit self, own_log: [Line], desk: Desk) -> Books {
-  @logs.push(copy own_log)
-  var joined = List<Logged>()
-  for index, log in @logs {
-    for place, line in log {
-      if not joined.any(earlier => earlier.line.repeats(line)) {
-        joined.push(Logged { line, log: index + 1, number: place + 1 })
-      }
+  @log_count += 1
+  for place, line in own_log {
+    if not @joined.any(earlier => earlier.line.repeats(line)) {
+      @joined.push(Logged { line, log: @log_count, number: place + 1 })
     }
   }
 
   var visits = List<List<Logged>>()
-  for next in joined.sorted_by(each => each.line.minute) {
+  for next in @joined.sorted_by(each => each.line.minute) {
     if visits.find_last_where(visit => visit[0].line.truck == next.line.truck) is some(at)
         and not visits[at].any(each => each.line.event is :tare(_))
         and next.line.event is not :gross(_, _) {
@@ -407,8 +418,31 @@ pub fn Past.run(edit self, own_log: [Line], desk: Desk) -> Books {
     }
   }
 
-  visits.retain(visit => visit.any(each => own_log.any(line => line.repeats(each.line))))
-  @settle(visits, desk)
+  taken_up = visits.filter(visit => visit.any(each => own_log.any(line => line.repeats(each.line))))
+  var books = @settle(taken_up, desk)
+  if desk.forget_before is some(cutoff) { books.summary.add("\n{@forget(visits, cutoff)}") }
+  books
+}
+
+// Returns the summary's second line.
+fn Past.forget(edit self, visits: [List<Logged>], cutoff: Cutoff) -> Text {
+  var count = 0, not_settled = 0
+  for at, visit in visits {
+    lines = visit.map(each => each.line)
+    if lines.any(line => line.minute >= cutoff.minute()) { continue }
+    if not visits[at + 1..].any(later => later[0].line.truck == lines[0].truck)
+        and lines.any(line => line.event is :gross(_, _))
+        and not lines.any(line => line.event is :tare(_)) {
+      continue
+    }
+
+    count += 1
+    if lines.any(line => not @settled.has(line)) { not_settled += 1 }
+    @joined.retain(each => not visit.has(each))
+    @settled.retain(line => not lines.has(line))
+  }
+
+  "forgot {count} visit{if count == 1 { "" } else { "s" }}, {not_settled} not settled"
 }
 
 fn Past.settle(edit self, visits: [List<Logged>], desk: Desk) -> Books {
@@ -429,11 +463,17 @@ fn Past.settle(edit self, visits: [List<Logged>], desk: Desk) -> Books {
     first = lines[0]
     seller: Text = if first.event is :gross(code, _) { "S{code}" } else { "" }
     labels = visit.map(each => {
-      mark: Text = if each.log < @logs.size { "log{each.log}:" } else { "" }
+      mark: Text = if each.log < @log_count { "log{each.log}:" } else { "" }
       "{mark}{each.number}"
     })
 
     who = "{number + 1},{first.stamp},T{first.truck},{seller},{labels.join(" ")}"
+
+    // A line that was forgotten only counts as settled once it would be paid again.
+    if not lines.any(line => @settled.has(line)) and has_load(lines, tables, desk.max_stay) {
+      @settled.extend(lines.filter(line => @paid.any(earlier => earlier.repeats(line))))
+    }
+
     shared_count = lines.count(line => @settled.has(line))
     if shared_count == lines.size {
       settled_before += 1
@@ -451,6 +491,7 @@ fn Past.settle(edit self, visits: [List<Logged>], desk: Desk) -> Books {
     }
 
     @settled.extend(lines)
+    @paid.extend(lines)
     net = load.gross - load.tare
     var accepted = net, deductions = ""
     for table in tables {
@@ -484,7 +525,7 @@ fn Past.settle(edit self, visits: [List<Logged>], desk: Desk) -> Books {
 
   books.summary = "{visits.size} visit{if visits.size == 1 { "" } else { "s" }}: "
     + "{settled.size} settled, {books.incomplete.size} incomplete"
-  if @logs.size > 1 { books.summary.add(", {settled_before} already settled") }
+  if @log_count > 1 { books.summary.add(", {settled_before} already settled") }
   books.warnings =
     (@warnings_of(settled, tables, deals) + lowered.sorted()).map(text => "settle: warning: {text}")
   books
