@@ -58,13 +58,34 @@ awk 'BEGIN {
   }
 }' >> scale.log
 
+# Runs the log into season/, with the options that it's given.
+settle_in_time() {
+  timeout 45 "$PROGRAM" --log scale.log --deductions "$(dirname "$0")/../example/deductions.csv" \
+    --contracts contracts.csv --out season "$@" > summary 2> warnings \
+    || { echo "exit code $?, where 124 means that it was too slow"; head warnings; exit 1; }
+}
+
 mv season earlier
 rm earlier/*.csv
-timeout 45 "$PROGRAM" --log scale.log --deductions "$(dirname "$0")/../example/deductions.csv" \
-  --contracts contracts.csv --out season --after earlier > summary 2> warnings \
-  || { echo "exit code $?, where 124 means that it was too slow"; head warnings; exit 1; }
+settle_in_time --after earlier
 
 expect_equal 'later summary' "$(cat summary)" \
   '300,000 visits: 3,000 settled, 0 incomplete, 297,000 already settled'
 expect_equal 'weight that was left' \
   $(($(total allocations.csv kg) + $(total open-contracts.csv open_kg))) "$still_open"
+
+# The same run again, forgetting all but the last week, has the same results and a smaller chain.
+mv season whole
+settle_in_time --after earlier --forget-before 2027-06-19T00:00:00Z
+expect_equal 'what was forgotten' "$(sed 1d summary)" 'forgot 286,000 visits, 0 not settled'
+for result in whole/*.csv; do cmp "$result" "season/${result#whole/}"; done
+
+whole_size=$(wc -c < whole/chain.bin)
+size=$(wc -c < season/chain.bin)
+[ $((size * 4)) -lt $whole_size ] || { echo "chain.bin has $size of $whole_size bytes"; exit 1; }
+
+# Even so, none of the season's loads is settled again.
+mv season last_week
+settle_in_time --after last_week
+expect_equal 'summary after forgetting' "$(cat summary)" \
+  '300,000 visits: 0 settled, 0 incomplete, 300,000 already settled'
