@@ -4,10 +4,10 @@ import crc
 import ./contracts { Book, Contract }
 import ./deductions { Table }
 import ./fingerprints { Fingerprint, fingerprint_of }
-import ./forgetting
+import ./forgetting { are_the_old, is_old }
 import ./ledger { Ledger, is_recorded, starting_kg }
 import ./scale_log { Entry, Event, Place, are_same_event, has_no_reprints, is_in_log_order }
-import ./settlement { Ticket, are_given_by, is_carried_forward, kg_given }
+import ./settlement { Ticket, are_given_by, can_be_settled, is_carried_forward, kg_given }
 import ./visits { Visit, uses_of }
 import ./values { Code }
 
@@ -37,9 +37,15 @@ pub spec fn Chain.can_add(self, log: [Entry]) -> Bool {
     and every entry in log { entry.log == @log_count + 1 }
 }
 
-// The weighing or test is in one of the chain's settlements, under whichever line.
+// The weighing or test is in one of the chain's settlements, under whichever line. A forgotten one
+// is known by its fingerprint.
 spec fn Chain.has_settled(self, told: Entry) -> Bool {
-  any entry in @entries { are_same_event(entry, told) and @settled.has(entry.place()) }
+  @has_forgotten(told)
+    or any entry in @entries { are_same_event(entry, told) and @settled.has(entry.place()) }
+}
+
+spec fn Chain.has_forgotten(self, told: Entry) -> Bool {
+  @forgotten.has(fingerprint_of(told.event()))
 }
 
 spec fn tells_of(entries: [Entry], told: Entry) -> Bool {
@@ -98,7 +104,7 @@ pub fn Chain.settle(
 
   arrivals = @take_up(log)
   prove every told: Entry { @has_settled(told) == (old self).has_settled(told) }
-  @settled.add_all(@forgotten_repeats(arrivals, tables, max_stay))
+  @recall(arrivals, tables, max_stay)
   spec joined = self
   spec taken = arrivals
   spec desk = book
@@ -118,14 +124,34 @@ pub fn Chain.settle(
   tickets
 }
 
-// The places of the lines that would be settled a second time, having been forgotten and given
-// again. A visit that can't be settled anyway is treated as if its lines were new.
+// Marks the lines that would be settled a second time, having been forgotten and given again. A
+// visit that can't be settled anyway is treated as if its lines were new.
+fn Chain.recall(edit self, arrivals: [Visit], tables: [Table], max_stay: Duration) {
+  proved require are_drawn_from(arrivals, @entries)
+  claim identical(self, Chain { ..old self, settled: @settled })
+  claim every told: Entry { @has_settled(told) == (old self).has_settled(told) }
+  claim every visit in arrivals {
+    if can_be_settled(visit, @settled, tables, max_stay) {
+      every entry in visit.entries { not @has_forgotten(entry) }
+    }
+  }
+
+  @settled.add_all(@forgotten_repeats(arrivals, tables, max_stay))
+}
+
 fn Chain.forgotten_repeats(
   self,
   arrivals: [Visit],
   tables: [Table],
   max_stay: Duration,
 ) -> Set<Place> {
+  claim every place: Place {
+    result.has(place) == any visit in arrivals {
+      can_be_settled(visit, @settled, tables, max_stay)
+        and any entry in visit.entries { entry.place() == place and @has_forgotten(entry) }
+    }
+  }
+
   var places = Set<Place>()
   if @forgotten.is_empty() { return places }
   for visit in arrivals {
@@ -189,6 +215,7 @@ spec fn Chain.is_joined(self, before: Chain, log: [Entry]) -> Bool {
   @entries == before.entries + log.filter(entry => not tells_of(before.entries, entry))
     and @log_count == before.log_count + 1
     and identical(@settled, before.settled)
+    and identical(@forgotten, before.forgotten)
     and identical(@ledger, before.ledger)
 }
 
@@ -213,11 +240,84 @@ pub data Forgotten { visits: Int, not_settled: Int }
 
 // Forgets each visit whose lines are all before the cutoff, unless its truck may be in the yard.
 pub fn Chain.forget_before(edit self, cutoff: Moment) -> Forgotten {
+  spec all = visits.assemble(old @entries)
+
+  // Just the old visits are forgotten, and each of the others is kept whole.
+  claim every at, visit in all {
+    every entry in visit.entries { @entries.has(entry) == not is_old(all, at, cutoff) }
+  }
+
+  claim every entry in @entries { (old @entries).has(entry) }
+
+  // A visit that has a line at or after the cutoff loses none of its lines.
+  claim every visit in all {
+    if any entry in visit.entries { entry.time >= cutoff } {
+      every entry in visit.entries { @entries.has(entry) }
+    }
+  }
+
+  // Nothing that was settled can be settled again, and only its fingerprint bars any other line.
+  claim every told: Entry {
+    if (old self).has_settled(told) { @has_settled(told) }
+  }
+
+  claim every told: Entry {
+    if @has_settled(told) and not (old self).has_settled(told) {
+      any entry in old @entries {
+        (old @settled).has(entry.place())
+          and fingerprint_of(entry.event()) == fingerprint_of(told.event())
+      }
+    }
+  }
+
+  claim @log_count == old @log_count and identical(@ledger, old @ledger)
+
   old_visits = forgetting.old_visits(visits.assemble(@entries), cutoff)
   not_settled =
     old_visits.count(visit => visit.entries.any(entry => not @settled.has(entry.place())))
+  places = places_in(old_visits)
+  proof are_kept_apart(all, @entries)
+  proof are_just_the_old(all, @entries, cutoff, old_visits, places)
+  @forget_lines(places)
+  Forgotten { visits: old_visits.size, not_settled }
+}
 
-  places = Set.of(old_visits.flat_map(visit => visit.entries.map(entry => entry.place())))
+spec fn are_places_in(places: Set<Place>, arrivals: [Visit]) -> Bool {
+  every place: Place {
+    places.has(place) == any visit in arrivals {
+      any entry in visit.entries { entry.place() == place }
+    }
+  }
+}
+
+fn places_in(arrivals: [Visit]) -> Set<Place> {
+  claim are_places_in(result, arrivals)
+
+  var places = Set<Place>()
+  for visit in arrivals {
+    for entry in visit.entries { _ = places.add(entry.place()) }
+  }
+
+  places
+}
+
+fn Chain.forget_lines(edit self, places: Set<Place>) {
+  claim @entries == (old @entries).filter(entry => not places.has(entry.place()))
+  claim every place: Place {
+    @settled.has(place) == ((old @settled).has(place) and not places.has(place))
+  }
+
+  claim every fingerprint: Fingerprint {
+    @forgotten.has(fingerprint)
+      == ((old @forgotten).has(fingerprint) or any entry in old @entries {
+        places.has(entry.place())
+          and (old @settled).has(entry.place())
+          and fingerprint_of(entry.event()) == fingerprint
+      })
+  }
+
+  claim @log_count == old @log_count and identical(@ledger, old @ledger)
+
   for entry in @entries {
     if places.has(entry.place()) and @settled.has(entry.place()) {
       _ = @forgotten.add(fingerprint_of(entry.event()))
@@ -226,7 +326,6 @@ pub fn Chain.forget_before(edit self, cutoff: Moment) -> Forgotten {
 
   @entries.retain(entry => not places.has(entry.place()))
   @settled.retain(place => not places.has(place))
-  Forgotten { visits: old_visits.size, not_settled }
 }
 
 // A chain as it's saved. A reader would test Chain's own claims on each pair of entries, which
@@ -338,6 +437,13 @@ proof fn is_settled_once(before: Chain, after: Chain, arrivals: [Visit], tickets
   require identical(after.entries, before.entries) and are_drawn_from(arrivals, before.entries)
   require tickets.map(ticket => ticket.visit) == arrivals
   require every ticket in tickets { ticket.outcome.heeds(ticket.visit, before.settled) }
+  require identical(after.forgotten, before.forgotten)
+  require every ticket in tickets {
+    if ticket.outcome is :settled(_) {
+      every entry in ticket.visit.entries { not before.has_forgotten(entry) }
+    }
+  }
+
   require are_marked(tickets, before.settled, after.settled)
   claim every told: Entry {
     Int(before.has_settled(told)) + tickets.count(ticket => settles(ticket, told))
@@ -363,5 +469,38 @@ proof fn is_settled_once(before: Chain, after: Chain, arrivals: [Visit], tickets
   prove every told: Entry {
     after.has_settled(told)
       == (before.has_settled(told) or any ticket in tickets { settles(ticket, told) })
+  }
+}
+
+// No two visits share a place, so forgetting one takes nothing from another.
+proof fn are_just_the_old(
+  arrivals: [Visit],
+  entries: [Entry],
+  cutoff: Moment,
+  found: [Visit],
+  places: Set<Place>,
+) {
+  require is_in_log_order(entries) and are_drawn_from(arrivals, entries)
+  require are_the_old(found, arrivals, cutoff) and are_places_in(places, found)
+  claim every at, visit in arrivals {
+    every entry in visit.entries { places.has(entry.place()) == is_old(arrivals, at, cutoff) }
+  }
+
+  prove every a in entries {
+    every b in entries { a.place() != b.place() or a == b }
+  }
+
+  prove every at, visit in arrivals {
+    every other_at, other in arrivals {
+      every entry in visit.entries {
+        if other.entries.has(entry) { at == other_at }
+      }
+    }
+  } by {
+    prove if other.entries.has(entry) {
+      tells_of(visit.entries, entry) and tells_of(other.entries, entry)
+    }
+
+    prove arrivals.count(each => tells_of(each.entries, entry)) <= 1
   }
 }

@@ -22,7 +22,7 @@ pub type Problem = shares_a_line | defect(Defect) | ungraded(Ungraded)
 pub type Outcome = settled(Settlement) | incomplete(Problem) | already_settled
 pub data Ticket { visit: Visit, outcome: Outcome }
 
-spec fn can_be_settled(
+pub spec fn can_be_settled(
   visit: Visit,
   used: Set<Place>,
   tables: [Table],
@@ -36,6 +36,8 @@ spec fn can_be_settled(
 
 // Whether `settle_all` would settle the visit.
 pub fn would_settle(visit: Visit, used: Set<Place>, tables: [Table], max_stay: Duration) -> Bool {
+  claim result == can_be_settled(visit, used, tables, max_stay)
+
   if visit.entries.any(entry => used.has(entry.place())) { return false }
   load = loads.load_of(visit, max_stay) catch _ { return false }
   _ = deductions.grade(tables, load.readings, load.net_kg()) catch _ { return false }
