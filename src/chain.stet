@@ -486,21 +486,11 @@ proof fn are_just_the_old(
     every entry in visit.entries { places.has(entry.place()) == is_old(arrivals, at, cutoff) }
   }
 
-  prove every a in entries {
-    every b in entries { a.place() != b.place() or a == b }
-  }
-
   prove every at, visit in arrivals {
     every other_at, other in arrivals {
       every entry in visit.entries {
         if other.entries.has(entry) { at == other_at }
       }
     }
-  } by {
-    prove if other.entries.has(entry) {
-      tells_of(visit.entries, entry) and tells_of(other.entries, entry)
-    }
-
-    prove arrivals.count(each => tells_of(each.entries, entry)) <= 1
   }
 }

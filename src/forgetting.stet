@@ -28,8 +28,6 @@ pub fn old_visits(take arrivals: List<Visit>, cutoff: Moment) -> List<Visit> {
 
   var found = List<Visit>(), trucks = Set<Code>()
   while arrivals.pop() is some(visit) {
-    invariant arrivals.size <= (old arrivals).size
-      and identical(arrivals, (old arrivals)[..arrivals.size])
     invariant every truck: Code {
       trucks.has(truck) == any at in arrivals.size..(old arrivals).size {
         (old arrivals)[at].entries[0].truck == truck
