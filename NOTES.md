@@ -29,7 +29,7 @@
 - A visit's time is spelled as in the line that first gave it, and not as in a reprint.
 - A row that says less than the chain left a contract lowers it for good, with no warning.
 - A contract whose latest row names another seller no longer counts as one of its old seller's.
-- A corrected line that lands in no settled visit is a new weighing or test. So a trip that's given again with all three times moved can be settled again.
+- A corrected line that lands in no settled visit is a new weighing or test. So a trip that's given again with all three times moved can be settled again, and so can a forgotten one with any change to each of its three lines.
 - A note in a desk's file may span lines.
 - The desk's tables may name any factors.
 - Settlements carry weights, and no prices.

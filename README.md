@@ -90,7 +90,7 @@ If the folder is missing, or its chain.bin is absent, damaged or cut short, the 
 
 ### Visits
 
-Visits are assembled as if the chain's logs were joined, oldest first, and reprints are recognized across logs. A run takes up just the visits that have a line in its own log, even a reprint, and numbers them from 1 in order of arrival. So a wider table or a longer stay settles an old incomplete visit only when you give one of its lines again.
+Visits are assembled as if the chain's logs were joined, oldest first, less any visits that were forgotten, and reprints are recognized across logs. A run takes up just the visits that have a line in its own log, even a reprint, and numbers them from 1 in order of arrival. So a wider table or a longer stay settles an old incomplete visit only when you give one of its lines again.
 
 - A visit whose lines were all settled earlier keeps its number, but gets no row, allocation or warning. It's the summary's third figure.
 - One that mixes settled lines with others, such as a later retest or a changed weight, is incomplete: it `shares a line with a settled visit`. The earlier settlement stands.
@@ -106,12 +106,32 @@ Only the contracts in `--contracts` are filled. One that any earlier run had, ma
 
 A seller with no row gets no "has no contract" warning if the chain knows contracts of theirs, and all of those have nothing left. Their loads are still surplus.
 
+### Forgetting old visits
+
+chain.bin grows by about 200 bytes for each visit. `--forget-before TIME` drops the old ones, with or without `--after`. TIME is written as in the log, with its offset. To run the example's second day and forget the first:
+
+    tmp/settle --log example/saturday.log --deductions example/deductions.csv \
+      --contracts tmp/friday/open-contracts.csv --out tmp/trimmed --after tmp/friday \
+      --forget-before 2027-01-09T00:00:00-03:00
+
+The run's four results and warnings are just what they'd be without the option. Its summary gets a second line, in which a visit counts as not settled if any of its lines is in no settlement:
+
+    3 visits: 1 settled, 1 incomplete, 1 already settled
+    forgot 3 visits, 0 not settled
+
+The new folder forgets each of the chain's visits, settled or not, whose lines are all timed before TIME. Any other visit is kept whole. So is a truck's last visit, however old, if it has a `GROSS` and no `TARE`, since that truck may still be in the yard. Contracts are still remembered, and logs and lines keep their numbers.
+
+**Forgetting can only be undone by going back to an earlier folder,** and running the later logs again from there. Later runs go on without the forgotten visits, with or without the option. So a late result for a forgotten load is listed by itself, as incomplete.
+
+Even so, no line is paid twice. The chain keeps a fingerprint of each settled line that it forgets, which comes to 27 bytes for a load. If a visit would be settled, but has such a line, it's counted as already settled or `shares a line with a settled visit`, as above. An old load that was never settled still can be, if all its lines are given.
+
 ### Limits
 
 - Runs that follow the same folder don't know of each other, so both may settle a load or fill a contract. Keep the results of only one.
 - To correct a line, run its day and each later day again, starting from the folder before that day. So keep the folders and logs of any days that you may still correct.
 - A contract can't be enlarged along a chain, so extra weight needs a new one. That goes for a row that was too small by mistake, too, unless you run its day again.
-- A chain never forgets a line, so chain.bin grows by about 200 bytes for each visit.
+- Fingerprints are never dropped, so even a chain that forgets goes on growing slowly.
+- A fingerprint has 64 bits, so a new line could match one by chance, and its load would be held as sharing a line. The odds are about 1 in 20 million over a season that follows a forgotten one.
 
 ## What's proved
 
@@ -142,9 +162,14 @@ For every run that gets as far as its results:
 **Chains**
 
 These are proved of each run, from the chain that it's given to the one that it leaves. That a chain reads back as it was saved is only tested.
-- The chain keeps every line that it had, and gains just those of the new log that aren't reprints. The visits that are taken up are just those with a line in that log.
-- No weighing or test is in two settlements, however the logs overlap or repeat.
+- Until it's told to forget, the chain keeps every line that it had, and gains just those of the new log that aren't reprints of them. The visits that are taken up are just those with a line in that log.
+- No weighing or test is in two settlements, however the logs overlap or repeat, and even if it was forgotten in between.
 - No contract gets more in all than it had open when it first appeared. A listed one is left just its starting weight less what it's given, and one that's omitted gets nothing and is remembered as it was.
+
+**Forgetting**
+- Just the visits whose lines are all before TIME are forgotten, apart from a truck's last if it has a `GROSS` and no `TARE`. So a visit that has a line at or after TIME loses none of its lines.
+- Every line that counted as settled still does, and any other only if it has the fingerprint of one that was settled. That different lines get different fingerprints is only tested.
+- The contracts' balances, the count of logs and the numbers of the lines that are kept don't change.
 
 **Warnings**
 - The sellers that are found for a warning are just those with a settled load and no row, apart from those whose known contracts all have nothing left. Each has the total of their surplus. The factors are just those that were read for a settled load and have no table. The contracts are just those whose rows say more than was left. Sorting and printing them is only tested.
@@ -153,7 +178,7 @@ These are proved of each run, from the chain that it's given to the one that it 
 
 - They mostly begin after a line of the log or a row of a CSV file has been turned into values, and they end before the results are formatted.
 - They cover each stage by itself: reading, assembling, settling, listing the open contracts and finding what to warn of. That `run`, in src/main.stet, and `Chain.settle` hand each stage the right values is only tested, except as far as the rules for chains say.
-- They're about the lines that are in the log. If it has lost the end of one trip and the start of the next, only the limit on the stay can tell, and only if what's left is longer than that.
+- They're about the lines that are in the log. A chain's forgotten lines aren't among them. If the log has lost the end of one trip and the start of the next, only the limit on the stay can tell, and only if what's left is longer than that.
 - They don't say that a valid file is accepted, or that the command never crashes.
 
 ## What's checked on every run
@@ -168,8 +193,10 @@ These are proved of each run, from the chain that it's given to the one that it 
 - What each line and row is read as, that valid files are accepted, and the messages for invalid ones.
 - Writing the right figures in the four results, and which of the other reasons is given to an incomplete visit that shares no line.
 - The whole command, whose four results and warnings are compared row by row with a simple model's on generated days. Those have drawn tables, readings in hundredths, equal times, mixed UTC offsets, and waits of minutes or hours, with and without `--max-stay`. Their trips have lost, late and reprinted lines, second tests, impossible weights, and readings that are missing or beyond their tables.
-- Drawn chains of up to four runs, in the same way. Their logs repeat, lose, reorder and change lines, and their tables, contracts and limits change from run to run.
+- Drawn chains of up to four runs, in the same way. Their logs repeat, lose, reorder and change lines, and their tables, contracts, limits and times to forget before change from run to run.
+- That `--forget-before` never changes its own run's four results or warnings, how its TIME is read, and the summary's two figures for it.
+- That a folder from before `--forget-before` existed can be followed, and that fingerprints stay the same from release to release.
 - That a log in order of time, cut between any lines and run as a chain with the same tables and options, settles the same loads at the same accepted weights as one run.
 - That the folder that's followed is never changed, and that a damaged one is refused.
 - That the results are whole or absent after a crash, a power cut or a failing disk, or when two runs share a folder.
-- Size. A season of 300,000 visits takes about 3 seconds and 700 MB of memory, and following it takes 2 seconds, or 3 if the new log repeats it all. A season takes only seconds, too, if they're all one truck's or one seller's, or each gets its own warnings.
+- Size. A season of 300,000 visits takes about 3 seconds and 700 MB of memory, and following it takes 2 seconds, or 3 if the new log repeats it all. A season takes only seconds, too, if they're all one truck's or one seller's, or each gets its own warnings. Forgetting all but its last week adds about a second, and takes chain.bin from 58 MB to 11 MB.

@@ -82,6 +82,14 @@ expect_exit 0 settle latest/open-contracts.csv next --after latest/
 expect_text out '3 visits: 0 settled, 1 incomplete, 2 already settled'
 diff -r before friday
 
+# README.md's example of forgetting.
+expect_exit 0 "$PROGRAM" --log saturday.log --deductions deductions.csv \
+  --contracts friday/open-contracts.csv --out trimmed --after friday \
+  --forget-before 2027-01-09T00:00:00-03:00
+expect_text out '3 visits: 1 settled, 1 incomplete, 1 already settled'
+expect_text out 'forgot 3 visits, 0 not settled'
+diff -r before friday
+
 for followed in missing scale.log; do
   expect_exit 1 settle contracts.csv sunday --after $followed
   expect_text err "can't go on from $followed"
