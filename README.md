@@ -146,7 +146,7 @@ For every run that gets as far as its results:
 - Each visit that a run takes up is settled, incomplete or already settled, in just the cases above. So a load with no test result is never settled, and nor is one whose stay was over the limit or whose weights are impossible.
 
 **The desk's files**
-- As many rows are read as the desk filled in, even partly, so none is skipped. That each is read as what it says is only tested.
+- As many rows are read as the desk filled in, even partly. That each is read as what it says is only tested. Lines inside a quoted cell aren't rows, so stray quotes in two notes can hide a row, with no warning.
 
 **Deductions**
 - The tables are just the desk's rows, in their order, and no factor has two tables.
@@ -161,24 +161,28 @@ For every run that gets as far as its results:
 
 **Chains**
 
-These are proved of each run, from the chain that it's given to the one that it leaves. That a chain reads back as it was saved is only tested.
-- Until it's told to forget, the chain keeps every line that it had, and gains just those of the new log that aren't reprints of them. The visits that are taken up are just those with a line in that log.
-- No weighing or test is in two settlements, however the logs overlap or repeat, and even if it was forgotten in between.
-- No contract gets more in all than it had open when it first appeared. A listed one is left just its starting weight less what it's given, and one that's omitted gets nothing and is remembered as it was.
+These are proved of one run at a time. That a chain reads back as it was saved is only tested.
+- Adding a log keeps every line that the chain had, and adds just those that aren't reprints. The run takes up just the visits that have a line in that log. That unsettled lines are still there when the run ends is only tested.
+- No weighing or test is in two settlements, however the logs overlap or repeat, and even if it was forgotten in between. A line with a changed time or figure counts as a new one, so a load can be paid again if all three of its lines are changed.
+- No contract gets more in all than it had open when it first appeared. A contract in the run's file is left with its starting weight, less what it's given. Any other gets nothing, and is remembered as it was.
 
 **Forgetting**
-- Just the visits whose lines are all before TIME are forgotten, apart from a truck's last if it has a `GROSS` and no `TARE`. So a visit that has a line at or after TIME loses none of its lines.
-- Every line that counted as settled still does, and any other only if it has the fingerprint of one that was settled. That different lines get different fingerprints is only tested.
+- A visit that has a line at or after TIME loses none of its lines. Nor does a truck's last visit, if it has a `GROSS` and no `TARE`. Every other visit is forgotten.
+- A settled line that's forgotten can't be settled again, though a later run may list it as incomplete. Forgetting marks no other line as settled, unless the two have the same fingerprint. That different lines get different fingerprints is only tested.
 - The contracts' balances, the count of logs and the numbers of the lines that are kept don't change.
 
 **Warnings**
-- The sellers that are found for a warning are just those with a settled load and no row, apart from those whose known contracts all have nothing left. Each has the total of their surplus. The factors are just those that were read for a settled load and have no table. The contracts are just those whose rows say more than was left. Sorting and printing them is only tested.
+
+The run finds just these to warn of. Sorting and printing them is only tested.
+- Each seller who has a settled load and no row, with their total surplus, unless the chain knows contracts of theirs and all of those have nothing left.
+- Each factor that was read for a settled load and has no table.
+- Each contract whose row says more than was left.
 
 ### Where the proofs stop
 
 - They mostly begin after a line of the log or a row of a CSV file has been turned into values, and they end before the results are formatted.
-- They cover each stage by itself: reading, assembling, settling, listing the open contracts and finding what to warn of. That `run`, in src/main.stet, and `Chain.settle` hand each stage the right values is only tested, except as far as the rules for chains say.
-- They're about the lines that are in the log. A chain's forgotten lines aren't among them. If the log has lost the end of one trip and the start of the next, only the limit on the stay can tell, and only if what's left is longer than that.
+- They cover each stage by itself: reading, assembling, settling, listing the open contracts and finding what to warn of. That each stage is handed the right values, and that its answer is passed on unchanged, is only tested. But the rules against settling a line twice and overfilling a contract are proved all the way from a log's lines to their settlements.
+- They're about the lines that a run has, and not those that were lost or forgotten. Without the end of one trip and the start of the next, what's left looks like one visit. If that's within the limit on the stay, a load is settled on another trip's test and tare.
 - They don't say that a valid file is accepted, or that the command never crashes.
 
 ## What's checked on every run
