@@ -725,6 +725,45 @@ test "a log that's run again after its visits were forgotten pays nothing twice"
   })
 }
 
+const dawn_log = """
+  GROSS 2027-01-08T05:10:00-03:00 DDD4D44 BOA-VISTA 42000kg
+  TEST 2027-01-08T05:20:00-03:00 DDD4D44 {usual_readings}
+  TARE 2027-01-08T05:55:00-03:00 DDD4D44 14000kg
+  GROSS 2027-01-08T06:00:00-03:00 CCC3C33 SANTA-FE 42000kg
+  GROSS 2027-01-08T06:10:00-03:00 BBB2B22 BOA-VISTA 42000kg
+  TEST 2027-01-08T06:20:00-03:00 BBB2B22 {usual_readings}
+  TARE 2027-01-08T06:40:00-03:00 CCC3C33 14000kg
+  GROSS 2027-01-08T06:50:00-03:00 AAA1A11 SANTA-FE 52000kg
+  GROSS 2027-01-08T06:50:00-03:00 AAA1A11 BOA-VISTA 42000kg
+  TARE 2027-01-08T06:55:00-03:00 BBB2B22 14000kg
+  GROSS 2027-01-08T06:55:00-03:00 BBB2B22 BOA-VISTA 42000kg
+  TEST 2027-01-08T08:10:00-03:00 CCC3C33 {usual_readings}
+  TARE 2027-01-08T08:40:00-03:00 CCC3C33 15000kg
+  """
+
+const forget_dawn = "--forget-before 2027-01-08T07:00:00-03:00"
+
+// The folder "one" forgets each truck's first visit, and keeps the second of the three that have
+// one.
+fn with_dawn(scene: fn()) {
+  with_tool(() => {
+    write_file("contracts.csv", example_contracts.replace(",30000", ",150000"))
+    expect run_log(dawn_log, "one", forget_dawn) == CommandResult {
+      stdout: "7 visits: 2 settled, 5 incomplete\nforgot 4 visits, 2 not settled\n",
+    }
+
+    scene()
+  })
+}
+
+test "part of a paid load is already settled, even once it's forgotten" with scenarios {
+  with_dawn(() => {
+    expect go_on(dawn_log.lines()[1..3].join("\n"), "paid", "one", forget_dawn) == CommandResult {
+      stdout: "1 visit: 0 settled, 0 incomplete, 1 already settled\nforgot 1 visit, 0 not settled\n",
+    }
+  })
+}
+
 test "--forget-before takes only a time that a log could have" with scenarios {
   wrong = each(
     "2027-01-11T00:00:00",
