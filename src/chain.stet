@@ -48,6 +48,13 @@ spec fn Chain.has_forgotten(self, told: Entry) -> Bool {
   @forgotten.has(fingerprint_of(told.event()))
 }
 
+spec fn Chain.is_heeded_by(self, ticket: Ticket) -> Bool {
+  are_all_paid = every entry in ticket.visit.entries { @has_settled(entry) }
+  is_any_paid = any entry in ticket.visit.entries { @has_settled(entry) }
+  (ticket.outcome is :already_settled) == are_all_paid
+    and (ticket.outcome is :incomplete(:shares_a_line)) == (is_any_paid and not are_all_paid)
+}
+
 spec fn tells_of(entries: [Entry], told: Entry) -> Bool {
   any entry in entries { are_same_event(entry, told) }
 }
@@ -79,6 +86,10 @@ pub fn Chain.settle(
     Int((old self).has_settled(told)) + result.count(ticket => settles(ticket, told))
       == Int(@has_settled(told))
   }
+
+  // Forgotten or not, a visit whose lines were all settled is already settled, and one that mixes
+  // them with others shares a line. So the desk is never told that a paid load is unpaid.
+  claim every ticket in result { (old self).is_heeded_by(ticket) }
 
   // A listed contract is left its starting weight less what it's given, under its row's seller.
   claim every row: Contract {
@@ -269,6 +280,10 @@ pub fn Chain.forget_before(edit self, cutoff: Moment) -> Forgotten {
       }
     }
   }
+
+  // A visit counts as not settled just if it has a line that the chain never settled.
+  claim result.not_settled == forgetting.old_visits(all, cutoff)
+    .count(visit => visit.entries.any(entry => not (old self).has_settled(entry)))
 
   claim @log_count == old @log_count and identical(@ledger, old @ledger)
 
