@@ -1,7 +1,7 @@
 # Notes
 
 ## Open questions
-- Should a forgotten load be settled again if a later log repeats it? The ticket for `--forget-before` has later runs "go on without the forgotten visits", which would pay it twice, against rule 10. Rule 10 is kept. So a chain holds a fingerprint of each settled line that it forgot, and still grows, though far more slowly. To stop that, the desk would have to give up rule 10 for old lines, or refuse every load from before some time.
+None.
 
 ## Rules that must always hold
 1. Each weighing belongs to at most one visit, even when a truck comes twice in a day.
@@ -19,6 +19,7 @@
 13. The folder that a run follows is never changed.
 14. `--forget-before` never changes its own run's four results or warnings.
 15. A visit that has a line at or after the time given to `--forget-before` loses none of its lines.
+16. A visit whose lines were all settled is never listed as incomplete.
 
 ## Other rules
 - Two tests leave a visit incomplete. Neither counts, since one may be from a trip whose weighings were lost.
@@ -41,5 +42,5 @@
 - Nothing is deducted for a reading that has no table, such as protein, and it isn't in the results.
 - Warnings are sorted by the ASCII order of their names as printed: sellers in upper case, and factors in lower case.
 - If the results are saved but the summary can't be printed, the command says so on standard error and exits with 0.
-- A forgotten line that's given again is a new line, under its new number. That it was settled only counts once its visit would otherwise be settled. Until then, the visit is listed with its usual reason, and counts as not settled if it's forgotten again.
+- A forgotten line that's given again is listed under its new number.
 - `--forget-before` may name any time, even one that's after every line, or before an earlier run's. It applies to that run alone, and brings nothing back.

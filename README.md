@@ -123,7 +123,7 @@ The new folder forgets each of the chain's visits, settled or not, whose lines a
 
 **Forgetting can only be undone by going back to an earlier folder,** and running the later logs again from there. Later runs go on without the forgotten visits, with or without the option. So a late result for a forgotten load is listed by itself, as incomplete.
 
-Even so, no line is paid twice. The chain keeps a fingerprint of each settled line that it forgets, which comes to 27 bytes for a load. If a visit would be settled, but has such a line, it's counted as already settled or `shares a line with a settled visit`, as above. An old load that was never settled still can be, if all its lines are given.
+Even so, no line is paid twice. The chain keeps a fingerprint of each settled line that it forgets, which comes to 27 bytes for a load. So forgotten or not, a visit whose lines were all settled is already settled, and one that mixes them with others `shares a line with a settled visit`. An old load that was never settled still can be, if all its lines are given.
 
 ### Limits
 
@@ -168,7 +168,7 @@ These are proved of one run at a time. That a chain reads back as it was saved i
 
 **Forgetting**
 - A visit that has a line at or after TIME loses none of its lines. Nor does a truck's last visit, if it has a `GROSS` and no `TARE`. Every other visit is forgotten.
-- A settled line that's forgotten can't be settled again, though a later run may list it as incomplete. Forgetting marks no other line as settled, unless the two have the same fingerprint. That different lines get different fingerprints is only tested.
+- A settled line that's forgotten still counts as settled. So it can't be settled again, and a visit of just such lines is neither listed as incomplete nor counted as not settled. Forgetting marks no other line as settled, unless the two have the same fingerprint. That different lines get different fingerprints is only tested.
 - The contracts' balances, the count of logs and the numbers of the lines that are kept don't change.
 
 **Warnings**
@@ -198,7 +198,7 @@ The run finds just these to warn of. Sorting and printing them is only tested.
 - Writing the right figures in the four results, and which of the other reasons is given to an incomplete visit that shares no line.
 - The whole command, whose four results and warnings are compared row by row with a simple model's on generated days. Those have drawn tables, readings in hundredths, equal times, mixed UTC offsets, and waits of minutes or hours, with and without `--max-stay`. Their trips have lost, late and reprinted lines, second tests, impossible weights, and readings that are missing or beyond their tables.
 - Drawn chains of up to four runs, in the same way. Their logs repeat, lose, reorder and change lines, and their tables, contracts, limits and times to forget before change from run to run.
-- That `--forget-before` never changes its own run's four results or warnings, how its TIME is read, and the summary's two figures for it.
+- That `--forget-before` never changes its own run's four results or warnings, how its TIME is read, and how many visits the summary says it forgot.
 - That a folder from before `--forget-before` existed can be followed, and that fingerprints stay the same from release to release.
 - That a log in order of time, cut between any lines and run as a chain with the same tables and options, settles the same loads at the same accepted weights as one run.
 - That the folder that's followed is never changed, and that a damaged one is refused.

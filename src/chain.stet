@@ -7,7 +7,7 @@ import ./fingerprints { Fingerprint, fingerprint_of }
 import ./forgetting { are_the_old, is_old }
 import ./ledger { Ledger, is_recorded, starting_kg }
 import ./scale_log { Entry, Event, Place, are_same_event, has_no_reprints, is_in_log_order }
-import ./settlement { Ticket, are_given_by, can_be_settled, is_carried_forward, kg_given }
+import ./settlement { Ticket, are_given_by, is_carried_forward, kg_given }
 import ./visits { Visit, uses_of }
 import ./values { Code }
 
@@ -115,7 +115,7 @@ pub fn Chain.settle(
 
   arrivals = @take_up(log)
   prove every told: Entry { @has_settled(told) == (old self).has_settled(told) }
-  @recall(arrivals, tables, max_stay)
+  @recall()
   spec joined = self
   spec taken = arrivals
   spec desk = book
@@ -135,41 +135,28 @@ pub fn Chain.settle(
   tickets
 }
 
-// Marks the lines that would be settled a second time, having been forgotten and given again. A
-// visit that can't be settled anyway is treated as if its lines were new.
-fn Chain.recall(edit self, arrivals: [Visit], tables: [Table], max_stay: Duration) {
-  proved require are_drawn_from(arrivals, @entries)
+// Marks the lines that were settled and forgotten, and have since been given again.
+fn Chain.recall(edit self) {
   claim identical(self, Chain { ..old self, settled: @settled })
   claim every told: Entry { @has_settled(told) == (old self).has_settled(told) }
-  claim every visit in arrivals {
-    if can_be_settled(visit, @settled, tables, max_stay) {
-      every entry in visit.entries { not @has_forgotten(entry) }
-    }
-  }
+  claim @marks_all_settled()
 
-  @settled.add_all(@forgotten_repeats(arrivals, tables, max_stay))
+  @settled.add_all(@forgotten_repeats())
 }
 
-fn Chain.forgotten_repeats(
-  self,
-  arrivals: [Visit],
-  tables: [Table],
-  max_stay: Duration,
-) -> Set<Place> {
+spec fn Chain.marks_all_settled(self) -> Bool {
+  every entry in @entries { @settled.has(entry.place()) == @has_settled(entry) }
+}
+
+fn Chain.forgotten_repeats(self) -> Set<Place> {
   claim every place: Place {
-    result.has(place) == any visit in arrivals {
-      can_be_settled(visit, @settled, tables, max_stay)
-        and any entry in visit.entries { entry.place() == place and @has_forgotten(entry) }
-    }
+    result.has(place) == any entry in @entries { entry.place() == place and @has_forgotten(entry) }
   }
 
   var places = Set<Place>()
   if @forgotten.is_empty() { return places }
-  for visit in arrivals {
-    if not settlement.would_settle(visit, @settled, tables, max_stay) { continue }
-    for entry in visit.entries {
-      if @forgotten.has(fingerprint_of(entry.event())) { _ = places.add(entry.place()) }
-    }
+  for entry in @entries {
+    if @forgotten.has(fingerprint_of(entry.event())) { _ = places.add(entry.place()) }
   }
 
   places
@@ -288,13 +275,28 @@ pub fn Chain.forget_before(edit self, cutoff: Moment) -> Forgotten {
   claim @log_count == old @log_count and identical(@ledger, old @ledger)
 
   old_visits = forgetting.old_visits(visits.assemble(@entries), cutoff)
-  not_settled =
-    old_visits.count(visit => visit.entries.any(entry => not @settled.has(entry.place())))
-  places = places_in(old_visits)
   proof are_kept_apart(all, @entries)
+  not_settled = @count_not_settled(old_visits)
+  places = places_in(old_visits)
   proof are_just_the_old(all, @entries, cutoff, old_visits, places)
   @forget_lines(places)
   Forgotten { visits: old_visits.size, not_settled }
+}
+
+fn Chain.count_not_settled(self, arrivals: [Visit]) -> Int {
+  proved require every visit in arrivals {
+    every entry in visit.entries { @entries.has(entry) }
+  }
+
+  claim result == arrivals.count(visit => visit.entries.any(entry => not @has_settled(entry)))
+
+  prove every entry in @entries {
+    @has_settled(entry) == (@settled.has(entry.place()) or @has_forgotten(entry))
+  }
+
+  arrivals.count(visit => visit.entries.any(entry => {
+    not @settled.has(entry.place()) and not @forgotten.has(fingerprint_of(entry.event()))
+  }))
 }
 
 spec fn are_places_in(places: Set<Place>, arrivals: [Visit]) -> Bool {

@@ -196,13 +196,19 @@ test "a forgotten load is never settled again, whole or in part" {
   expect chain.run(trip) == ["already settled"]
 }
 
-test "a forgotten load's lines are like new ones until they would be settled again" {
+test "any part of a forgotten load is already settled, and doesn't count as not settled" {
   var chain = chain_that_forgot(trip)
-  expect chain.run(empty) == ["incomplete"]
-  expect chain.forget_at("09:00") == Forgotten { visits: 1, not_settled: 1 }
-  expect chain.run(full) == ["incomplete"]
-  expect chain.run(empty) == ["incomplete"]
+  expect chain.run(empty) == ["already settled"]
+  expect chain.forget_at("09:00") == Forgotten { visits: 1, not_settled: 0 }
+  expect chain.run(full) == ["already settled"]
+  expect chain.run(empty) == ["already settled"]
   expect chain.run(sampled) == ["already settled"]
+}
+
+test "a visit shares a line with a forgotten load, whatever else is wrong with it" {
+  var chain = chain_that_forgot(trip)
+  expect chain.run(each(empty, trip) + sample("08:20", "A")) == ["shares a line"]
+  expect chain.forget_at("09:00") == Forgotten { visits: 1, not_settled: 1 }
 }
 
 test "an old load that was never settled still can be, if all of it is given" {

@@ -353,11 +353,6 @@ fn load_in(visit: [Line], tables: [Table], max_stay: Limit?) -> Load {
   Load { seller, gross, tare, levels }
 }
 
-fn has_load(visit: [Line], tables: [Table], max_stay: Limit?) -> Bool {
-  _ = load_in(visit, tables, max_stay) catch _ { return false }
-  true
-}
-
 // The expected summary, rows of the four results, and lines on standard error.
 pub data Books {
   summary: Text = "",
@@ -374,12 +369,11 @@ pub data Desk { tables: Tables, deals: List<Deal?>, max_stay: Limit?, forget_bef
 // A line, with its log's number and its own.
 data Logged { line: Line, log: Int, number: Int }
 
-// All that has happened in a chain. `joined` and `settled` leave out the lines that it forgot, but
+// All that has happened in a chain. `joined` leaves out the lines that it forgot, but
 // `paid` has every line that it ever settled, and `room` and `sellers` each deal that it ever had.
 pub data Past {
   log_count: Int = 0,
   joined: List<Logged> = [],
-  settled: List<Line> = [],
   paid: List<Line> = [],
   room: Map<Int, Int> = Map(),
   sellers: Map<Int, Int> = Map(),
@@ -396,6 +390,8 @@ pub fn books_of(trips: [Trip], desk: Desk) -> Books {
 pub fn Line.repeats(self, other: Line) -> Bool {
   (@truck, @minute, @event, @protein) == (other.truck, other.minute, other.event, other.protein)
 }
+
+fn Past.has_paid(self, line: Line) -> Bool { @paid.any(earlier => earlier.repeats(line)) }
 
 // A run that follows the past's. Its log may have any lines, so its visits can't be told from
 // trips.
@@ -437,9 +433,8 @@ fn Past.forget(edit self, visits: [List<Logged>], cutoff: Cutoff) -> Text {
     }
 
     count += 1
-    if lines.any(line => not @settled.has(line)) { not_settled += 1 }
+    if lines.any(line => not @has_paid(line)) { not_settled += 1 }
     @joined.retain(each => not visit.has(each))
-    @settled.retain(line => not lines.has(line))
   }
 
   "forgot {count} visit{if count == 1 { "" } else { "s" }}, {not_settled} not settled"
@@ -469,12 +464,7 @@ fn Past.settle(edit self, visits: [List<Logged>], desk: Desk) -> Books {
 
     who = "{number + 1},{first.stamp},T{first.truck},{seller},{labels.join(" ")}"
 
-    // A line that was forgotten only counts as settled once it would be paid again.
-    if not lines.any(line => @settled.has(line)) and has_load(lines, tables, desk.max_stay) {
-      @settled.extend(lines.filter(line => @paid.any(earlier => earlier.repeats(line))))
-    }
-
-    shared_count = lines.count(line => @settled.has(line))
+    shared_count = lines.count(line => @has_paid(line))
     if shared_count == lines.size {
       settled_before += 1
       continue
@@ -490,7 +480,6 @@ fn Past.settle(edit self, visits: [List<Logged>], desk: Desk) -> Books {
       continue
     }
 
-    @settled.extend(lines)
     @paid.extend(lines)
     net = load.gross - load.tare
     var accepted = net, deductions = ""

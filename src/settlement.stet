@@ -22,7 +22,7 @@ pub type Problem = shares_a_line | defect(Defect) | ungraded(Ungraded)
 pub type Outcome = settled(Settlement) | incomplete(Problem) | already_settled
 pub data Ticket { visit: Visit, outcome: Outcome }
 
-pub spec fn can_be_settled(
+spec fn can_be_settled(
   visit: Visit,
   used: Set<Place>,
   tables: [Table],
@@ -32,16 +32,6 @@ pub spec fn can_be_settled(
     and loads.is_complete(visit, max_stay)
     and visit.entries[1].step is :test(readings)
     and every table in tables { table.covers(readings) }
-}
-
-// Whether `settle_all` would settle the visit.
-pub fn would_settle(visit: Visit, used: Set<Place>, tables: [Table], max_stay: Duration) -> Bool {
-  claim result == can_be_settled(visit, used, tables, max_stay)
-
-  if visit.entries.any(entry => used.has(entry.place())) { return false }
-  load = loads.load_of(visit, max_stay) catch _ { return false }
-  _ = deductions.grade(tables, load.readings, load.net_kg()) catch _ { return false }
-  true
 }
 
 // Earlier runs' lines come before any other reason.
