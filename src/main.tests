@@ -764,6 +764,28 @@ test "part of a paid load is already settled, even once it's forgotten" with sce
   })
 }
 
+const dawn_repeats = """
+  GROSS 2027-01-08T06:00:00-03:00 CCC3C33 SANTA-FE 42000kg
+  GROSS 2027-01-08T06:50:00-03:00 AAA1A11 SANTA-FE 52000kg
+  GROSS 2027-01-08T06:50:00-03:00 AAA1A11 BOA-VISTA 42000kg
+  TARE 2027-01-08T06:55:00-03:00 BBB2B22 14000kg
+  TEST 2027-01-08T07:02:00-03:00 AAA1A11 {usual_readings}
+  TEST 2027-01-08T07:05:00-03:00 BBB2B22 {usual_readings}
+  TARE 2027-01-08T07:25:00-03:00 AAA1A11 14000kg
+  TARE 2027-01-08T07:30:00-03:00 BBB2B22 14000kg
+  """
+
+test "forgotten lines that are given again leave their trucks' later visits alone" with scenarios {
+  with_dawn(() => {
+    expect go_on(dawn_repeats, "two", "one")
+      == CommandResult { stdout: "5 visits: 2 settled, 2 incomplete, 1 already settled\n" }
+    expect cells_of("allocations.csv", "two").map(row => row[2..].join(","))
+      == ["AAA1A11,BOA-VISTA,log1:9 5 7,PC-207,26888", "BBB2B22,BOA-VISTA,log1:11 6 8,PC-207,26888"]
+    expect cells_of("incomplete.csv", "two").map(row => row[2..].join(","))
+      == ["CCC3C33,SANTA-FE,1,no TEST and no TARE", "AAA1A11,SANTA-FE,2,no TEST and no TARE"]
+  })
+}
+
 test "--forget-before takes only a time that a log could have" with scenarios {
   wrong = each(
     "2027-01-11T00:00:00",
