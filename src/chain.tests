@@ -1,4 +1,5 @@
 import time
+import ./model
 import ./samples { contracts_csv, gross, sample, tables_csv, tare }
 
 const full = gross("08:00", "A")
@@ -40,12 +41,14 @@ test "the part of a visit that a new line cuts off isn't taken up" {
   expect taken_up([full + sampled + empty, gross("08:05", "A")]) == ["2:1 1:2 1:3"]
 }
 
+fn Chain.tickets_for(edit self, log: Str, tables: Str = tables_csv) -> List<Ticket> {
+  var book = contracts.parse_book(contracts_csv)
+  @settle(scale_log.parse(log, @log_count + 1), deductions.parse_tables(tables), edit book, 4h)
+}
+
 // Makes the chain's next run, and returns what it makes of each visit.
 fn Chain.run(edit self, log: Str) -> List<Text> {
-  var book = contracts.parse_book(contracts_csv)
-  entries = scale_log.parse(log, @log_count + 1)
-  tickets = @settle(entries, deductions.parse_tables(tables_csv), edit book, 4h)
-  tickets.map(ticket => match ticket.outcome {
+  @tickets_for(log).map(ticket => match ticket.outcome {
     :settled(_) => Text("settled")
     :already_settled => "already settled"
     :incomplete(:shares_a_line) => "shares a line"
@@ -214,6 +217,79 @@ test "a visit shares a line with a forgotten load, whatever else is wrong with i
 test "an old load that was never settled still can be, if all of it is given" {
   var chain = chain_that_forgot(each(full + empty, trip.replace("T08:", "T07:")))
   expect chain.run(trip) == ["settled"]
+}
+
+// One truck's lines, a few minutes apart or none, so that they tie and its trips run together.
+data Printed { minutes_later: Few, step: Few }
+type Few = Int where 0 <= it <= 2
+
+// No two of them are reprints.
+fn lines_of(printed: [Printed]) -> List<Text> {
+  var lines = List<Text>(), minute = 0
+  for at, line in printed {
+    minute += line.minutes_later
+    clock = "{(minute / 60).zero_pad(2)}:{(minute % 60).zero_pad(2)}"
+    lines.push(match line.step {
+      0 => gross(clock, "A", 42_000 + at)
+      1 => sample(clock, "A", "moisture=14% damage=8% f{at}=1%")
+      else => tare(clock, "A", 12_000 + at)
+    })
+  }
+
+  lines
+}
+
+fn events_in(visit: Visit) -> List<Event> { visit.entries.map(entry => entry.event()) }
+
+// Each later log repeats some of the first one's lines, in any order.
+type Repeats = List<List<u8>> where it.size <= 3
+
+fn repeated(lines: [Text], picks: [u8]) -> Text {
+  picks.map(pick => lines[Int(pick) % lines.size]).join("")
+}
+
+test "a forgotten line that's given again never joins or splits a visit that was kept" (
+  printed: List<Printed>,
+  repeats: Repeats,
+) {
+  if printed.is_empty() { return }
+  lines = lines_of(printed)
+  var whole = Chain.new()
+  first_visits = whole.tickets_for(lines.join("")).map(ticket => ticket.visit)
+  for cutoff in first_visits.map(visit => visit.last().time + 1s) {
+    var chain = copy whole
+    _ = chain.forget_before(cutoff)
+    for picks in repeats {
+      for ticket in chain.tickets_for(repeated(lines, picks)) {
+        if ticket.visit.entries.any(entry => entry.log == 1) {
+          expect first_visits.has(ticket.visit)
+        }
+      }
+    }
+  }
+}
+
+test "whatever is forgotten and repeated, no load is paid on another visit's line" (
+  trips: List<model.Trip>,
+  cutoff: model.Cutoff,
+  repeats: Repeats,
+) {
+  lines = model.log_of(trips).map(line => "{line.text}\n")
+  if lines.is_empty() { return }
+
+  // The first run's table is too narrow for some loads, which the later runs may then pay.
+  header = "factor,up_to_percent,deduct_percent\n"
+  var chain = Chain.new()
+  first_visits = chain.tickets_for(lines.join(""), "{header}moisture,13.99,0")
+    .map(ticket => events_in(ticket.visit))
+  for picks in repeats {
+    _ = chain.forget_before(time.parse(cutoff.stamp()) else panic("expected a time"))
+    for ticket in chain.tickets_for(repeated(lines, picks), "{header}moisture,100,0") {
+      if ticket.outcome is :settled(_) {
+        expect first_visits.any(own => events_in(ticket.visit).all(event => own.has(event)))
+      }
+    }
+  }
 }
 
 // It has a settled visit that's forgotten, one that's kept, and one that isn't settled.
