@@ -20,6 +20,7 @@ None.
 14. `--forget-before` never changes its own run's four results or warnings.
 15. A visit that has a line at or after the time given to `--forget-before` loses none of its lines.
 16. A visit whose lines were all settled is never listed as incomplete.
+17. A forgotten line that's given again never joins or splits a later visit that the chain still has.
 
 ## Other rules
 - Two tests leave a visit incomplete. Neither counts, since one may be from a trip whose weighings were lost.
@@ -42,5 +43,8 @@ None.
 - Nothing is deducted for a reading that has no table, such as protein, and it isn't in the results.
 - Warnings are sorted by the ASCII order of their names as printed: sellers in upper case, and factors in lower case.
 - If the results are saved but the summary can't be printed, the command says so on standard error and exits with 0.
-- A forgotten line that's given again is listed under its new number.
+- A forgotten line that's given again is listed under its new number. If it goes before a line that has its time, its visit is also numbered first among those that arrived then.
+- A forgotten line that wasn't settled is never put with a line that's timed after its own visit ended, at its `TARE` or the truck's next visit. So an old load can't be settled on a corrected `TARE` with a later time.
+- A paid load's forgotten lines do take in new lines that come with them or after them, as a visit that shares a line.
+- A forgotten load that was held for two tests is settled if it's given again with just one.
 - `--forget-before` may name any time, even one that's after every line, or before an earlier run's. It applies to that run alone, and brings nothing back.

@@ -123,15 +123,18 @@ The new folder forgets each of the chain's visits, settled or not, whose lines a
 
 **Forgetting can only be undone by going back to an earlier folder,** and running the later logs again from there. Later runs go on without the forgotten visits, with or without the option. So a late result for a forgotten load is listed by itself, as incomplete.
 
-Even so, no line is paid twice. The chain keeps a fingerprint of each settled line that it forgets, which comes to 27 bytes for a load. So forgotten or not, a visit whose lines were all settled is already settled, and one that mixes them with others `shares a line with a settled visit`. An old load that was never settled still can be, if all its lines are given.
+Even so, no line is paid twice. The chain keeps a fingerprint of each settled line that it forgets, which comes to 27 bytes for a load. So forgotten or not, a visit whose lines were all settled is already settled, and one that mixes them with others `shares a line with a settled visit`.
+
+Nor does a forgotten line that's given again join or split a later visit that the chain still has, even one with the same time. For that, the chain also keeps a fingerprint of each line that wasn't settled, with when its visit ended. An old load that was never settled still can be, if all its lines are given.
 
 ### Limits
 
 - Runs that follow the same folder don't know of each other, so both may settle a load or fill a contract. Keep the results of only one.
 - To correct a line, run its day and each later day again, starting from the folder before that day. So keep the folders and logs of any days that you may still correct.
 - A contract can't be enlarged along a chain, so extra weight needs a new one. That goes for a row that was too small by mistake, too, unless you run its day again.
+- Earlier releases kept no trace of the unsettled lines that they forgot. Their folders can be followed, but such a line can still join a later visit if it's given again.
 - Fingerprints are never dropped, so even a chain that forgets goes on growing slowly.
-- A fingerprint has 64 bits, so a new line could match one by chance, and its load would be held as sharing a line. The odds are about 1 in 20 million over a season that follows a forgotten one.
+- A fingerprint has 64 bits, so a new line could match one by chance, and its load could be held as incomplete. The odds are about 1 in 20 million over a season that follows a forgotten one.
 
 ## What's proved
 
@@ -141,8 +144,8 @@ For every run that gets as far as its results:
 - Every line of the log is read, apart from blanks and comments. A weighing or test that's printed several times counts once, under its first line.
 - A weight or a reading is accepted only if it ends in its unit. Splitting a line into words is only tested.
 - Each weighing and test is in exactly one visit, with its figures unchanged.
-- A visit is an unbroken run of one truck's lines in order of time. It's cut before each `GROSS`, after each `TARE` and nowhere else, so no other weighing of that truck is timed inside it.
-- Visits come in order of arrival. Equal times go by the log's order, here and within a visit.
+- A visit is an unbroken run of one truck's lines in order of time. It's cut before each `GROSS` and after each `TARE`, so no other weighing of that truck is timed inside it. The only other cuts are those found for forgotten lines that were given again, and finding them is only tested.
+- Visits come in order of arrival. Equal times go by the log's order, here and within a visit, except for forgotten lines that are put first. Choosing those is only tested.
 - Each visit that a run takes up is settled, incomplete or already settled, in just the cases above. So a load with no test result is never settled, and nor is one whose stay was over the limit or whose weights are impossible.
 
 **The desk's files**
@@ -199,7 +202,8 @@ The run finds just these to warn of. Sorting and printing them is only tested.
 - The whole command, whose four results and warnings are compared row by row with a simple model's on generated days. Those have drawn tables, readings in hundredths, equal times, mixed UTC offsets, and waits of minutes or hours, with and without `--max-stay`. Their trips have lost, late and reprinted lines, second tests, impossible weights, and readings that are missing or beyond their tables.
 - Drawn chains of up to four runs, in the same way. Their logs repeat, lose, reorder and change lines, and their tables, contracts, limits and times to forget before change from run to run.
 - That `--forget-before` never changes its own run's four results or warnings, how its TIME is read, and how many visits the summary says it forgot.
-- That a folder from before `--forget-before` existed can be followed, and that fingerprints stay the same from release to release.
+- That a forgotten line that's given again never joins or splits a visit that was kept, and that no load is paid on another visit's repeated line. Both are tried on drawn logs with many equal times.
+- That earlier releases' folders can be followed, and that fingerprints stay the same from release to release.
 - That a log in order of time, cut between any lines and run as a chain with the same tables and options, settles the same loads at the same accepted weights as one run.
 - That the folder that's followed is never changed, and that a damaged one is refused.
 - That the results are whole or absent after a crash, a power cut or a failing disk, or when two runs share a folder.

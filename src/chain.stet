@@ -8,6 +8,7 @@ import ./forgetting { are_the_old, is_old }
 import ./ledger { Ledger, is_recorded, starting_kg }
 import ./scale_log { Entry, Event, Place, are_same_event, has_no_reprints, is_in_log_order }
 import ./settlement { Ticket, are_given_by, is_carried_forward, kg_given }
+import ./traces { Traces }
 import ./visits { Visit, uses_of }
 import ./values { Code }
 
@@ -18,9 +19,8 @@ pub type Chain {
   entries: List<Entry>,
   // The places of those that are in a settlement.
   settled: Set<Place>,
-  // All that's left of the settled lines that were forgotten, since a log may repeat one of any
-  // age.
-  forgotten: Set<Fingerprint>,
+  // All that's left of the lines that were forgotten, since a log may repeat one of any age.
+  forgotten: Traces,
   pub readonly ledger: Ledger,
 }
   claim is_in_log_order(@entries) and has_no_reprints(@entries)
@@ -28,7 +28,7 @@ pub type Chain {
   claim every place in @settled { place.0 <= @log_count }
 
 pub fn Chain.new() -> Chain {
-  Chain { log_count: 0, entries: [], settled: Set(), forgotten: Set(), ledger: Map() }
+  Chain { log_count: 0, entries: [], settled: Set(), forgotten: Traces {}, ledger: Map() }
 }
 
 pub spec fn Chain.can_add(self, log: [Entry]) -> Bool {
@@ -45,7 +45,7 @@ spec fn Chain.has_settled(self, told: Entry) -> Bool {
 }
 
 spec fn Chain.has_forgotten(self, told: Entry) -> Bool {
-  @forgotten.has(fingerprint_of(told.event()))
+  @forgotten.settled.has(fingerprint_of(told.event()))
 }
 
 spec fn Chain.is_heeded_by(self, ticket: Ticket) -> Bool {
@@ -113,6 +113,7 @@ pub fn Chain.settle(
     @ledger.get(id) is some(after) and kg_given(id, result) + after.left_kg <= before.left_kg
   }
 
+  mark_ahead(edit log, @forgotten.places_ahead(log, @entries))
   arrivals = @take_up(log)
   prove every told: Entry { @has_settled(told) == (old self).has_settled(told) }
   @recall()
@@ -135,6 +136,14 @@ pub fn Chain.settle(
   tickets
 }
 
+fn mark_ahead(edit log: List<Entry>, places: Set<Place>) {
+  claim log.size == (old log).size and every at, entry in log {
+    entry == Entry { ..(old log)[at], is_ahead: places.has(entry.place()) }
+  }
+
+  for edit entry in log { entry.is_ahead = places.has(entry.place()) }
+}
+
 // Marks the lines that were settled and forgotten, and have since been given again.
 fn Chain.recall(edit self) {
   claim identical(self, Chain { ..old self, settled: @settled })
@@ -154,9 +163,9 @@ fn Chain.forgotten_repeats(self) -> Set<Place> {
   }
 
   var places = Set<Place>()
-  if @forgotten.is_empty() { return places }
+  if @forgotten.settled.is_empty() { return places }
   for entry in @entries {
-    if @forgotten.has(fingerprint_of(entry.event())) { _ = places.add(entry.place()) }
+    if @forgotten.settled.has(fingerprint_of(entry.event())) { _ = places.add(entry.place()) }
   }
 
   places
@@ -189,11 +198,11 @@ fn Chain.take_up(edit self, take log: List<Entry>) -> List<Visit> {
 
   // The visits are those of the joined logs, and it's just those with a line in this one, even a
   // reprint, that are taken up.
-  claim result == visits.assemble(@entries)
-    .filter(visit => visit.entries.any(entry => tells_of(old log, entry)))
+  claim result
+    == @all_visits().filter(visit => visit.entries.any(entry => tells_of(old log, entry)))
 
   reprinted = @join(log)
-  var arrivals = visits.assemble(@entries)
+  var arrivals = @all_visits()
   spec all = arrivals
   proof are_kept_apart(all, @entries)
   arrivals.retain(visit => {
@@ -206,6 +215,15 @@ fn Chain.take_up(edit self, take log: List<Entry>) -> List<Visit> {
   }
 
   arrivals
+}
+
+// In order of arrival.
+fn Chain.all_visits(self) -> List<Visit> {
+  claim every entry: Entry { uses_of(entry, result) == @entries.count_of(entry) }
+
+  uncut = visits.assemble(@entries)
+  cuts = @forgotten.cuts_in(uncut)
+  if cuts.is_empty() { uncut } else { visits.assemble(@entries, cuts) }
 }
 
 // The chain has gained just the lines of the log that it didn't have in any spelling.
@@ -238,7 +256,7 @@ pub data Forgotten { visits: Int, not_settled: Int }
 
 // Forgets each visit whose lines are all before the cutoff, unless its truck may be in the yard.
 pub fn Chain.forget_before(edit self, cutoff: Moment) -> Forgotten {
-  spec all = visits.assemble(old @entries)
+  spec all = (old self).all_visits()
 
   // Just the old visits are forgotten, and each of the others is kept whole.
   claim every at, visit in all {
@@ -274,12 +292,15 @@ pub fn Chain.forget_before(edit self, cutoff: Moment) -> Forgotten {
 
   claim @log_count == old @log_count and identical(@ledger, old @ledger)
 
-  old_visits = forgetting.old_visits(visits.assemble(@entries), cutoff)
+  arrivals = @all_visits()
+  next_arrivals = traces.next_arrivals(arrivals)
+  old_visits = forgetting.old_visits(arrivals, cutoff)
   proof are_kept_apart(all, @entries)
   not_settled = @count_not_settled(old_visits)
   places = places_in(old_visits)
   proof are_just_the_old(all, @entries, cutoff, old_visits, places)
   @forget_lines(places)
+  @forgotten.add_unsettled(old_visits, next_arrivals)
   Forgotten { visits: old_visits.size, not_settled }
 }
 
@@ -295,7 +316,7 @@ fn Chain.count_not_settled(self, arrivals: [Visit]) -> Int {
   }
 
   arrivals.count(visit => visit.entries.any(entry => {
-    not @settled.has(entry.place()) and not @forgotten.has(fingerprint_of(entry.event()))
+    not @settled.has(entry.place()) and not @forgotten.settled.has(fingerprint_of(entry.event()))
   }))
 }
 
@@ -325,8 +346,8 @@ fn Chain.forget_lines(edit self, places: Set<Place>) {
   }
 
   claim every fingerprint: Fingerprint {
-    @forgotten.has(fingerprint)
-      == ((old @forgotten).has(fingerprint) or any entry in old @entries {
+    @forgotten.settled.has(fingerprint)
+      == ((old @forgotten).settled.has(fingerprint) or any entry in old @entries {
         places.has(entry.place())
           and (old @settled).has(entry.place())
           and fingerprint_of(entry.event()) == fingerprint
@@ -337,7 +358,7 @@ fn Chain.forget_lines(edit self, places: Set<Place>) {
 
   for entry in @entries {
     if places.has(entry.place()) and @settled.has(entry.place()) {
-      _ = @forgotten.add(fingerprint_of(entry.event()))
+      _ = @forgotten.settled.add(fingerprint_of(entry.event()))
     }
   }
 
@@ -352,6 +373,7 @@ data Saved {
   entries: List<Entry>,
   settled: Set<Place>,
   forgotten: Set<Fingerprint> = Set(),
+  forgotten_unsettled: traces.ByTimeLeft = Map(),
   ledger: Ledger,
 }
 
@@ -360,7 +382,15 @@ Saved is Bytes { is_saved = true }
 // The bytes end with a checksum, since a damaged weight or name could still be a valid one.
 pub fn Chain.into_bytes(take self) -> List<u8> {
   Chain { log_count, entries, settled, forgotten, ledger } = take self
-  var contents = bytes.encode(Saved { log_count, entries, settled, forgotten, ledger })
+  var contents = bytes.encode(Saved {
+    log_count,
+    entries,
+    settled,
+    forgotten_unsettled: forgotten.by_time_left(),
+    forgotten: take forgotten.settled,
+    ledger,
+  })
+
   contents.put_be32(crc.crc32(0, contents))
   contents
 }
@@ -371,12 +401,19 @@ pub fn Chain.from_bytes(contents: [u8]) -> Chain? {
   body = contents[..contents.size - 4]
   if crc.crc32(0, body) != checksum { return none }
 
-  Saved { log_count, entries, settled, forgotten, ledger } = try bytes.try_decode<Saved>(body)
+  Saved { log_count, entries, settled, forgotten, forgotten_unsettled, ledger } =
+    try bytes.try_decode<Saved>(body)
   if not are_joined(entries, log_count) or settled.any(((log, _)) => log > log_count) {
     return none
   }
 
-  Chain { log_count, entries, settled, forgotten, ledger }
+  Chain {
+    log_count,
+    entries,
+    settled,
+    forgotten: Traces.of(forgotten, forgotten_unsettled),
+    ledger,
+  }
 }
 
 fn are_joined(entries: [Entry], log_count: Int) -> Bool {

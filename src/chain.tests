@@ -219,6 +219,70 @@ test "an old load that was never settled still can be, if all of it is given" {
   expect chain.run(trip) == ["settled"]
 }
 
+// What the last of these logs' runs makes of each visit, if each one before it forgets until 09:00.
+fn after_forgetting(logs: [Text]) -> List<Text> {
+  var chain = Chain.new(), latest = List<Text>()
+  for log in logs {
+    _ = chain.forget_at("09:00")
+    chain = Chain.from_bytes(chain.into_bytes()) else panic("the chain didn't read back")
+    latest = chain.run(log)
+  }
+
+  latest
+}
+
+const next_test = sample("09:10", "A")
+const next_tare = tare("09:40", "A")
+
+test "an old load is settled when it's given whole, whichever line came late and was forgotten" {
+  next_gross = gross("09:00", "A")
+  (first_log, late) = each(
+    (sampled + empty, full),
+    (sampled + empty + next_gross, full),
+    (full + empty, sampled),
+    (full + empty + next_gross, sampled),
+    (full + sampled + next_gross, empty),  // With no later trip, these would be kept.
+  )
+  expect after_forgetting([first_log, trip]) == ["settled"]
+  expect after_forgetting([first_log, late, trip]) == ["settled"]
+}
+
+test "a forgotten GROSS takes no line from after its visit, whenever that line comes" {
+  first_log = full + each(empty, gross("08:50", "A") + tare("08:55", "A"))
+  expect after_forgetting([first_log, full + next_test + next_tare]) == ["incomplete", "incomplete"]
+  expect after_forgetting([first_log, next_test + next_tare, full]) == ["incomplete"]
+  expect after_forgetting([first_log, full, next_test + next_tare]) == ["incomplete"]
+  expect after_forgetting([first_log, full + sampled + next_tare]) == ["incomplete", "incomplete"]
+}
+
+test "a paid load's line doesn't join a later visit, even one that came after it was forgotten" {
+  expect after_forgetting([trip, next_tare, each(full, sampled) + next_test])
+    == ["already settled", "incomplete"]
+}
+
+test "a TEST that was forgotten by itself doesn't join a later visit" {
+  expect after_forgetting([trip, sample("08:20", "A"), next_tare, sample("08:20", "A") + next_test])
+    == ["incomplete", "incomplete"]
+}
+
+test "a forgotten TARE comes before a GROSS with its time that the chain got later" {
+  expect after_forgetting([trip, gross("08:40", "A"), empty + next_test + next_tare])
+    == ["already settled", "settled"]
+}
+
+test "a late TEST that's timed with a forgotten weighing goes by its log's order" {
+  expect after_forgetting([full + empty, full + sample(each("08:00", "08:40"), "A") + empty])
+    == ["settled"]
+}
+
+test "a forgotten GROSS that was replaced at the same time stays replaced" {
+  replaced = gross("08:00", "A", 52_000)
+  first_log = replaced + full + empty
+  expect after_forgetting([first_log, replaced + sampled + empty]) == ["incomplete", "incomplete"]
+  expect after_forgetting([first_log, full, replaced + sampled + empty])
+    == ["incomplete", "settled"]
+}
+
 // One truck's lines, a few minutes apart or none, so that they tie and its trips run together.
 data Printed { minutes_later: Few, step: Few }
 type Few = Int where 0 <= it <= 2
@@ -292,9 +356,9 @@ test "whatever is forgotten and repeated, no load is paid on another visit's lin
   }
 }
 
-// It has a settled visit that's forgotten, one that's kept, and one that isn't settled.
+// Of its visits that are settled and those that aren't, it has forgotten some and kept some.
 fn chain_of_two_runs() -> Chain {
-  earlier = trip.replace("T08:", "T07:")
+  earlier = trip.replace("T08:", "T07:") + gross("06:00", "B") + sample("06:00", "C")
   var chain = chain_of([earlier + full + empty + gross("08:30", "B"), sampled])
   _ = chain.forget_at("08:00")
   chain

@@ -1,4 +1,4 @@
-// What a chain keeps of a settled line that it has forgotten, so that it can't be paid again.
+// How a chain knows a line that it has forgotten, if a log gives it again.
 import xxh
 import ./scale_log { Event }
 

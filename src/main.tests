@@ -14,6 +14,9 @@ const example_contracts: Str = embed "../example/contracts.csv"
 // The example's first day, as it was saved before a chain could forget.
 const first_format_chain: [u8] = embed "../test/first-format-chain.bin"
 
+// The folder "one" of `with_dawn`, as it was saved before unsettled lines left any trace.
+const second_format_chain: [u8] = embed "../test/second-format-chain.bin"
+
 const command = "--log scale.log --deductions tables.csv --contracts contracts.csv --out day"
 
 fn with_tool(scene: fn()) {
@@ -783,6 +786,16 @@ test "forgotten lines that are given again leave their trucks' later visits alon
       == ["AAA1A11,BOA-VISTA,log1:9 5 7,PC-207,26888", "BBB2B22,BOA-VISTA,log1:11 6 8,PC-207,26888"]
     expect cells_of("incomplete.csv", "two").map(row => row[2..].join(","))
       == ["CCC3C33,SANTA-FE,1,no TEST and no TARE", "AAA1A11,SANTA-FE,2,no TEST and no TARE"]
+  })
+}
+
+test "a folder that kept only its settled lines' fingerprints can still be followed"
+    with scenarios {
+  with_dawn(() => {
+    write_file("one/chain.bin", second_format_chain)
+    log = dawn_repeats.lines().filter(line => line.contains("BBB2B22")).join("\n")
+    expect go_on(log, "two", "one")
+      == CommandResult { stdout: "2 visits: 1 settled, 0 incomplete, 1 already settled\n" }
   })
 }
 

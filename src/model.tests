@@ -367,7 +367,10 @@ pub data Books {
 pub data Desk { tables: Tables, deals: List<Deal?>, max_stay: Limit?, forget_before: Cutoff? }
 
 // A line, with its log's number and its own.
-data Logged { line: Line, log: Int, number: Int }
+data Logged { line: Line, log: Int, number: Int, is_ahead: Bool = false }
+
+// A line that was forgotten, and the minute at which its visit was over, if it was.
+data Gone { line: Line, was_paid: Bool, end: Int? }
 
 // All that has happened in a chain. `joined` leaves out the lines that it forgot, but
 // `paid` has every line that it ever settled, and `room` and `sellers` each deal that it ever had.
@@ -375,6 +378,7 @@ pub data Past {
   log_count: Int = 0,
   joined: List<Logged> = [],
   paid: List<Line> = [],
+  gone: List<Gone> = [],
   room: Map<Int, Int> = Map(),
   sellers: Map<Int, Int> = Map(),
 }
@@ -393,27 +397,77 @@ pub fn Line.repeats(self, other: Line) -> Bool {
 
 fn Past.has_paid(self, line: Line) -> Bool { @paid.any(earlier => earlier.repeats(line)) }
 
+fn Past.first_forgotten(self, line: Line) -> Gone? {
+  @gone.first_where(each => each.line.repeats(line))
+}
+
+fn Past.forgot(self, line: Line) -> Bool { @first_forgotten(line) is not none }
+
+fn Past.forgot_paid(self, line: Line) -> Bool {
+  @gone.any(each => each.line.repeats(line) and each.was_paid)
+}
+
+// The line was forgotten unpaid, and its visit lasted beyond it.
+fn Past.went_on(self, line: Line) -> Bool {
+  @first_forgotten(line) is some(gone) and not @forgot_paid(line) and gone.end != line.minute
+}
+
+fn Line.ties(self, other: Line) -> Bool { @truck == other.truck and @minute == other.minute }
+
+fn Past.is_ahead(self, line: Line, own_log: [Line]) -> Bool {
+  earlier = @joined.filter(each => each.log < @log_count).map(each => each.line)
+  follows_kept = earlier.any(other => other.ties(line) and not @forgot(other))
+  is_outlasted = (earlier + own_log).any(other => other.ties(line) and @went_on(other))
+  @forgot(line) and (follows_kept or (is_outlasted and not @went_on(line)))
+}
+
+// An unpaid line of the visit was forgotten, and its own visit was over before the next line.
+fn Past.was_over(self, visit: [Logged], next: Logged) -> Bool {
+  ends = visit
+    .filter(each => not @forgot_paid(each.line))
+    .filter_map(each => (try @first_forgotten(each.line)).end.map(end => (end, each.log)))
+  (end, log) = ends.min_by(((minute, _)) => minute) else return false
+  if next.line.minute != end { return next.line.minute > end }
+  @went_on(next.line) or (not @forgot(next.line) and next.log < log)
+}
+
+// Takes forgotten lines off the front of a visit that the chain had, unless they make it a load.
+fn Past.parts_of(self, visit: List<Logged>) -> List<List<Logged>> {
+  last = visit.find_last_where(each => @forgot(each.line)) else return [visit]
+  (front, back) = (copy visit[..=last], copy visit[last + 1..])
+  if front[0].line.event is :gross(_, _) and not front.any(each => @forgot_paid(each.line)) {
+    return [visit]
+  }
+
+  if back.any(each => each.log < visit[last].log) { [front, back] } else { [visit] }
+}
+
+fn Logged.turn(self) -> (Int, Bool, Int, Int) { (@line.minute, not @is_ahead, @log, @number) }
+
 // A run that follows the past's. Its log may have any lines, so its visits can't be told from
 // trips.
 pub fn Past.run(edit self, own_log: [Line], desk: Desk) -> Books {
   @log_count += 1
   for place, line in own_log {
     if not @joined.any(earlier => earlier.line.repeats(line)) {
-      @joined.push(Logged { line, log: @log_count, number: place + 1 })
+      is_ahead = @is_ahead(line, own_log)
+      @joined.push(Logged { line, log: @log_count, number: place + 1, is_ahead })
     }
   }
 
   var visits = List<List<Logged>>()
-  for next in @joined.sorted_by(each => each.line.minute) {
+  for next in @joined.sorted_by(each => each.turn()) {
     if visits.find_last_where(visit => visit[0].line.truck == next.line.truck) is some(at)
         and not visits[at].any(each => each.line.event is :tare(_))
-        and next.line.event is not :gross(_, _) {
+        and next.line.event is not :gross(_, _)
+        and not @was_over(visits[at], next) {
       visits[at].push(next)
     } else {
       visits.push([next])
     }
   }
 
+  visits = visits.flat_map(visit => @parts_of(visit)).sorted_by(visit => visit[0].turn())
   taken_up = visits.filter(visit => visit.any(each => own_log.any(line => line.repeats(each.line))))
   var books = @settle(taken_up, desk)
   if desk.forget_before is some(cutoff) { books.summary.add("\n{@forget(visits, cutoff)}") }
@@ -426,7 +480,8 @@ fn Past.forget(edit self, visits: [List<Logged>], cutoff: Cutoff) -> Text {
   for at, visit in visits {
     lines = visit.map(each => each.line)
     if lines.any(line => line.minute >= cutoff.minute()) { continue }
-    if not visits[at + 1..].any(later => later[0].line.truck == lines[0].truck)
+    next = visits[at + 1..].first_where(later => later[0].line.truck == lines[0].truck)
+    if next is none
         and lines.any(line => line.event is :gross(_, _))
         and not lines.any(line => line.event is :tare(_)) {
       continue
@@ -435,6 +490,9 @@ fn Past.forget(edit self, visits: [List<Logged>], cutoff: Cutoff) -> Text {
     count += 1
     if lines.any(line => not @has_paid(line)) { not_settled += 1 }
     @joined.retain(each => not visit.has(each))
+    end = lines.first_where(line => line.event is :tare(_))?.minute
+      else next.map(later => later[0].line.minute)
+    for line in lines { @gone.push(Gone { line, was_paid: @has_paid(line), end }) }
   }
 
   "forgot {count} visit{if count == 1 { "" } else { "s" }}, {not_settled} not settled"

@@ -11,7 +11,16 @@ import ./values { Code, Hundredths, Kg, Percent, Reading, Readings }
 pub type Step = gross(seller: Code, kg: Kg) | test(readings: Readings) | tare(kg: Kg)
 
 // One line of the log. `timestamp` is `time` as the log wrote it, in the terminal's own zone.
-pub data Entry { log: Int, line: Int, time: Moment, timestamp: Text, truck: Code, step: Step }
+pub data Entry {
+  log: Int,
+  line: Int,
+  time: Moment,
+  timestamp: Text,
+  truck: Code,
+  step: Step,
+  // It was forgotten and given again, and goes before the other lines that have its time.
+  is_ahead: Bool = false,
+}
 
 // A log's number in its chain, and a line's number in that log. Both count from 1.
 pub type Place = (Int, Int)

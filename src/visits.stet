@@ -1,10 +1,13 @@
 // Assembles the log's entries into visits.
-import ./scale_log { Entry, is_in_log_order }
+import ./scale_log { Entry, Place, is_in_log_order }
 
 // Whether `next` is part of the same visit as the entry before it. Weighing a truck full always
 // begins a visit and weighing it empty always ends one, so a lost line spoils only its own visit.
-fn continues(previous: Entry, next: Entry) -> Bool {
-  previous.truck == next.truck and previous.step is not :tare(_) and next.step is not :gross(_, _)
+fn continues(previous: Entry, next: Entry, cuts: Set<Place>) -> Bool {
+  previous.truck == next.truck
+    and previous.step is not :tare(_)
+    and next.step is not :gross(_, _)
+    and not cuts.has(next.place())
 }
 
 // One trip of one truck, which may lack some of its steps.
@@ -27,9 +30,10 @@ pub spec fn uses_of(entry: Entry, visits: [Visit]) -> Int {
   visits.sum(visit => visit.entries.count_of(entry))
 }
 
-// The order of events. The log's order only breaks a tie.
+// The order of events. A tie goes to a line that's marked as ahead, and then by the log's order.
 spec fn is_before(a: Entry, b: Entry) -> Bool {
-  a.time < b.time or (a.time == b.time and a.place() < b.place())
+  if a.time != b.time { return a.time < b.time }
+  if a.is_ahead != b.is_ahead { a.is_ahead } else { a.place() < b.place() }
 }
 
 // Of all the truck's lines in the log, `next` is the one that comes just after `previous`.
@@ -45,12 +49,16 @@ spec fn Visit.is_unbroken(self, log: [Entry]) -> Bool {
 }
 
 // The visit isn't the rest of an earlier one. It begins with a full weighing, or just after an
-// empty one, or with the truck's first line.
-spec fn Visit.begins_a_trip(self, log: [Entry]) -> Bool {
+// empty one, or with the truck's first line, or at a cut.
+spec fn Visit.begins_a_trip(self, log: [Entry], cuts: Set<Place>) -> Bool {
   first = @entries[0]
-  first.step is :gross(_, _) or every previous in log {
+  first.step is :gross(_, _) or cuts.has(first.place()) or every previous in log {
     if are_neighbors(previous, first, log) { previous.step is :tare(_) }
   }
+}
+
+spec fn Visit.spans_no_cut(self, cuts: Set<Place>) -> Bool {
+  every at in 1..@entries.size { not cuts.has(@entries[at].place()) }
 }
 
 // The truck wasn't on the scale at any time between the visit's first line and its last.
@@ -62,23 +70,25 @@ spec fn Visit.spans_no_weighing(self, log: [Entry]) -> Bool {
 }
 
 // Returns the visits in order of arrival. Entries go by their times and not by their places in the
-// log, since the laboratory may print a result after the truck has left or come back.
-pub fn assemble(take entries: List<Entry>) -> List<Visit> {
+// log, since the laboratory may print a result after the truck has left or come back. A line
+// whose place is in `cuts` always begins a visit.
+pub fn assemble(take entries: List<Entry>, cuts: Set<Place> = Set()) -> List<Visit> {
   proved require is_in_log_order(entries)
 
   // Each entry is in exactly one visit, with its figures unchanged, and none is made up.
   claim every entry: Entry { uses_of(entry, result) == (old entries).count_of(entry) }
 
   claim every visit in result { visit.is_unbroken(old entries) }
-  claim every visit in result { visit.begins_a_trip(old entries) }
+  claim every visit in result { visit.begins_a_trip(old entries, cuts) }
+  claim every visit in result { visit.spans_no_cut(cuts) }
   claim result.sorted((a, b) => is_before(a.entries[0], b.entries[0]))
 
   // A morning's full weighing is never joined to the afternoon's empty one across another weighing.
   claim every visit in result { visit.spans_no_weighing(old entries) }
 
-  entries.sort_by(entry => (Str(entry.truck), entry.time))
-  var visits = cut_into_visits(entries)
-  visits.sort_by(visit => (visit.first().time, visit.first().place()))
+  entries.sort_by(entry => (Str(entry.truck), entry.time, not entry.is_ahead))
+  var visits = cut_into_visits(entries, cuts)
+  visits.sort_by(visit => (visit.first().time, not visit.first().is_ahead, visit.first().place()))
   visits
 }
 
@@ -91,11 +101,12 @@ spec fn is_by_truck_and_time(entries: [Entry]) -> Bool {
   }
 }
 
-fn cut_into_visits(take entries: List<Entry>) -> List<Visit> {
+fn cut_into_visits(take entries: List<Entry>, cuts: Set<Place>) -> List<Visit> {
   proved require is_by_truck_and_time(entries)
   claim every entry: Entry { uses_of(entry, result) == (old entries).count_of(entry) }
   claim every visit in result { visit.is_unbroken(old entries) }
-  claim every visit in result { visit.begins_a_trip(old entries) }
+  claim every visit in result { visit.begins_a_trip(old entries, cuts) }
+  claim every visit in result { visit.spans_no_cut(cuts) }
   claim every visit in result { visit.spans_no_weighing(old entries) }
 
   var visits = List<Visit>(), current = List<Entry>()
@@ -106,10 +117,11 @@ fn cut_into_visits(take entries: List<Entry>) -> List<Visit> {
 
     invariant current.size <= at and identical(current, (old entries)[at - current.size..at])
     invariant at == 0 or current.size > 0
-    invariant current.size == at or not continues((old entries)[at - current.size - 1], current[0])
-    invariant every visit in visits { visit.begins_a_trip(old entries) }
+    invariant current.size == at
+      or not continues((old entries)[at - current.size - 1], current[0], cuts)
+    invariant every visit in visits { visit.begins_a_trip(old entries, cuts) }
 
-    if current.last() is some(previous) and not continues(previous, entry) {
+    if current.last() is some(previous) and not continues(previous, entry, cuts) {
       visits.push(Visit { entries: replace(edit current, []) })
     }
 

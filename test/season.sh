@@ -80,12 +80,30 @@ settle_in_time --after earlier --forget-before 2027-06-19T00:00:00Z
 expect_equal 'what was forgotten' "$(sed 1d summary)" 'forgot 286,000 visits, 0 not settled'
 for result in whole/*.csv; do cmp "$result" "season/${result#whole/}"; done
 
-whole_size=$(wc -c < whole/chain.bin)
-size=$(wc -c < season/chain.bin)
-[ $((size * 4)) -lt $whole_size ] || { echo "chain.bin has $size of $whole_size bytes"; exit 1; }
+expect_a_quarter() {
+  whole_size=$(wc -c < whole/chain.bin)
+  size=$(wc -c < season/chain.bin)
+  [ $((size * 4)) -lt $whole_size ] || { echo "chain.bin has $size of $whole_size bytes"; exit 1; }
+}
+
+expect_a_quarter
 
 # Even so, none of the season's loads is settled again.
 mv season last_week
 settle_in_time --after last_week
 expect_equal 'summary after forgetting' "$(cat summary)" \
   '300,000 visits: 0 settled, 0 incomplete, 300,000 already settled'
+
+# A season in which nothing was tested shrinks as well, and is then taken up as it was at first.
+grep -v '^TEST' scale.log > untested.log
+mv untested.log scale.log
+rm -r season whole
+settle_in_time
+mv season whole
+settle_in_time --forget-before 2027-06-19T00:00:00Z
+expect_a_quarter
+
+mv season untested
+settle_in_time --after untested
+expect_equal 'untested summary' "$(cat summary)" \
+  '300,000 visits: 0 settled, 300,000 incomplete, 0 already settled'

@@ -1,0 +1,158 @@
+// What a chain keeps of the lines that it forgot, and how those are kept out of their trucks' later
+// visits if a log gives them again.
+import ./fingerprints { Fingerprint, fingerprint_of }
+import ./scale_log { Entry, Place }
+import ./values { Code }
+import ./visits { Visit }
+
+pub data Traces {
+  settled: Set<Fingerprint> = Set(),
+  // How long each other line's visit went on after it, until its TARE or the truck's next visit.
+  // That's none if it had neither.
+  unsettled: Map<Fingerprint, Duration?> = Map(),
+}
+
+// The unsettled lines as they're saved. Many have the same time left, so this takes far less room.
+pub type ByTimeLeft = Map<Duration?, List<Fingerprint>>
+
+pub fn Traces.by_time_left(self) -> ByTimeLeft {
+  var groups: ByTimeLeft = Map()
+  for fingerprint, time_left in @unsettled { groups.get_or_insert(time_left, []).push(fingerprint) }
+  groups
+}
+
+pub fn Traces.of(take settled: Set<Fingerprint>, groups: ByTimeLeft) -> Traces {
+  var unsettled = Map<Fingerprint, Duration?>()
+  for time_left, group in groups {
+    for fingerprint in group { unsettled[fingerprint] = time_left }
+  }
+
+  Traces { settled, unsettled }
+}
+
+// What's known of one line.
+type Trace = never_forgotten | settled | unsettled(time_left: Duration?)
+
+fn Traces.is_empty(self) -> Bool { @settled.is_empty() and @unsettled.is_empty() }
+
+fn Traces.find(self, entry: Entry) -> Trace {
+  fingerprint = fingerprint_of(entry.event())
+  if @settled.has(fingerprint) { return :settled }
+  :unsettled(@unsettled.get(fingerprint) else return :never_forgotten)
+}
+
+// The line's visit is known to have lasted beyond it, so no other forgotten visit came after it at
+// that same time.
+fn Trace.went_on(self) -> Bool { self is :unsettled(time_left) and time_left != 0s }
+
+// When each visit that has no TARE was ended by its truck's next, under its last line's place. It's
+// given all of the chain's visits, in order of arrival.
+pub fn next_arrivals(arrivals: [Visit]) -> Map<Place, Moment> {
+  var found = Map<Place, Moment>(), waiting = Map<Code, Place>()
+  for visit in arrivals {
+    (first, last) = (visit.first(), visit.last())
+    if waiting.swap_remove(first.truck) is some(place) { found[place] = first.time }
+    if last.step is not :tare(_) { waiting[last.truck] = last.place() }
+  }
+
+  found
+}
+
+// Notes the lines of these visits that have no trace yet, once the settled ones have theirs.
+pub fn Traces.add_unsettled(edit self, forgotten: [Visit], next_arrivals: Map<Place, Moment>) {
+  claim identical(@settled, old @settled)
+
+  for visit in forgotten {
+    last = visit.last()
+    end = if last.step is :tare(_) { some(last.time) } else { next_arrivals.get(last.place()) }
+    for entry in visit.entries {
+      if @find(entry) is :never_forgotten {
+        @unsettled[fingerprint_of(entry.event())] = end.map(time => time - entry.time)
+      }
+    }
+  }
+}
+
+// A truck and a time. Lines that have the same one are tied.
+type Tie = (Code, Moment)
+
+fn tie_of(entry: Entry) -> Tie { (entry.truck, entry.time) }
+
+// The places of the log's forgotten lines that are known to have come before a line that they're
+// tied with: one that the chain has and never forgot, or one whose visit outlasted theirs.
+pub fn Traces.places_ahead(self, log: [Entry], earlier: [Entry]) -> Set<Place> {
+  var ahead = Set<Place>()
+  if @is_empty() { return ahead }
+
+  var kept = Set<Tie>(), ongoing = Set<Tie>()
+  for entry in earlier {
+    known = @find(entry)
+    if known is :never_forgotten { _ = kept.add(tie_of(entry)) }
+    if known.went_on() { _ = ongoing.add(tie_of(entry)) }
+  }
+
+  for entry in log {
+    if @find(entry).went_on() { _ = ongoing.add(tie_of(entry)) }
+  }
+
+  for entry in log {
+    known = @find(entry)
+    if known is :never_forgotten { continue }
+    if kept.has(tie_of(entry)) or (ongoing.has(tie_of(entry)) and not known.went_on()) {
+      _ = ahead.add(entry.place())
+    }
+  }
+
+  ahead
+}
+
+// Where these visits have to be cut, because the weighing that ended a forgotten line's own visit
+// wasn't given with it. Each place is that of a later visit's first line.
+pub fn Traces.cuts_in(self, arrivals: [Visit]) -> Set<Place> {
+  var cuts = Set<Place>()
+  if @is_empty() { return cuts }
+  for visit in arrivals {
+    var start = 0
+    while start < visit.entries.size {
+      rest = visit.entries[start..]
+      part = rest[..@count_until_end(rest)]
+      if start > 0 { _ = cuts.add(part[0].place()) }
+      if @find_later_visit(part) is some(at) { _ = cuts.add(part[at].place()) }
+      start += part.size
+    }
+  }
+
+  cuts
+}
+
+// When a forgotten line's visit ended, and which log gave that line again.
+data End { time: Moment, log: Int }
+
+// How many of the lines come before the end of an unsettled one's forgotten visit.
+fn Traces.count_until_end(self, lines: [Entry]) -> Int {
+  var earliest: End? = none
+  for at, entry in lines {
+    known = @find(entry)
+    if earliest is some(end) and end.is_before(entry, known) { return at }
+    :unsettled(some(time_left)) = known else continue
+    time = entry.time + time_left
+    if earliest is not some(end) or time < end.time { earliest = End { time, log: entry.log } }
+  }
+
+  lines.size
+}
+
+// A line that has just the end's time may be the visit's own, unless it's known to be another's.
+fn End.is_before(self, entry: Entry, known: Trace) -> Bool {
+  is_anothers = known.went_on() or (known is :never_forgotten and entry.log < @log)
+  @time < entry.time or (@time == entry.time and is_anothers)
+}
+
+// To save room, a settled line has no end. So the lines after the last forgotten one count as a
+// later visit if the chain had any of them first. But a load that may still be paid keeps them.
+fn Traces.find_later_visit(self, lines: [Entry]) -> Int? {
+  last = try lines.find_last_where(entry => @find(entry) is not :never_forgotten)
+  may_be_paid = lines[0].step is :gross(_, _) and lines.all(entry => @find(entry) is not :settled)
+  were_there_first = lines[last + 1..].any(entry => entry.log < lines[last].log)
+  if were_there_first and not may_be_paid { last + 1 } else { none }
+}
