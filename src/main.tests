@@ -555,6 +555,25 @@ test "rows that say more than was left are warned of last, sorted by contract" w
   })
 }
 
+test "rows that say less than was left are warned of too, in the same order" with scenarios {
+  with_tool(() => {
+    write_contracts(["Z,A,2026-01-01,5", "PC-150,B,2026-01-01,120000", "A,B,2026-01-01,5"])
+    expect run_log("", "one").exit_code == 0
+
+    write_contracts(["Z,A,2026-01-01,0", "PC-150,B,2026-01-01,120", "A,B,2026-01-01,6"])
+    expect run_log("", "two", "--after one").stderr.lines() == [
+      "settle: warning: A starts with 5 kg open, not 6",
+      "settle: warning: PC-150 is lowered to 120 kg open, from 120000",
+      "settle: warning: Z is lowered to 0 kg open, from 5",
+    ]
+
+    // The lowering stands, and a contract that's omitted gets no warning.
+    write_contracts(["Z,A,2026-01-01,5"])
+    expect run_log("", "three", "--after two").stderr
+      == "settle: warning: Z starts with 0 kg open, not 5\n"
+  })
+}
+
 test "a seller with no row is warned of unless all their known contracts are full" with scenarios {
   log = ["FULL", "PARTLY", "MOVED", "NEW"].map(seller => trip(seller, seller: seller)).join("")
   with_tool(() => {
