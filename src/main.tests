@@ -892,6 +892,31 @@ test "along a chain, no line is settled twice and no contract is overfilled" (
   })
 }
 
+test "along a chain, a contract loses weight only to its loads, or with a warning" (
+  trips: List<model.Trip>,
+  days: model.Days,
+) with scenarios {
+  with_tool(() => {
+    var left_kg = Map<Text, Int>()
+    for index, day in days {
+      ran = run_in_chain(index, day.log_of(trips), day.desk)
+      shares = cells_of("allocations.csv", "run{index}")
+      still_open = cells_of("open-contracts.csv", "run{index}")
+      for id in cells_of("contracts.csv", ".").map(row => row[0]) {
+        given_kg = shares.filter(row => row[5] == id).sum(row => number_in(row[6]))
+        open_kg = still_open.filter(row => row[0] == id).sum(row => number_in(row[3]))
+        if left_kg.get(id) is some(had_kg) and given_kg + open_kg != had_kg {
+          expect ran.stderr.contains(
+            "{id} is lowered to {given_kg + open_kg} kg open, from {had_kg}\n"
+          )
+        }
+
+        left_kg[id] = open_kg
+      }
+    }
+  })
+}
+
 test "--forget-before never changes its own run's results or warnings" (
   trips: List<model.Trip>,
   days: model.Days,

@@ -108,6 +108,13 @@ pub fn overstated_rows(desk: Book, earlier: Ledger) -> List<Overstated> {
       .filter(row => starting_kg(row, earlier) < row.open_kg)
       .map(row => (row.id, row.open_kg, starting_kg(row, earlier)))
 
+  // No contract starts with less than the chain left it, unless it's among these.
+  claim every row in desk.all() {
+    if earlier.get(row.id) is some(balance) and starting_kg(row, earlier) < balance.left_kg {
+      any found in result { found.contract == row.id }
+    }
+  }
+
   var overstated = List<Overstated>()
   for row in desk.all() {
     if earlier.get(row.id) is some(balance) and row.open_kg > balance.left_kg {
