@@ -21,6 +21,7 @@ None.
 15. A visit that has a line at or after the time given to `--forget-before` loses none of its lines.
 16. A visit whose lines were all settled is never listed as incomplete.
 17. A forgotten line that's given again never joins or splits a later visit that the chain still has.
+18. No contract is lowered without a warning.
 
 ## Other rules
 - Two tests leave a visit incomplete. Neither counts, since one may be from a trip whose weighings were lost.
@@ -29,7 +30,6 @@ None.
 - A visit that's in two runs' logs is settled in both, unless one of them follows the other.
 - A log counts in `log1`, `log2` and so on even if it's empty or has only reprints.
 - A visit's time is spelled as in the line that first gave it, and not as in a reprint.
-- A row that says less than the chain left a contract lowers it for good, with no warning.
 - A contract whose latest row names another seller no longer counts as one of its old seller's.
 - A corrected line that lands in no settled visit is a new weighing or test. So a trip that's given again with all three times moved can be settled again, and so can a forgotten one with any change to each of its three lines.
 - A note in a desk's file may span lines.

@@ -100,8 +100,9 @@ Visits are assembled as if the chain's logs were joined, oldest first, less any 
 
 ### Contracts
 
-Only the contracts in `--contracts` are filled. One that any earlier run had, matched by name alone, starts with the smaller of its row's weight and what the chain left it, even if it was filled or omitted since. Its seller and date come from the latest row. So you can pass either the last open-contracts.csv or the desk's own file. Rows that say more than was left get a warning, after the others and sorted by contract:
+Only the contracts in `--contracts` are filled. One that any earlier run had, matched by name alone, starts with the smaller of its row's weight and what the chain left it, even if it was filled or omitted since. Its seller and date come from the latest row. So you can pass either the last open-contracts.csv or the desk's own file. A row that says less than was left lowers its contract for good. Rows that say more or less get a warning, after the others and sorted by contract. An omitted contract gets none.
 
+    settle: warning: PC-150 is lowered to 120 kg open, from 120000
     settle: warning: PC-207 starts with 23112 kg open, not 30000
 
 A seller with no row gets no "has no contract" warning if the chain knows contracts of theirs, and all of those have nothing left. Their loads are still surplus.
@@ -179,7 +180,7 @@ These are proved of one run at a time. That a chain reads back as it was saved i
 The run finds just these to warn of. Sorting and printing them is only tested.
 - Each seller who has a settled load and no row, with their total surplus, unless the chain knows contracts of theirs and all of those have nothing left.
 - Each factor that was read for a settled load and has no table.
-- Each contract whose row says more than was left.
+- Each contract whose row says more or less than was left, so each one that's lowered.
 
 ### Where the proofs stop
 

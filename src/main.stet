@@ -58,10 +58,10 @@ fn run(options: Options) {
   log = read_log(options.log, chain)
 
   // This comes first, since settling changes both the book and the ledger.
-  overstated = slips.overstated_rows(book, chain.ledger)
+  mismatches = slips.mismatched_rows(book, chain.ledger)
   tickets = chain.settle(log, tables, edit book, options.max_stay)
   var summary = reports.summary(tickets, chain.log_count)
-  warnings = reports.warnings(tickets, tables, book, chain.ledger, overstated)
+  warnings = reports.warnings(tickets, tables, book, chain.ledger, mismatches)
   files = reports.all(tickets, tables, book, chain.log_count)
 
   // This comes last, so that it can't change the run's own results.

@@ -500,11 +500,15 @@ fn Past.forget(edit self, visits: [List<Logged>], cutoff: Cutoff) -> Text {
 
 fn Past.settle(edit self, visits: [List<Logged>], desk: Desk) -> Books {
   (tables, deals) = (declared(desk.tables), listed(desk.deals))
-  var books = Books {}, settled = List<(Load, Int)>(), settled_before = 0, lowered = List<Text>()
+  var books = Books {}, settled = List<(Load, Int)>(), settled_before = 0, changed = List<Text>()
   for index, deal in deals {
     left = @room.get(index) else Int(deal.kg)
     if deal.kg > left {
-      lowered.push("C{index} starts with {left} kg open, not {deal.kg}")
+      changed.push("C{index} starts with {left} kg open, not {deal.kg}")
+    }
+
+    if deal.kg < left {
+      changed.push("C{index} is lowered to {deal.kg} kg open, from {left}")
     }
 
     @room[index] = min(left, Int(deal.kg))
@@ -574,7 +578,7 @@ fn Past.settle(edit self, visits: [List<Logged>], desk: Desk) -> Books {
     + "{settled.size} settled, {books.incomplete.size} incomplete"
   if @log_count > 1 { books.summary.add(", {settled_before} already settled") }
   books.warnings =
-    (@warnings_of(settled, tables, deals) + lowered.sorted()).map(text => "settle: warning: {text}")
+    (@warnings_of(settled, tables, deals) + changed.sorted()).map(text => "settle: warning: {text}")
   books
 }
 

@@ -6,7 +6,7 @@ import ./deductions { Table }
 import ./ledger { Ledger }
 import ./scale_log { Entry }
 import ./settlement { Problem, Settlement, Ticket }
-import ./slips { Overstated }
+import ./slips { Mismatch }
 import ./visits { Visit }
 
 pub data Report { file_name: Text, contents: Text }
@@ -41,15 +41,23 @@ pub fn warnings(
   tables: [Table],
   book: Book,
   ledger: Ledger,
-  overstated: [Overstated],
+  mismatches: [Mismatch],
 ) -> List<Text> {
   sellers =
     slips.unknown_sellers(tickets, book, ledger).entry_list().sorted_by(entry => Str(entry.key))
   factors = slips.unknown_factors(tickets, tables).map(factor => factor.lower()).sorted()
-  rows = overstated.sorted_by(row => Str(row.contract))
+  rows = mismatches.sorted_by(row => Str(row.contract))
   sellers.map(entry => "{entry.key} has no contract, so {entry.value} kg is surplus")
     + factors.map(factor => "{factor} has no table, so nothing was deducted for it")
-    + rows.map(row => "{row.contract} starts with {row.left_kg} kg open, not {row.row_kg}")
+    + rows.map(row => describe_mismatch(row))
+}
+
+fn describe_mismatch(row: Mismatch) -> Text {
+  if row.row_kg < row.left_kg {
+    "{row.contract} is lowered to {row.row_kg} kg open, from {row.left_kg}"
+  } else {
+    "{row.contract} starts with {row.left_kg} kg open, not {row.row_kg}"
+  }
 }
 
 // No cell needs protection from a spreadsheet, since each begins with a letter or a digit.

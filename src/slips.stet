@@ -99,14 +99,14 @@ pub fn unknown_factors(tickets: [Ticket], tables: [Table]) -> Set<Code> {
   unknown
 }
 
-pub data Overstated { contract: Code, row_kg: Kg, left_kg: Kg }
+pub data Mismatch { contract: Code, row_kg: Kg, left_kg: Kg }
 
-// The rows that say more than earlier runs left.
-pub fn overstated_rows(desk: Book, earlier: Ledger) -> List<Overstated> {
-  claim result.map(found => (found.contract, found.row_kg, Int(found.left_kg)))
+// The rows that say more or less than earlier runs left.
+pub fn mismatched_rows(desk: Book, earlier: Ledger) -> List<Mismatch> {
+  claim result.map(found => (found.contract, found.row_kg, some(found.left_kg)))
     == desk.all()
-      .filter(row => starting_kg(row, earlier) < row.open_kg)
-      .map(row => (row.id, row.open_kg, starting_kg(row, earlier)))
+      .filter(row => earlier.get(row.id) is some(balance) and balance.left_kg != row.open_kg)
+      .map(row => (row.id, row.open_kg, earlier.get(row.id)?.left_kg))
 
   // No contract starts with less than the chain left it, unless it's among these.
   claim every row in desk.all() {
@@ -115,16 +115,12 @@ pub fn overstated_rows(desk: Book, earlier: Ledger) -> List<Overstated> {
     }
   }
 
-  var overstated = List<Overstated>()
+  var mismatches = List<Mismatch>()
   for row in desk.all() {
-    if earlier.get(row.id) is some(balance) and row.open_kg > balance.left_kg {
-      overstated.push(Overstated {
-        contract: row.id,
-        row_kg: row.open_kg,
-        left_kg: balance.left_kg,
-      })
+    if earlier.get(row.id) is some(balance) and row.open_kg != balance.left_kg {
+      mismatches.push(Mismatch { contract: row.id, row_kg: row.open_kg, left_kg: balance.left_kg })
     }
   }
 
-  overstated
+  mismatches
 }
