@@ -284,6 +284,32 @@ test "an empty row doesn't hide the table below it" with scenarios {
   })
 }
 
+test "rows of empty cells and repeated notes columns give the usual results" with scenarios {
+  with_tool(() => {
+    write_file("tables.csv", " \n" + example_tables.replace("moisture,14", " \n,\nmoisture,14"))
+    write_file(
+      "contracts.csv",
+      ",,,\ncontract,seller,signed,open_kg,notes,notes\nPC-207,BOA-VISTA,2026-11-20,30000,by rail,\n"
+        + ",,\nPC-101,BOA-VISTA,2026-09-02,20000,,late\n \n",
+    )
+    expect run_log(trip("A"), "day")
+      == CommandResult { stdout: "1 visit: 1 settled, 0 incomplete\n" }
+    expect rows_of("open-contracts.csv") == ["PC-207,BOA-VISTA,2026-11-20,23112"]
+  })
+}
+
+test "a short row, or a needed column that's there twice, stops the run at its line"
+    with scenarios {
+  with_tool(() => {
+    write_file("contracts.csv", ",,,\ncontract,seller,signed,open_kg\n,,\nPC-101,BOA-VISTA,20000\n")
+    expect_refusal(
+      "settle: contracts.csv: a row has a different number of cells than the header, on line 4\n"
+    )
+    write_file("contracts.csv", "contract,seller,signed,open_kg,open_kg\nPC-101,A,2026-09-02,2,5\n")
+    expect_refusal("settle: contracts.csv: two columns have the same name, on line 1\n")
+  })
+}
+
 test "a contract with no date stops the run" with scenarios {
   with_tool(() => {
     write_file("contracts.csv", example_contracts.replace("2026-09-02", ""))
