@@ -52,7 +52,7 @@ Loads are assigned in the order that the trucks arrived. What the seller's contr
 
 ### Both of the desk's files
 
-A row whose cells are all empty is skipped, and one that's only partly filled in stops the run. Other columns, such as notes, are ignored. As in any CSV file, a cell that begins with `"` runs to the closing `"`, even across lines.
+A row whose cells are all empty or just spaces is skipped, even above the header, and however many cells it has. One that's only partly filled in, or has more or fewer cells than the header, stops the run. Other columns, such as notes, are ignored and may share a name, but a needed one mustn't be there twice. As in any CSV file, a cell that begins with `"` runs to the closing `"`, even across lines.
 
 A file that was cut short but still reads as valid can't be noticed. It may have lost its last rows, or have 120 kg open in place of 120000.
 
@@ -150,7 +150,7 @@ For every run that gets as far as its results:
 - Each visit that a run takes up is settled, incomplete or already settled, in just the cases above. So a load with no test result is never settled, and nor is one whose stay was over the limit or whose weights are impossible.
 
 **The desk's files**
-- As many rows are read as the desk filled in, even partly. That each is read as what it says is only tested. Lines inside a quoted cell aren't rows, so stray quotes in two notes can hide a row, with no warning.
+- As many rows are read as the desk filled in below the header, even partly. That each is read as what it says is only tested. Lines inside a quoted cell aren't rows, so stray quotes in two notes can hide a row, with no warning.
 
 **Deductions**
 - The tables are just the desk's rows, in their order, and no factor has two tables.
