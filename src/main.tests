@@ -223,6 +223,14 @@ test "a weighing that's printed again in other words is still in just one visit"
   })
 }
 
+test "joined logs are accepted if each began with a byte order mark" with scenarios {
+  logs = [trip("A"), trip("A").replace("T06:", "T12:"), "# no trucks after 13:00\n"]
+  with_tool(() => {
+    expect run_log(logs.map(log => "\u{feff}{log}").join(""), "day")
+      == CommandResult { stdout: "2 visits: 2 settled, 0 incomplete\n" }
+  })
+}
+
 test "a day with no trucks leaves every contract open" with scenarios {
   with_tool(() => {
     write_file("scale.log", "")
