@@ -29,6 +29,36 @@ test "comments and blank lines are skipped, but keep their line numbers" {
   expect entries.map(entry => entry.line) == [3]
 }
 
+// A log that's accepted by itself, and that's empty or ends with a line ending.
+data Piece { has_mark: Bool, ends_in_cr_lf: Bool, lines: List<Kind> }
+type Kind = weighing | indented | comment | blank
+
+fn Piece.text_for(self, truck: Int) -> Text {
+  var text: Text = if @has_mark { "\u{feff}" } else { "" }
+  for at, kind in @lines {
+    if kind is :indented { text.add("  ") }
+    if kind is :weighing | :indented { text.add("TARE {noon} T{truck} {at}kg") }
+    if kind is :comment { text.add("# Friday") }
+    text.add(if @ends_in_cr_lf { "\r\n" } else { "\n" })
+  }
+
+  text
+}
+
+test "logs that are joined are read as they are alone, apart from their lines' numbers" (
+  pieces: List<Piece>,
+) {
+  var joined = "", expected = List<Entry>(), lines_before = 0
+  for truck, piece in pieces {
+    text = piece.text_for(truck)
+    expected.append(parse(text).map(entry => Entry { ..entry, line: lines_before + entry.line }))
+    joined.add(text)
+    lines_before += piece.lines.size
+  }
+
+  expect parse(joined) == expected
+}
+
 test "a comment doesn't hide the lines after a bare carriage return" {
   expect flaw_in((["# Friday"] + visit_lines).join("\r")) == :hidden_line
   expect flaw_in("# Friday\r# checked\r\r\n") is none
