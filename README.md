@@ -29,7 +29,7 @@ Each line has a prefix, a time with its UTC offset, and a truck. `GROSS` also na
 
 A truck's lines are taken in order of time: `GROSS` always begins a visit, and `TARE` always ends one. A `TEST` can be anywhere in the log, but its time must be when the sample was taken, between the two weighings. If it has the same time as one of them, it has to be printed after that `GROSS` or before that `TARE`.
 
-Blank lines, lines that begin with `#` and reprints are skipped. A reprint has the same step, truck, time and figures as an earlier line, however they're spelled. Any other line that can't be read stops the run, so mend it or put a `#` before it.
+Blank lines, lines that begin with `#` and reprints are skipped, and so are byte order marks at the start of any line. A reprint has the same step, truck, time and figures as an earlier line, however they're spelled. Any other line that can't be read stops the run, so mend it or put a `#` before it.
 
 If the log loses the end of one trip and the start of the truck's next, what's left can look like one long visit. So a visit is incomplete if its `TARE` is more than 4 hours after its `GROSS`. `--max-stay` gives a longer or shorter limit, as in `--max-stay 90m`. An outage within the limit can't be noticed: one trip's `GROSS` is then settled with the next one's `TEST` and `TARE`.
 

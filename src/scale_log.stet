@@ -80,10 +80,19 @@ pub spec fn has_no_reprints(entries: [Entry]) -> Bool {
   }
 }
 
-spec fn lines_of(log: [u8]) -> [List<u8>] { (log.strip_prefix("\u{feff}") else log).parts('\n') }
+spec fn lines_of(log: [u8]) -> [List<u8>] { log.parts('\n') }
+
+spec fn after_marks(line: [u8]) -> [u8] {
+  decreases line.size
+
+  if line.starts_with("\u{feff}") { after_marks(line[3..]) } else { line }
+}
 
 // The line isn't a blank or a comment.
-spec fn is_event(line: [u8]) -> Bool { line.trim().size > 0 and line.trim()[0] != '#' }
+spec fn is_event(line: [u8]) -> Bool {
+  content = after_marks(line).trim()
+  content.size > 0 and content[0] != '#'
+}
 
 // The entries are lines of the log, and each event in it is there under its first line.
 spec fn covers_events(entries: [Entry], printed: [Entry]) -> Bool {
@@ -122,7 +131,7 @@ fn parse_lines(log: [u8], number: Int) -> List<Entry> {
   }
 
   var entries = List<Entry>(), bad_lines = List<BadLine>(), line = 0
-  for raw in (log.strip_prefix("\u{feff}") else log).split('\n') {
+  for raw in log.split('\n') {
     invariant every entry in entries { entry.log == number and entry.line <= line }
     invariant 0 <= line <= lines_of(log).size and _rest.remaining() == lines_of(log)[line..]
     invariant bad_lines.size > 0
@@ -130,7 +139,7 @@ fn parse_lines(log: [u8], number: Int) -> List<Entry> {
         == range_list(0, line).filter(at => is_event(lines_of(log)[at]))
 
     line += 1
-    content = raw.trim()
+    content = without_marks(raw).trim()
     if content.is_empty() or is_comment(content) { continue }
     entries.push(parse_entry(number, line, content)) catch flaw {
       bad_lines.push(BadLine { line, flaw })
@@ -139,6 +148,20 @@ fn parse_lines(log: [u8], number: Int) -> List<Entry> {
 
   if not bad_lines.is_empty() { fail BadLog { lines: bad_lines } }
   entries
+}
+
+// Each of several joined logs may begin with a byte order mark, even one that's otherwise empty.
+fn without_marks(line: [u8]) -> [u8] {
+  claim result == after_marks(line)
+
+  var rest = line
+  while rest.strip_prefix("\u{feff}") is some(after) {
+    invariant after_marks(rest) == after_marks(line)
+
+    rest = after
+  }
+
+  rest
 }
 
 // A line that has an earlier one's truck, time and figures is a reprint, and not another weighing.
