@@ -15,7 +15,7 @@ That prints `3 visits: 2 settled, 1 incomplete`, since one truck's result isn't 
 
 That prints `3 visits: 1 settled, 1 incomplete, 1 already settled`. The late result settles Friday's load, one truck is still in the yard, and a line that's in both logs isn't paid twice.
 
-Each option can be given only once, so to settle several logs in one run, join them into one.
+Each option can be given only once, so to settle several logs in one run, join them into one. A log must end with a line ending before it's joined to another, or a comment at its end would hide the next one's first line.
 
 ## What it reads
 
@@ -133,6 +133,8 @@ Nor does a forgotten line that's given again join or split a later visit that th
 - Runs that follow the same folder don't know of each other, so both may settle a load or fill a contract. Keep the results of only one.
 - To correct a line, run its day and each later day again, starting from the folder before that day. So keep the folders and logs of any days that you may still correct.
 - A contract can't be enlarged along a chain, so extra weight needs a new one. That goes for a row that was too small by mistake, too, unless you run its day again.
+- A renamed contract, even 0101 to 101, is a new one, and starts with all that its row says.
+- A waiting load is listed only by runs that are given one of its lines.
 - Earlier releases kept no trace of the unsettled lines that they forgot. Their folders can be followed, but such a line can still join a later visit if it's given again.
 - Fingerprints are never dropped, so even a chain that forgets goes on growing slowly.
 - A fingerprint has 64 bits, so a new line could match one by chance, and its load could be held as incomplete. The odds are about 1 in 20 million over a season that follows a forgotten one.
