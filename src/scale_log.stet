@@ -155,11 +155,7 @@ fn without_marks(line: [u8]) -> [u8] {
   claim result == after_marks(line)
 
   var rest = line
-  while rest.strip_prefix("\u{feff}") is some(after) {
-    invariant after_marks(rest) == after_marks(line)
-
-    rest = after
-  }
+  while rest.strip_prefix("\u{feff}") is some(after) { rest = after }
 
   rest
 }
