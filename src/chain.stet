@@ -220,6 +220,8 @@ fn Chain.take_up(edit self, take log: List<Entry>) -> List<Visit> {
 // In order of arrival.
 fn Chain.all_visits(self) -> List<Visit> {
   claim every entry: Entry { uses_of(entry, result) == @entries.count_of(entry) }
+  claim result == visits.assemble(@entries)
+    or result == visits.assemble(@entries, @forgotten.cuts_in(visits.assemble(@entries)))
 
   uncut = visits.assemble(@entries)
   cuts = @forgotten.cuts_in(uncut)
