@@ -131,6 +131,7 @@ pub fn Chain.settle(
   mark_settled(edit @settled, tickets)
   ledger.record(edit @ledger, book)
 
+  proof is_heeded(old self, joined, tickets)
   proof is_settled_once(joined, self, taken, tickets)
   proof is_accounted_for(desk, opening, book, tickets, joined.ledger, @ledger)
   tickets
@@ -485,6 +486,24 @@ proof fn is_accounted_for(
     }
   } by {
     prove if desk.omits(id) { opening.omits(id) }
+  }
+}
+
+// Once they've been recalled, the settled lines are just those whose places are marked.
+proof fn is_heeded(before: Chain, joined: Chain, tickets: [Ticket]) {
+  require every told: Entry { joined.has_settled(told) == before.has_settled(told) }
+  require joined.marks_all_settled()
+  require every ticket in tickets {
+    ticket.outcome.heeds(ticket.visit, joined.settled)
+      and every entry in ticket.visit.entries { joined.entries.has(entry) }
+  }
+
+  claim every ticket in tickets { before.is_heeded_by(ticket) }
+
+  prove every ticket in tickets {
+    every entry in ticket.visit.entries {
+      joined.settled.has(entry.place()) == before.has_settled(entry)
+    }
   }
 }
 
