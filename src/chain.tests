@@ -270,6 +270,11 @@ test "a forgotten TARE comes before a GROSS with its time that the chain got lat
     == ["already settled", "settled"]
 }
 
+test "a forgotten TARE comes before a new GROSS with its time, even if it's reprinted after it" {
+  next_trip = gross("08:40", "A") + sample("08:40", "A") + empty + next_tare
+  expect after_forgetting([trip, next_trip]) == ["already settled", "settled"]
+}
+
 test "a late TEST that's timed with a forgotten weighing goes by its log's order" {
   expect after_forgetting([full + empty, full + sample(each("08:00", "08:40"), "A") + empty])
     == ["settled"]
@@ -328,6 +333,31 @@ test "a forgotten line that's given again never joins or splits a visit that was
         if ticket.visit.entries.any(entry => entry.log == 1) {
           expect first_visits.has(ticket.visit)
         }
+      }
+    }
+  }
+}
+
+fn loads_paid(tickets: [Ticket]) -> List<List<Event>> {
+  tickets.filter(ticket => ticket.outcome is :settled(_)).map(ticket => events_in(ticket.visit))
+}
+
+// The log stays in order of time, since the reprint has the time of the lines around it.
+test "a log that's cut and forgotten settles what one run does, wherever a reprint falls" (
+  printed: List<Printed>,
+) {
+  lines = lines_of(printed)
+  var whole = Chain.new()
+  expected = loads_paid(whole.tickets_for(lines.join("")))
+  for first in 0..lines.size {
+    for again in first + 1..lines.size {
+      if printed[again].minutes_later > 0 { break }
+      for cut in first + 1..=again {
+        var chain = Chain.new()
+        earlier = loads_paid(chain.tickets_for(lines[..cut].join("")))
+        _ = chain.forget_at("23:00")
+        rest = lines[cut..=again] + [lines[first]] + lines[again + 1..]
+        expect earlier + loads_paid(chain.tickets_for(rest.join(""))) == expected
       }
     }
   }
