@@ -46,5 +46,6 @@ None.
 - A forgotten line that's given again is listed under its new number. If it goes before a line that has its time, its visit is also numbered first among those that arrived then.
 - A forgotten line that wasn't settled is never put with a line that's timed after its own visit ended, at its `TARE` or the truck's next visit. So an old load can't be settled on a corrected `TARE` with a later time.
 - A paid load's forgotten lines do take in new lines that come with them or after them, as a visit that shares a line.
+- A line that came in a later log than a forgotten one with the same time may still count as printed after it, even if the load is then given whole. So a `TEST` that's timed with a weighing can miss its visit, as it would if nothing were forgotten.
 - A forgotten load that was held for two tests is settled if it's given again with just one.
 - `--forget-before` may name any time, even one that's after every line, or before an earlier run's. It applies to that run alone, and brings nothing back.

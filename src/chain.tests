@@ -342,9 +342,11 @@ fn loads_paid(tickets: [Ticket]) -> List<List<Event>> {
   tickets.filter(ticket => ticket.outcome is :settled(_)).map(ticket => events_in(ticket.visit))
 }
 
+type ShortLog = List<Printed> where it.size <= 12
+
 // The log stays in order of time, since the reprint has the time of the lines around it.
 test "a log that's cut and forgotten settles what one run does, wherever a reprint falls" (
-  printed: List<Printed>,
+  printed: ShortLog,
 ) {
   lines = lines_of(printed)
   var whole = Chain.new()

@@ -418,7 +418,13 @@ fn Past.is_ahead(self, line: Line, own_log: [Line]) -> Bool {
   earlier = @joined.filter(each => each.log < @log_count).map(each => each.line)
   follows_kept = earlier.any(other => other.ties(line) and not @forgot(other))
   is_outlasted = (earlier + own_log).any(other => other.ties(line) and @went_on(other))
-  @forgot(line) and (follows_kept or (is_outlasted and not @went_on(line)))
+  meets_new_trip =
+    own_log.any(other => other.ties(line) and other.event is :gross(_, _) and not @forgot(other))
+  ended_later = @went_on(line) and @first_forgotten(line)?.end is not none
+  @forgot(line)
+    and (follows_kept
+      or (is_outlasted and not @went_on(line))
+      or (meets_new_trip and not ended_later))
 }
 
 // An unpaid line of the visit was forgotten, and its own visit was over before the next line.

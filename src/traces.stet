@@ -41,7 +41,7 @@ fn Traces.find(self, entry: Entry) -> Trace {
   :unsettled(@unsettled.get(fingerprint) else return :never_forgotten)
 }
 
-// The line's visit is known to have lasted beyond it, so no other forgotten visit came after it at
+// The line's visit wasn't over at its time, so no other forgotten visit came after it at
 // that same time.
 fn Trace.went_on(self) -> Bool { self is :unsettled(time_left) and time_left != 0s }
 
@@ -78,13 +78,13 @@ type Tie = (Code, Moment)
 
 fn tie_of(entry: Entry) -> Tie { (entry.truck, entry.time) }
 
-// The places of the log's forgotten lines that are known to have come before a line that they're
-// tied with: one that the chain has and never forgot, or one whose visit outlasted theirs.
+// The places of the log's forgotten lines that came before a line that they're tied with. Otherwise
+// the log's order decides, so that an old load can be given whole with a line that it lacked.
 pub fn Traces.places_ahead(self, log: [Entry], earlier: [Entry]) -> Set<Place> {
   var ahead = Set<Place>()
   if @is_empty() { return ahead }
 
-  var kept = Set<Tie>(), ongoing = Set<Tie>()
+  var kept = Set<Tie>(), ongoing = Set<Tie>(), new_trips = Set<Tie>()
   for entry in earlier {
     known = @find(entry)
     if known is :never_forgotten { _ = kept.add(tie_of(entry)) }
@@ -92,13 +92,19 @@ pub fn Traces.places_ahead(self, log: [Entry], earlier: [Entry]) -> Set<Place> {
   }
 
   for entry in log {
-    if @find(entry).went_on() { _ = ongoing.add(tie_of(entry)) }
+    known = @find(entry)
+    if known is :never_forgotten and entry.step is :gross(_, _) { _ = new_trips.add(tie_of(entry)) }
+    if known.went_on() { _ = ongoing.add(tie_of(entry)) }
   }
 
   for entry in log {
     known = @find(entry)
     if known is :never_forgotten { continue }
-    if kept.has(tie_of(entry)) or (ongoing.has(tie_of(entry)) and not known.went_on()) {
+    tie = tie_of(entry)
+    ended_later = known is :unsettled(some(time_left)) and time_left > 0s
+    if kept.has(tie)
+        or (ongoing.has(tie) and not known.went_on())
+        or (new_trips.has(tie) and not ended_later) {
       _ = ahead.add(entry.place())
     }
   }
