@@ -344,25 +344,34 @@ fn loads_paid(tickets: [Ticket]) -> List<List<Event>> {
 
 type ShortLog = List<Printed> where it.size <= 12
 
-// The log stays in order of time, since the reprint has the time of the lines around it.
-test "a log that's cut and forgotten settles what one run does, wherever a reprint falls" (
-  printed: ShortLog,
-) {
+// The log stays in order of time, since the reprint has the time of the line before it.
+fn expect_cuts_change_nothing(printed: [Printed]) {
   lines = lines_of(printed)
   var whole = Chain.new()
   expected = loads_paid(whole.tickets_for(lines.join("")))
   for first in 0..lines.size {
-    for again in first + 1..lines.size {
-      if printed[again].minutes_later > 0 { break }
+    for again in first + 1..=lines.size {
+      if again > first + 1 and printed[again - 1].minutes_later > 0 { break }
       for cut in first + 1..=again {
         var chain = Chain.new()
         earlier = loads_paid(chain.tickets_for(lines[..cut].join("")))
         _ = chain.forget_at("23:00")
-        rest = lines[cut..=again] + [lines[first]] + lines[again + 1..]
+        rest = lines[cut..again] + [lines[first]] + lines[again..]
         expect earlier + loads_paid(chain.tickets_for(rest.join(""))) == expected
       }
     }
   }
+}
+
+test "a log that's cut and forgotten settles what one run does, wherever a reprint falls" (
+  printed: ShortLog,
+) {
+  expect_cuts_change_nothing(printed)
+}
+
+test "so does any log of five lines from a clock that has stopped" {
+  steps: [Few; 5] = [each(0, 1, 2), each(0, 1, 2), each(0, 1, 2), each(0, 1, 2), each(0, 1, 2)]
+  expect_cuts_change_nothing(steps.map(step => Printed { minutes_later: 0, step }))
 }
 
 test "whatever is forgotten and repeated, no load is paid on another visit's line" (
