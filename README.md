@@ -207,7 +207,7 @@ The run finds just these to warn of. Sorting and printing them is only tested.
 - That `--forget-before` never changes its own run's four results or warnings, how its TIME is read, and how many visits the summary says it forgot.
 - That a forgotten line that's given again never joins or splits a visit that was kept, and that no load is paid on another visit's repeated line. Both are tried on drawn logs with many equal times.
 - That earlier releases' folders can be followed, and that fingerprints stay the same from release to release.
-- That a log in order of time, cut between any lines and run as a chain with the same tables and options, settles the same loads at the same accepted weights as one run.
+- That a log in order of time, cut between any lines and run as a chain with the same tables and options, settles the same loads at the same accepted weights as one run, even if it forgets between runs and has reprints at equal times.
 - That the folder that's followed is never changed, and that a damaged one is refused.
 - That the results are whole or absent after a crash, a power cut or a failing disk, or when two runs share a folder.
 - Size. A season of 300,000 visits takes about 3 seconds and 700 MB of memory, and following it takes 2 seconds, or 3 if the new log repeats it all. A season takes only seconds, too, if they're all one truck's or one seller's, or each gets its own warnings. Forgetting all but its last week adds about a second, and takes chain.bin from 59 MB to 11 MB. One with no tests at all shrinks to under a quarter too.

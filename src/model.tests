@@ -434,7 +434,11 @@ fn Past.was_over(self, visit: [Logged], next: Logged) -> Bool {
     .filter_map(each => (try @first_forgotten(each.line)).end.map(end => (end, each.log)))
   (end, log) = ends.min_by(((minute, _)) => minute) else return false
   if next.line.minute != end { return next.line.minute > end }
-  @went_on(next.line) or (not @forgot(next.line) and next.log < log)
+  first = visit[0].line
+  took_no_time = first.event is :gross(_, _)
+    and not @forgot_paid(first)
+    and @first_forgotten(first)?.end == first.minute
+  @went_on(next.line) or (not @forgot(next.line) and (next.log < log or took_no_time))
 }
 
 // Takes forgotten lines off the front of a visit that the chain had, unless they make it a load.

@@ -131,8 +131,9 @@ pub fn Traces.cuts_in(self, arrivals: [Visit]) -> Set<Place> {
   cuts
 }
 
-// When a forgotten line's visit ended, and which log gave that line again.
-data End { time: Moment, log: Int }
+// When a forgotten line's visit ended, which log gave that line again, and whether it's a GROSS
+// whose visit took no time, as when another replaced it.
+data End { time: Moment, log: Int, took_no_time: Bool }
 
 // How many of the lines come before the end of an unsettled one's forgotten visit.
 fn Traces.count_until_end(self, lines: [Entry]) -> Int {
@@ -142,7 +143,10 @@ fn Traces.count_until_end(self, lines: [Entry]) -> Int {
     if earliest is some(end) and end.is_before(entry, known) { return at }
     :unsettled(some(time_left)) = known else continue
     time = entry.time + time_left
-    if earliest is not some(end) or time < end.time { earliest = End { time, log: entry.log } }
+    if earliest is not some(end) or time < end.time {
+      took_no_time = entry.step is :gross(_, _) and time_left == 0s
+      earliest = End { time, log: entry.log, took_no_time }
+    }
   }
 
   lines.size
@@ -150,7 +154,8 @@ fn Traces.count_until_end(self, lines: [Entry]) -> Int {
 
 // A line that has just the end's time may be the visit's own, unless it's known to be another's.
 fn End.is_before(self, entry: Entry, known: Trace) -> Bool {
-  is_anothers = known.went_on() or (known is :never_forgotten and entry.log < @log)
+  is_anothers =
+    known.went_on() or (known is :never_forgotten and (@took_no_time or entry.log < @log))
   @time < entry.time or (@time == entry.time and is_anothers)
 }
 
