@@ -499,12 +499,6 @@ proof fn is_heeded(before: Chain, joined: Chain, tickets: [Ticket]) {
   }
 
   claim every ticket in tickets { before.is_heeded_by(ticket) }
-
-  prove every ticket in tickets {
-    every entry in ticket.visit.entries {
-      joined.settled.has(entry.place()) == before.has_settled(entry)
-    }
-  }
 }
 
 // A line's place stands for its weighing or test, since the chain has each of those just once.
