@@ -17,6 +17,9 @@ const first_format_chain: [u8] = embed "../test/first-format-chain.bin"
 // The folder "one" of `with_dawn`, as it was saved before unsettled lines left any trace.
 const second_format_chain: [u8] = embed "../test/second-format-chain.bin"
 
+// The same folder, as it has been saved since then.
+const third_format_chain: [u8] = embed "../test/third-format-chain.bin"
+
 const command = "--log scale.log --deductions tables.csv --contracts contracts.csv --out day"
 
 fn with_tool(scene: fn()) {
@@ -223,6 +226,30 @@ test "a weighing that's printed again in other words is still in just one visit"
   })
 }
 
+const mixed_day_log = """
+  GROSS 2027-01-08T06:10:00-03:00 AAA1A11 BOA-VISTA 42000kg
+  TEST 2027-01-08T09:20:00Z AAA1A11 moisture=15.2% impurities=1.5% damage=3%
+  TARE 2027-01-08T05:55:00-04:00 AAA1A11 14000kg
+  TEST 2027-01-08T06:20:00-03:00 aaa1a11 damage=3.00% moisture=15.20% impurities=1.5%
+  GROSS 2027-01-08T07:00:00-03:00 BBB2B22 BOA-VISTA 42000kg
+  TEST 2027-01-08T07:10:00-03:00 BBB2B22 moisture=15.2% impurities=1.5% damage=3%
+  TEST 2027-01-08T07:20:00-03:00 BBB2B22 moisture=14% impurities=1% damage=3%
+  TARE 2027-01-08T07:45:00-03:00 BBB2B22 14000kg
+  GROSS 2027-01-08T08:00:00-03:00 CCC3C33 SANTA-FE 42000kg
+  TEST 2027-01-08T08:10:00-03:00 CCC3C33 moisture=18.01% impurities=1% damage=3%
+  TARE 2027-01-08T08:45:00-03:00 CCC3C33 14000kg
+  """
+
+test "a load with a reprinted test is settled, but not one with a retest or a reading too high"
+    with scenarios {
+  with_tool(() => {
+    expect run_log("{mixed_day_log}\n".replace("\n", "\r\n"), "day")
+      == CommandResult { stdout: "3 visits: 1 settled, 2 incomplete\n" }
+    expect reasons()
+      == ["BBB2B22: more than one TEST", "CCC3C33: moisture of 18.01% is beyond its table"]
+  })
+}
+
 test "joined logs are accepted if each began with a byte order mark" with scenarios {
   logs = [trip("A"), trip("A").replace("T06:", "T12:"), "# no trucks after 13:00\n"]
   with_tool(() => {
@@ -315,6 +342,32 @@ test "a short row, or a needed column that's there twice, stops the run at its l
     )
     write_file("contracts.csv", "contract,seller,signed,open_kg,open_kg\nPC-101,A,2026-09-02,2,5\n")
     expect_refusal("settle: contracts.csv: two columns have the same name, on line 1\n")
+  })
+}
+
+test "a note may span lines" with scenarios {
+  with_tool(() => {
+    write_file(
+      "contracts.csv",
+      "contract,seller,signed,open_kg,notes\n"
+        + "PC-101,BOA-VISTA,2026-09-02,20000,\"by rail,\nor by barge\"\n",
+    )
+    expect run_log(trip("AAA1A11", gross_kg: 42_050, seller: "TRES-RIOS"), "day") == CommandResult {
+      stdout: "1 visit: 1 settled, 0 incomplete\n",
+      stderr: "settle: warning: TRES-RIOS has no contract, so 26936 kg is surplus\n",
+    }
+
+    expect rows_of("open-contracts.csv") == ["PC-101,BOA-VISTA,2026-09-02,20000"]
+  })
+}
+
+test "a factor whose rows aren't together stops the run" with scenarios {
+  with_tool(() => {
+    write_file(
+      "tables.csv",
+      "factor,up_to_percent,deduct_percent\nmoisture,14,0\nimpurities,2,1\nmoisture,16,3\n",
+    )
+    expect_refusal("settle: tables.csv: the rows for moisture must be together, on line 4\n")
   })
 }
 
@@ -654,7 +707,12 @@ test "a folder that's missing, or has only the four results, can't be followed" 
 test "a folder whose chain is damaged or cut short can't be followed" with scenarios {
   with_monday(() => {
     saved = read_file_bytes("monday/chain.bin") else panic("the chain wasn't saved")
-    for damaged in [List<u8>(), copy saved[..saved.size - 1], saved.replace("CCC3C33", "CCC3C34")] {
+    for damaged in [
+      List<u8>(),
+      copy saved[..saved.size - 1],
+      saved.replace("CCC3C33", "CCC3C34"),
+      copy "not a saved chain\n".bytes,
+    ] {
       write_file("monday/chain.bin", damaged)
       expect_no_run_after("monday", "its chain.bin is damaged or cut short")
     }
@@ -781,6 +839,36 @@ test "a log that's run again after its visits were forgotten pays nothing twice"
   })
 }
 
+const untested_log = """
+  GROSS 2027-01-08T06:10:00-03:00 AAA1A11 BOA-VISTA 42000kg
+  GROSS 2027-01-08T06:15:00-03:00 BBB2B22 SANTA-FE 42000kg
+  TARE 2027-01-08T06:50:00-03:00 BBB2B22 14000kg
+  TARE 2027-01-08T06:55:00-03:00 AAA1A11 14000kg
+  """
+
+// The same two loads with their results. BBB2B22's TARE has been corrected to a later time.
+const completed_log = """
+  GROSS 2027-01-08T06:10:00-03:00 AAA1A11 BOA-VISTA 42000kg
+  GROSS 2027-01-08T06:15:00-03:00 BBB2B22 SANTA-FE 42000kg
+  TEST 2027-01-08T06:20:00-03:00 AAA1A11 {usual_readings}
+  TEST 2027-01-08T06:25:00-03:00 BBB2B22 {usual_readings}
+  TARE 2027-01-08T06:55:00-03:00 AAA1A11 14000kg
+  TARE 2027-01-08T06:58:00-03:00 BBB2B22 14000kg
+  """
+
+test "a forgotten load is settled when it's given whole, but not on a later TARE" with scenarios {
+  with_tool(() => {
+    expect run_log(untested_log, "one", "--forget-before 2027-01-08T08:00:00-03:00").stdout
+      == "2 visits: 0 settled, 2 incomplete\nforgot 2 visits, 2 not settled\n"
+    expect go_on(completed_log, "two", "one")
+      == CommandResult { stdout: "3 visits: 1 settled, 2 incomplete, 0 already settled\n" }
+    expect cells_of("allocations.csv", "two").map(row => row[2..].join(","))
+      == ["AAA1A11,BOA-VISTA,1 3 5,PC-101,20000", "AAA1A11,BOA-VISTA,1 3 5,PC-207,6888"]
+    expect cells_of("incomplete.csv", "two").map(row => row[2..].join(","))
+      == ["BBB2B22,SANTA-FE,2 4,no TARE", "BBB2B22,,6,no GROSS and no TEST"]
+  })
+}
+
 const dawn_log = """
   GROSS 2027-01-08T05:10:00-03:00 DDD4D44 BOA-VISTA 42000kg
   TEST 2027-01-08T05:20:00-03:00 DDD4D44 {usual_readings}
@@ -849,6 +937,15 @@ test "a folder that kept only its settled lines' fingerprints can still be follo
     log = dawn_repeats.lines().filter(line => line.contains("BBB2B22")).join("\n")
     expect go_on(log, "two", "one")
       == CommandResult { stdout: "2 visits: 1 settled, 0 incomplete, 1 already settled\n" }
+  })
+}
+
+test "a folder that kept its unsettled lines' traces too can still be followed" with scenarios {
+  with_dawn(() => {
+    expected = go_on(dawn_repeats, "two", "one")
+    write_file("one/chain.bin", third_format_chain)
+    expect go_on(dawn_repeats, "again", "one") == expected
+    expect files_in("again") == files_in("two")
   })
 }
 
