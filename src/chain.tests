@@ -1,10 +1,6 @@
 import time
 import ./model
-import ./samples { contracts_csv, gross, sample, tables_csv, tare }
-
-const full = gross("08:00", "A")
-const sampled = sample("08:10", "A")
-const empty = tare("08:40", "A")
+import ./samples { contracts_csv, empty, full, gross, sample, sampled, tables_csv, tare, trip }
 
 // The visits that the last of these logs takes up, with each line as LOG:LINE.
 fn taken_up(logs: [Text]) -> List<Text> {
@@ -23,12 +19,12 @@ test "a visit is assembled from several logs, and an empty one counts" {
 test "only the visits that have a line in the latest log are taken up" {
   expect taken_up([gross("07:00", "B") + full + sampled, gross("09:00", "C") + empty])
     == ["1:2 1:3 2:2", "2:1"]
-  expect taken_up([full + sampled + empty, ""]).is_empty()
+  expect taken_up([trip("A"), ""]).is_empty()
 }
 
 test "a reprint takes up its visit, under the line where it first appeared" {
   reprint = "TARE 2027-01-08T05:40:00-03:00 a 12000kg\n"
-  expect taken_up([full + sampled + empty, empty, reprint]) == ["1:1 1:2 1:3"]
+  expect taken_up([trip("A"), empty, reprint]) == ["1:1 1:2 1:3"]
   expect taken_up([full, full, ""]).is_empty()
 }
 
@@ -38,7 +34,7 @@ test "equal times go by the order of the logs before that of their lines" {
 }
 
 test "the part of a visit that a new line cuts off isn't taken up" {
-  expect taken_up([full + sampled + empty, gross("08:05", "A")]) == ["2:1 1:2 1:3"]
+  expect taken_up([trip("A"), gross("08:05", "A")]) == ["2:1 1:2 1:3"]
 }
 
 fn Chain.tickets_for(edit self, log: Str, tables: Str = tables_csv) -> List<Ticket> {
@@ -63,29 +59,28 @@ fn outcomes(logs: [Text]) -> List<Text> {
   latest
 }
 
-const trip = full + sampled + empty
-
 test "a visit is settled by the run that gets its last line, and by no later one" {
   expect outcomes([full + empty]) == ["incomplete"]
   expect outcomes([full + empty, sampled]) == ["settled"]
-  expect outcomes([full + empty, sampled, "", each(full, sampled, empty, trip)])
+  expect outcomes([full + empty, sampled, "", each(full, sampled, empty, trip("A"))])
     == ["already settled"]
 }
 
 test "a visit that mixes settled lines with others is incomplete, each time that it's given" {
   other = each(sample("08:20", "A"), gross("08:00", "A", 42_500), tare("08:39", "A"))
-  expect outcomes([trip, other]) == ["shares a line"]
-  expect outcomes([trip, other, other]) == ["shares a line"]
+  expect outcomes([trip("A"), other]) == ["shares a line"]
+  expect outcomes([trip("A"), other, other]) == ["shares a line"]
 }
 
 test "what's left of a settled visit is still already settled" {
-  expect outcomes([trip, trip + gross("08:05", "A")]) == ["already settled", "shares a line"]
-  expect outcomes([trip, gross("08:20", "A") + tare("08:30", "A"), trip])
+  expect outcomes([trip("A"), trip("A") + gross("08:05", "A")])
+    == ["already settled", "shares a line"]
+  expect outcomes([trip("A"), gross("08:20", "A") + tare("08:30", "A"), trip("A")])
     == ["already settled", "already settled"]
 }
 
 test "a tare that's changed but not timed earlier is a visit of its own" {
-  expect outcomes([trip, full + sampled + tare("08:40", "A", 11_000)])
+  expect outcomes([trip("A"), full + sampled + tare("08:40", "A", 11_000)])
     == ["already settled", "incomplete"]
 }
 
@@ -95,7 +90,7 @@ fn last_shares(files: [Text]) -> List<Text> {
   var chain = Chain.new(), shares = List<Text>()
   for day, rows in files {
     var book = contracts.parse_book("contract,seller,signed,open_kg\n{rows}")
-    entries = scale_log.parse(trip.replace(" A ", " T{day} "), chain.log_count + 1)
+    entries = scale_log.parse(trip("T{day}"), chain.log_count + 1)
     tickets = chain.settle(entries, deductions.parse_tables(tables_csv), edit book, 4h)
     :settled(done) = tickets[0].outcome else panic("expected a settlement")
     shares = done.assignment.allocations.map(each => "{each.contract} {each.kg}")
@@ -148,22 +143,21 @@ fn kept_at(clock: Str, log: Text) -> List<Int> {
 }
 
 test "a visit is kept whole until all its lines are before the cutoff" {
-  expect kept_at(each("07:00", "08:00", "08:20", "08:40"), trip) == [1, 2, 3]
-  expect kept_at("08:41", trip).is_empty()
-  expect kept_at("08:41", gross("07:00", "B") + trip + tare("09:00", "B")) == [1, 5]
+  expect kept_at(each("07:00", "08:00", "08:20", "08:40"), trip("A")) == [1, 2, 3]
+  expect kept_at("08:41", trip("A")).is_empty()
+  expect kept_at("08:41", gross("07:00", "B") + trip("A") + tare("09:00", "B")) == [1, 5]
 }
 
 test "a truck's last visit is kept if it has a GROSS and no TARE" {
-  expect kept_at("23:00", full + sampled + trip.replace(" A ", " B ")) == [1, 2]
-  expect kept_at("23:00", gross("09:00", "A") + trip) == [1]
+  expect kept_at("23:00", full + sampled + trip("B")) == [1, 2]
+  expect kept_at("23:00", gross("09:00", "A") + trip("A")) == [1]
   expect kept_at("23:00", gross("08:00", "A", 41_000) + full) == [2]
-  expect kept_at("07:30", gross("07:00", "A") + trip) == [2, 3, 4]
+  expect kept_at("07:30", gross("07:00", "A") + trip("A")) == [2, 3, 4]
   expect kept_at("23:00", each(sampled, empty, sampled + empty, full + empty)).is_empty()
 }
 
 test "a forgotten visit isn't settled if any of its lines is in no settlement" {
-  var chain =
-    chain_of([trip + trip.replace(" A ", " B ") + tare("08:00", "C"), sample("08:20", "B")])
+  var chain = chain_of([trip("A") + trip("B") + tare("08:00", "C"), sample("08:20", "B")])
   expect chain.forget_at("08:00") == Forgotten { visits: 0, not_settled: 0 }
   expect chain.forget_at("09:00") == Forgotten { visits: 3, not_settled: 2 }
   expect chain.settled.is_empty()
@@ -185,22 +179,22 @@ fn chain_that_forgot(log: Text) -> Chain {
 
 test "a forgotten load is never settled again, whole or in part" {
   (log, outcome) = each(
-    (trip, "already settled"),
+    (trip("A"), "already settled"),
     (gross("08:00", "A", 42_500) + sampled + empty, "shares a line"),
     (full + sample("08:20", "A") + tare("08:50", "A"), "shares a line"),
     (gross("07:50", "A") + sampled + tare("08:50", "A"), "shares a line"),
     (gross("07:50", "A") + sample("08:20", "A") + empty, "shares a line"),
   )
-  var chain = chain_that_forgot(trip)
+  var chain = chain_that_forgot(trip("A"))
   expect chain.run(log) == [outcome]
   expect chain.run(log) == [outcome]
   not_settled = Int(outcome != "already settled")
   expect chain.forget_at("09:00") == Forgotten { visits: 1, not_settled }
-  expect chain.run(trip) == ["already settled"]
+  expect chain.run(trip("A")) == ["already settled"]
 }
 
 test "any part of a forgotten load is already settled, and doesn't count as not settled" {
-  var chain = chain_that_forgot(trip)
+  var chain = chain_that_forgot(trip("A"))
   expect chain.run(empty) == ["already settled"]
   expect chain.forget_at("09:00") == Forgotten { visits: 1, not_settled: 0 }
   expect chain.run(full) == ["already settled"]
@@ -209,14 +203,14 @@ test "any part of a forgotten load is already settled, and doesn't count as not 
 }
 
 test "a visit shares a line with a forgotten load, whatever else is wrong with it" {
-  var chain = chain_that_forgot(trip)
-  expect chain.run(each(empty, trip) + sample("08:20", "A")) == ["shares a line"]
+  var chain = chain_that_forgot(trip("A"))
+  expect chain.run(each(empty, trip("A")) + sample("08:20", "A")) == ["shares a line"]
   expect chain.forget_at("09:00") == Forgotten { visits: 1, not_settled: 1 }
 }
 
 test "an old load that was never settled still can be, if all of it is given" {
-  var chain = chain_that_forgot(each(full + empty, trip.replace("T08:", "T07:")))
-  expect chain.run(trip) == ["settled"]
+  var chain = chain_that_forgot(each(full + empty, trip("A", hour: "07")))
+  expect chain.run(trip("A")) == ["settled"]
 }
 
 // What the last of these logs' runs makes of each visit, if each one before it forgets until 09:00.
@@ -243,8 +237,8 @@ test "an old load is settled when it's given whole, whichever line came late and
     (full + empty + next_gross, sampled),
     (full + sampled + next_gross, empty),  // With no later trip, these would be kept.
   )
-  expect after_forgetting([first_log, trip]) == ["settled"]
-  expect after_forgetting([first_log, late, trip]) == ["settled"]
+  expect after_forgetting([first_log, trip("A")]) == ["settled"]
+  expect after_forgetting([first_log, late, trip("A")]) == ["settled"]
 }
 
 test "a forgotten GROSS takes no line from after its visit, whenever that line comes" {
@@ -256,23 +250,27 @@ test "a forgotten GROSS takes no line from after its visit, whenever that line c
 }
 
 test "a paid load's line doesn't join a later visit, even one that came after it was forgotten" {
-  expect after_forgetting([trip, next_tare, each(full, sampled) + next_test])
+  expect after_forgetting([trip("A"), next_tare, each(full, sampled) + next_test])
     == ["already settled", "incomplete"]
 }
 
 test "a TEST that was forgotten by itself doesn't join a later visit" {
-  expect after_forgetting([trip, sample("08:20", "A"), next_tare, sample("08:20", "A") + next_test])
-    == ["incomplete", "incomplete"]
+  expect after_forgetting([
+    trip("A"),
+    sample("08:20", "A"),
+    next_tare,
+    sample("08:20", "A") + next_test,
+  ]) == ["incomplete", "incomplete"]
 }
 
 test "a forgotten TARE comes before a GROSS with its time that the chain got later" {
-  expect after_forgetting([trip, gross("08:40", "A"), empty + next_test + next_tare])
+  expect after_forgetting([trip("A"), gross("08:40", "A"), empty + next_test + next_tare])
     == ["already settled", "settled"]
 }
 
 test "a forgotten TARE comes before a new GROSS with its time, even if it's reprinted after it" {
   next_trip = gross("08:40", "A") + sample("08:40", "A") + empty + next_tare
-  expect after_forgetting([trip, next_trip]) == ["already settled", "settled"]
+  expect after_forgetting([trip("A"), next_trip]) == ["already settled", "settled"]
 }
 
 test "a late TEST that's timed with a forgotten weighing goes by its log's order" {
@@ -399,7 +397,7 @@ test "whatever is forgotten and repeated, no load is paid on another visit's lin
 
 // Of its visits that are settled and those that aren't, it has forgotten some and kept some.
 fn chain_of_two_runs() -> Chain {
-  earlier = trip.replace("T08:", "T07:") + gross("06:00", "B") + sample("06:00", "C")
+  earlier = trip("A", hour: "07") + gross("06:00", "B") + sample("06:00", "C")
   var chain = chain_of([earlier + full + empty + gross("08:30", "B"), sampled])
   _ = chain.forget_at("08:00")
   chain

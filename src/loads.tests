@@ -1,4 +1,4 @@
-import ./samples { gross, sample, tare }
+import ./samples { empty, full, sample, sampled, tare, trip }
 import ./scale_log
 
 fn load_in(log: [Text], max_stay: Duration = 4h) -> Load {
@@ -6,12 +6,8 @@ fn load_in(log: [Text], max_stay: Duration = 4h) -> Load {
   load_of(visit, max_stay)
 }
 
-const full = gross("08:00", "A")
-const sampled = sample("08:10", "A")
-const empty = tare("08:40", "A")
-
 test "a complete visit's net weight is its gross less its tare" {
-  expect load_in([full, sampled, empty]).net_kg() == 30_000
+  expect load_in([trip("A")]).net_kg() == 30_000
 }
 
 test "every missing step is named" {
@@ -30,8 +26,8 @@ test "two trips that lost the weighings between them aren't taken for one" {
 
 test "a limit on the stay catches a morning's gross that meets an afternoon's tare" {
   expect load_in([full, sample("14:10", "A"), tare("14:40", "A")], max_stay: 3h) fails :overstayed
-  expect load_in([full, sampled, empty], max_stay: 39m) fails :overstayed
-  expect load_in([full, sampled, empty], max_stay: 40m).net_kg() == 30_000
+  expect load_in([trip("A")], max_stay: 39m) fails :overstayed
+  expect load_in([trip("A")], max_stay: 40m).net_kg() == 30_000
 }
 
 test "an empty truck weighs at least 1,000 kg, and less than a full one" {

@@ -52,16 +52,16 @@ fn reasons() -> List<Text> {
 // With these readings, a net weight of 28,000 kg is accepted as 26,888 kg.
 const usual_readings = "moisture=15.2% impurities=1.5% damage=3%"
 
-fn trip(
+// A trip with the weights, seller and readings of the example's first load.
+fn usual_trip(
   truck: Str,
   gross_kg: Int = 42_000,
   tare_kg: Int = 14_000,
   seller: Str = "BOA-VISTA",
   readings: Str = usual_readings,
+  hour: Str = "06",
 ) -> Text {
-  gross("06:10", truck, gross_kg, seller)
-    + sample("06:20", truck, readings)
-    + tare("06:55", truck, tare_kg)
+  samples.trip(truck, gross_kg, tare_kg, seller, readings, hour)
 }
 
 fn expect_refusal(stderr: Str) {
@@ -124,12 +124,12 @@ test "--max-stay may allow more than four hours" with scenarios {
 
 test "a tare below 1,000 kg or a gross above 120,000 kg isn't bought" with scenarios {
   log = [
-    trip("A", tare_kg: 20),
-    trip("B", tare_kg: 999),
-    trip("C", tare_kg: 1000),
-    trip("D", gross_kg: 120_000),
-    trip("E", gross_kg: 120_001),
-    trip("F", gross_kg: 420_000),
+    usual_trip("A", tare_kg: 20),
+    usual_trip("B", tare_kg: 999),
+    usual_trip("C", tare_kg: 1000),
+    usual_trip("D", gross_kg: 120_000),
+    usual_trip("E", gross_kg: 120_001),
+    usual_trip("F", gross_kg: 420_000),
   ]
   with_tool(() => {
     write_file("scale.log", log.join(""))
@@ -145,9 +145,9 @@ test "a tare below 1,000 kg or a gross above 120,000 kg isn't bought" with scena
 
 test "an impossible gross ranks after the tare's reason, and before a reading's" with scenarios {
   log = [
-    trip("A", gross_kg: 420_000, tare_kg: 20),
-    trip("B", gross_kg: 420_000, tare_kg: 420_000),
-    trip("C", gross_kg: 420_000, readings: "moisture=99%"),
+    usual_trip("A", gross_kg: 420_000, tare_kg: 20),
+    usual_trip("B", gross_kg: 420_000, tare_kg: 420_000),
+    usual_trip("C", gross_kg: 420_000, readings: "moisture=99%"),
   ]
   with_tool(() => {
     write_file("scale.log", log.join(""))
@@ -162,9 +162,9 @@ test "an impossible gross ranks after the tare's reason, and before a reading's"
 
 test "a seller with no contract gets one warning, for the loads that were settled" with scenarios {
   log = [
-    trip("A", seller: "BOA-VSTA"),
-    trip("B", seller: "boa-vsta"),
-    trip("C", tare_kg: 0, seller: "BOA-VSTA"),
+    usual_trip("A", seller: "BOA-VSTA"),
+    usual_trip("B", seller: "boa-vsta"),
+    usual_trip("C", tare_kg: 0, seller: "BOA-VSTA"),
   ]
   with_tool(() => {
     write_file("scale.log", log.join(""))
@@ -177,7 +177,7 @@ test "a seller with no contract gets one warning, for the loads that were settle
 
 test "a reading with no table gets a warning" with scenarios {
   with_tool(() => {
-    write_file("scale.log", trip("A", readings: "moisture=15.2% impurities=1.5% damage=14%"))
+    write_file("scale.log", usual_trip("A", readings: "moisture=15.2% impurities=1.5% damage=14%"))
     write_file("tables.csv", example_tables.cut_text("damage").0)
     expect run_command(command) == CommandResult {
       stdout: "1 visit: 1 settled, 0 incomplete\n",
@@ -189,8 +189,8 @@ test "a reading with no table gets a warning" with scenarios {
 // An underscore comes after the capitals and before the small letters.
 test "sellers are warned of and then factors, each sorted as they're printed" with scenarios {
   log = [
-    trip("A", seller: "Z_A", readings: "{usual_readings} oily=1%"),
-    trip("B", seller: "ZA", readings: "{usual_readings} OIL_2=1% oily=2%"),
+    usual_trip("A", seller: "Z_A", readings: "{usual_readings} oily=1%"),
+    usual_trip("B", seller: "ZA", readings: "{usual_readings} OIL_2=1% oily=2%"),
   ]
   with_tool(() => {
     write_file("scale.log", log.join(""))
@@ -204,7 +204,7 @@ test "sellers are warned of and then factors, each sorted as they're printed" wi
 }
 
 test "a contract with nothing open, or an incomplete visit, gets no warning" with scenarios {
-  log = trip("A", seller: "FULL") + trip("B", seller: "NOBODY", readings: "protein=36%")
+  log = usual_trip("A", seller: "FULL") + usual_trip("B", seller: "NOBODY", readings: "protein=36%")
   with_tool(() => {
     write_file("scale.log", log)
     write_file("contracts.csv", "{example_contracts}PC-1,FULL,2026-01-01,0\n")
@@ -251,7 +251,7 @@ test "a load with a reprinted test is settled, but not one with a retest or a re
 }
 
 test "joined logs are accepted if each began with a byte order mark" with scenarios {
-  logs = [trip("A"), trip("A").replace("T06:", "T12:"), "# no trucks after 13:00\n"]
+  logs = [usual_trip("A"), usual_trip("A", hour: "12"), "# no trucks after 13:00\n"]
   with_tool(() => {
     expect run_log(logs.map(log => "\u{feff}{log}").join(""), "day")
       == CommandResult { stdout: "2 visits: 2 settled, 0 incomplete\n" }
@@ -279,7 +279,7 @@ test "nothing is settled from a log with unreadable lines" with scenarios {
 
 test "a reading that was cut short isn't settled as a smaller one" with scenarios {
   with_tool(() => {
-    write_file("scale.log", trip("A", readings: "moisture=15.2% impurities=1.5% damage=1"))
+    write_file("scale.log", usual_trip("A", readings: "moisture=15.2% impurities=1.5% damage=1"))
     expect_refusal(
       "settle: scale.log: expected readings such as moisture=14.25%, from 0% to 100%, on line 2\n"
     )
@@ -288,7 +288,7 @@ test "a reading that was cut short isn't settled as a smaller one" with scenario
 
 // A cut between two readings leaves a line that can be read, but the load then lacks a reading.
 test "no load is settled if any of its lines was cut short" with scenarios {
-  lines = trip("A").lines().map(line => Text(line))
+  lines = usual_trip("A").lines().map(line => Text(line))
   at = each(0..3)
   with_tool(
     () => for size in 0..lines[at].size {
@@ -312,7 +312,7 @@ test "a mistake in one of the desk's files names that file" with scenarios {
 
 test "an empty row doesn't hide the table below it" with scenarios {
   with_tool(() => {
-    write_file("scale.log", trip("A", readings: "moisture=15.2% impurities=1.5% damage=16%"))
+    write_file("scale.log", usual_trip("A", readings: "moisture=15.2% impurities=1.5% damage=16%"))
     write_file("tables.csv", example_tables.replace("damage,8", ",,\ndamage,8"))
     expect run_command(command) == CommandResult { stdout: "1 visit: 0 settled, 1 incomplete\n" }
     expect reasons() == ["A: damage of 16.00% is beyond its table"]
@@ -327,7 +327,7 @@ test "rows of empty cells and repeated notes columns give the usual results" wit
       ",,,\ncontract,seller,signed,open_kg,notes,notes\nPC-207,BOA-VISTA,2026-11-20,30000,by rail,\n"
         + ",,\nPC-101,BOA-VISTA,2026-09-02,20000,,late\n \n",
     )
-    expect run_log(trip("A"), "day")
+    expect run_log(usual_trip("A"), "day")
       == CommandResult { stdout: "1 visit: 1 settled, 0 incomplete\n" }
     expect rows_of("open-contracts.csv") == ["PC-207,BOA-VISTA,2026-11-20,23112"]
   })
@@ -352,10 +352,11 @@ test "a note may span lines" with scenarios {
       "contract,seller,signed,open_kg,notes\n"
         + "PC-101,BOA-VISTA,2026-09-02,20000,\"by rail,\nor by barge\"\n",
     )
-    expect run_log(trip("AAA1A11", gross_kg: 42_050, seller: "TRES-RIOS"), "day") == CommandResult {
-      stdout: "1 visit: 1 settled, 0 incomplete\n",
-      stderr: "settle: warning: TRES-RIOS has no contract, so 26936 kg is surplus\n",
-    }
+    expect run_log(usual_trip("AAA1A11", gross_kg: 42_050, seller: "TRES-RIOS"), "day")
+      == CommandResult {
+        stdout: "1 visit: 1 settled, 0 incomplete\n",
+        stderr: "settle: warning: TRES-RIOS has no contract, so 26936 kg is surplus\n",
+      }
 
     expect rows_of("open-contracts.csv") == ["PC-101,BOA-VISTA,2026-09-02,20000"]
   })
@@ -403,7 +404,9 @@ test "an option that's given twice is refused, so that neither value is ignored"
 test "earlier results are never replaced" with scenarios {
   with_tool(() => {
     expect run_command(command).exit_code == 0
-    write_file("scale.log", each("", trip("A", seller: "NOBODY")))  // Unsaved, it gets no warning.
+
+    // Unsaved, it gets no warning.
+    write_file("scale.log", each("", usual_trip("A", seller: "NOBODY")))
     expect run_command(command) == CommandResult {
       exit_code: 3,
       stderr: "settle: day already exists, and --out must be a new folder\n",
@@ -627,7 +630,7 @@ test "rows that say more than was left are warned of last, sorted by contract" w
     expect run_log("", "one").exit_code == 0
 
     write_contracts(["Z,A,2026-01-01,6", "B,B,2026-01-01,7", "SAME,B,2026-01-01,5"])
-    log = trip("A", seller: "ZZ", readings: "{usual_readings} zinc=1%")
+    log = usual_trip("A", seller: "ZZ", readings: "{usual_readings} zinc=1%")
     expect run_log(log, "two", "--after one").stderr.lines() == [
       "settle: warning: ZZ has no contract, so 26888 kg is surplus",
       "settle: warning: zinc has no table, so nothing was deducted for it",
@@ -662,7 +665,9 @@ test "rows that say less than was left are warned of too, in the same order" wit
 }
 
 test "a seller with no row is warned of unless all their known contracts are full" with scenarios {
-  log = ["FULL", "PARTLY", "MOVED", "NEW"].map(seller => trip(seller, seller: seller)).join("")
+  log = ["FULL", "PARTLY", "MOVED", "NEW"]
+    .map(seller => usual_trip(seller, seller: seller))
+    .join("")
   with_tool(() => {
     write_contracts([
       "F,FULL,2026-01-01,0", "P1,PARTLY,2026-01-01,0", "P2,PARTLY,2026-01-01,1",

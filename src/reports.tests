@@ -1,4 +1,4 @@
-import ./samples { at, contracts_csv, gross, sample, tables_csv, tare }
+import ./samples { at, contracts_csv, gross, sample, tables_csv, tare, trip }
 import ./scale_log
 
 fn report_lines(file_name: Str, log: [Text]) -> List<Text> {
@@ -11,8 +11,7 @@ fn report_lines(file_name: Str, log: [Text]) -> List<Text> {
   report.contents.lines().map(line => Text(line))
 }
 
-const wet_load =
-  gross("08:00", "A") + sample("08:10", "A", "damage=9.5% moisture=16%") + tare("08:40", "A")
+const wet_load = trip("A", readings: "damage=9.5% moisture=16%")
 
 test "a settlement shows its deductions in the declared order" {
   expect report_lines("settlements.csv", [wet_load]) == [
@@ -43,9 +42,9 @@ test "each incomplete visit is explained" {
   expect report_lines("incomplete.csv", [
     tare("07:00", "A"),
     gross("08:00", "B") + sample("08:10", "B") + sample("08:20", "B") + tare("08:40", "B"),
-    gross("08:00", "C", 9000) + sample("08:10", "C") + tare("08:40", "C"),
-    gross("08:00", "D") + sample("08:10", "D", "moisture=9%") + tare("08:40", "D"),
-    gross("08:00", "E") + sample("08:10", "E", "moisture=19% damage=0%") + tare("08:40", "E"),
+    trip("C", gross_kg: 9000),
+    trip("D", readings: "moisture=9%"),
+    trip("E", readings: "moisture=19% damage=0%"),
   ])
     == [
       "visit,time,truck,seller,log_lines,problem",

@@ -1,4 +1,4 @@
-import ./samples { contracts_csv, gross, sample, tables_csv, tare }
+import ./samples { contracts_csv, gross, sample, tables_csv, tare, trip }
 import ./scale_log
 
 // Where each visit's accepted weight went.
@@ -12,17 +12,14 @@ fn destinations(log: [Text]) -> List<Text> {
   })
 }
 
-fn trip(truck: Str, readings: Str) -> Text {
-  gross("08:00", truck) + sample("08:10", truck, readings) + tare("08:40", truck)
-}
-
 test "only the weight that's left after deductions fills contracts" {
-  expect destinations([trip("A", "moisture=18% damage=20%")]) == ["OLD 20000, NEW 5650, surplus 0"]
+  expect destinations([trip("A", readings: "moisture=18% damage=20%")])
+    == ["OLD 20000, NEW 5650, surplus 0"]
 }
 
 test "the truck that arrived first gets the older contract, even if it leaves last" {
   expect destinations([
-    trip("A", "moisture=14% damage=0%"),
+    trip("A", readings: "moisture=14% damage=0%"),
     gross("07:00", "B", 13_000),
     sample("09:00", "B"),
     tare("09:30", "B"),
@@ -32,8 +29,8 @@ test "the truck that arrived first gets the older contract, even if it leaves la
 test "a load that wasn't fully tested takes nothing from the contracts" {
   expect destinations([
     gross("07:00", "A") + tare("07:30", "A"),
-    trip("B", "moisture=14%"),
-    trip("C", "moisture=25% damage=0%"),
-    trip("D", "moisture=14% damage=0%"),
+    trip("B", readings: "moisture=14%"),
+    trip("C", readings: "moisture=25% damage=0%"),
+    trip("D", readings: "moisture=14% damage=0%"),
   ]) == ["incomplete", "incomplete", "incomplete", "OLD 20000, NEW 10000, surplus 0"]
 }
