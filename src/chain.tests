@@ -2,49 +2,49 @@ import time
 import ./model
 import ./samples { contracts_csv, empty, full, gross, sample, sampled, tables_csv, tare, trip }
 
-// The visits that the last of these logs takes up, with each line as LOG:LINE.
-fn taken_up(logs: [Text]) -> List<Text> {
-  var chain = Chain.new(), arrivals = List<Visit>()
+// What a run makes of the visits that it takes up.
+data Run { tickets: List<Ticket> }
+
+// Makes the chain's next run. The tests of chains all run their logs through this.
+fn Chain.run(
+  edit self,
+  log: Str,
+  tables: Str = tables_csv,
+  contract_rows: Str = contracts_csv,
+) -> Run {
+  var book = contracts.parse_book(contract_rows)
+  entries = scale_log.parse(log, @log_count + 1)
+  Run { tickets: @settle(entries, deductions.parse_tables(tables), edit book, 4h) }
+}
+
+fn Chain.forget_at(edit self, clock: Str) -> Forgotten {
+  @forget_before(time.parse(samples.at(clock)) else panic("expected hours and minutes"))
+}
+
+// Runs each log as the command does. It settles, forgets if it has a time for that, and saves.
+fn chain_of(logs: [Text], forget_at: Str? = none) -> Chain {
+  var chain = Chain.new()
   for log in logs {
-    arrivals = chain.take_up(scale_log.parse(log, chain.log_count + 1))
+    _ = chain.run(log)
+    if forget_at is some(clock) { _ = chain.forget_at(clock) }
+    chain = Chain.from_bytes(chain.into_bytes()) else panic("the chain didn't read back")
   }
 
-  arrivals.map(visit => visit.entries.map(entry => "{entry.log}:{entry.line}").join(" "))
+  chain
 }
 
-test "a visit is assembled from several logs, and an empty one counts" {
-  expect taken_up([full, "", empty, sampled]) == ["1:1 4:1 3:1"]
+fn last_run(logs: [Text], forget_at: Str? = none) -> Run {
+  var chain = chain_of(logs[..logs.size - 1], forget_at)
+  chain.run(logs[logs.size - 1])
 }
 
-test "only the visits that have a line in the latest log are taken up" {
-  expect taken_up([gross("07:00", "B") + full + sampled, gross("09:00", "C") + empty])
-    == ["1:2 1:3 2:2", "2:1"]
-  expect taken_up([trip("A"), ""]).is_empty()
+// Each visit's lines, as LOG:LINE.
+fn Run.visits(self) -> List<Text> {
+  @tickets.map(ticket => ticket.visit.entries.map(entry => "{entry.log}:{entry.line}").join(" "))
 }
 
-test "a reprint takes up its visit, under the line where it first appeared" {
-  reprint = "TARE 2027-01-08T05:40:00-03:00 a 12000kg\n"
-  expect taken_up([trip("A"), empty, reprint]) == ["1:1 1:2 1:3"]
-  expect taken_up([full, full, ""]).is_empty()
-}
-
-test "equal times go by the order of the logs before that of their lines" {
-  expect taken_up(["\n\n{full}", sample("08:00", "A")]) == ["1:3 2:1"]
-  expect taken_up(["\n\n{full}", gross("08:00", "B") + sampled]) == ["1:3 2:2", "2:1"]
-}
-
-test "the part of a visit that a new line cuts off isn't taken up" {
-  expect taken_up([trip("A"), gross("08:05", "A")]) == ["2:1 1:2 1:3"]
-}
-
-fn Chain.tickets_for(edit self, log: Str, tables: Str = tables_csv) -> List<Ticket> {
-  var book = contracts.parse_book(contracts_csv)
-  @settle(scale_log.parse(log, @log_count + 1), deductions.parse_tables(tables), edit book, 4h)
-}
-
-// Makes the chain's next run, and returns what it makes of each visit.
-fn Chain.run(edit self, log: Str) -> List<Text> {
-  @tickets_for(log).map(ticket => match ticket.outcome {
+fn Run.outcomes(self) -> List<Text> {
+  @tickets.map(ticket => match ticket.outcome {
     :settled(_) => Text("settled")
     :already_settled => "already settled"
     :incomplete(:shares_a_line) => "shares a line"
@@ -52,35 +52,53 @@ fn Chain.run(edit self, log: Str) -> List<Text> {
   })
 }
 
-// What the last of these logs' runs makes of each visit.
-fn outcomes(logs: [Text]) -> List<Text> {
-  var chain = Chain.new(), latest = List<Text>()
-  for log in logs { latest = chain.run(log) }
-  latest
+test "a visit is assembled from several logs, and an empty one counts" {
+  expect last_run([full, "", empty, sampled]).visits() == ["1:1 4:1 3:1"]
+}
+
+test "only the visits that have a line in the latest log are taken up" {
+  expect last_run([gross("07:00", "B") + full + sampled, gross("09:00", "C") + empty]).visits()
+    == ["1:2 1:3 2:2", "2:1"]
+  expect last_run([trip("A"), ""]).visits().is_empty()
+}
+
+test "a reprint takes up its visit, under the line where it first appeared" {
+  reprint = "TARE 2027-01-08T05:40:00-03:00 a 12000kg\n"
+  expect last_run([trip("A"), empty, reprint]).visits() == ["1:1 1:2 1:3"]
+  expect last_run([full, full, ""]).visits().is_empty()
+}
+
+test "equal times go by the order of the logs before that of their lines" {
+  expect last_run(["\n\n{full}", sample("08:00", "A")]).visits() == ["1:3 2:1"]
+  expect last_run(["\n\n{full}", gross("08:00", "B") + sampled]).visits() == ["1:3 2:2", "2:1"]
+}
+
+test "the part of a visit that a new line cuts off isn't taken up" {
+  expect last_run([trip("A"), gross("08:05", "A")]).visits() == ["2:1 1:2 1:3"]
 }
 
 test "a visit is settled by the run that gets its last line, and by no later one" {
-  expect outcomes([full + empty]) == ["incomplete"]
-  expect outcomes([full + empty, sampled]) == ["settled"]
-  expect outcomes([full + empty, sampled, "", each(full, sampled, empty, trip("A"))])
+  expect last_run([full + empty]).outcomes() == ["incomplete"]
+  expect last_run([full + empty, sampled]).outcomes() == ["settled"]
+  expect last_run([full + empty, sampled, "", each(full, sampled, empty, trip("A"))]).outcomes()
     == ["already settled"]
 }
 
 test "a visit that mixes settled lines with others is incomplete, each time that it's given" {
   other = each(sample("08:20", "A"), gross("08:00", "A", 42_500), tare("08:39", "A"))
-  expect outcomes([trip("A"), other]) == ["shares a line"]
-  expect outcomes([trip("A"), other, other]) == ["shares a line"]
+  expect last_run([trip("A"), other]).outcomes() == ["shares a line"]
+  expect last_run([trip("A"), other, other]).outcomes() == ["shares a line"]
 }
 
 test "what's left of a settled visit is still already settled" {
-  expect outcomes([trip("A"), trip("A") + gross("08:05", "A")])
+  expect last_run([trip("A"), trip("A") + gross("08:05", "A")]).outcomes()
     == ["already settled", "shares a line"]
-  expect outcomes([trip("A"), gross("08:20", "A") + tare("08:30", "A"), trip("A")])
+  expect last_run([trip("A"), gross("08:20", "A") + tare("08:30", "A"), trip("A")]).outcomes()
     == ["already settled", "already settled"]
 }
 
 test "a tare that's changed but not timed earlier is a visit of its own" {
-  expect outcomes([trip("A"), full + sampled + tare("08:40", "A", 11_000)])
+  expect last_run([trip("A"), full + sampled + tare("08:40", "A", 11_000)]).outcomes()
     == ["already settled", "incomplete"]
 }
 
@@ -89,10 +107,8 @@ test "a tare that's changed but not timed earlier is a visit of its own" {
 fn last_shares(files: [Text]) -> List<Text> {
   var chain = Chain.new(), shares = List<Text>()
   for day, rows in files {
-    var book = contracts.parse_book("contract,seller,signed,open_kg\n{rows}")
-    entries = scale_log.parse(trip("T{day}"), chain.log_count + 1)
-    tickets = chain.settle(entries, deductions.parse_tables(tables_csv), edit book, 4h)
-    :settled(done) = tickets[0].outcome else panic("expected a settlement")
+    run = chain.run(trip("T{day}"), contract_rows: "contract,seller,signed,open_kg\n{rows}")
+    :settled(done) = run.tickets[0].outcome else panic("expected a settlement")
     shares = done.assignment.allocations.map(each => "{each.contract} {each.kg}")
   }
 
@@ -125,21 +141,9 @@ test "a contract is matched by name alone, and has its latest row's seller and d
     == ["D 8", "C 29992"]
 }
 
-fn chain_of(logs: [Text]) -> Chain {
-  var chain = Chain.new()
-  for log in logs { _ = chain.run(log) }
-  chain
-}
-
-fn Chain.forget_at(edit self, clock: Str) -> Forgotten {
-  @forget_before(time.parse(samples.at(clock)) else panic("expected hours and minutes"))
-}
-
 // The lines that the log's chain keeps.
 fn kept_at(clock: Str, log: Text) -> List<Int> {
-  var chain = chain_of([log])
-  _ = chain.forget_at(clock)
-  chain.entries.map(entry => entry.line)
+  chain_of([log], forget_at: clock).entries.map(entry => entry.line)
 }
 
 test "a visit is kept whole until all its lines are before the cutoff" {
@@ -166,15 +170,7 @@ test "a forgotten visit isn't settled if any of its lines is in no settlement" {
 test "later runs go on without the forgotten visits, and logs and lines keep their numbers" {
   var chain = chain_of([full + empty, gross("07:00", "B")])
   _ = chain.forget_at("09:00")
-  arrivals = chain.take_up(scale_log.parse(sampled + tare("07:30", "B"), 3))
-  expect arrivals.map(visit => visit.entries.map(entry => entry.place()))
-    == [[(2, 1), (3, 2)], [(3, 1)]]
-}
-
-fn chain_that_forgot(log: Text) -> Chain {
-  var chain = chain_of([log])
-  _ = chain.forget_at("09:00")
-  chain
+  expect chain.run(sampled + tare("07:30", "B")).visits() == ["2:1 3:2", "3:1"]
 }
 
 test "a forgotten load is never settled again, whole or in part" {
@@ -185,44 +181,32 @@ test "a forgotten load is never settled again, whole or in part" {
     (gross("07:50", "A") + sampled + tare("08:50", "A"), "shares a line"),
     (gross("07:50", "A") + sample("08:20", "A") + empty, "shares a line"),
   )
-  var chain = chain_that_forgot(trip("A"))
-  expect chain.run(log) == [outcome]
-  expect chain.run(log) == [outcome]
+  var chain = chain_of([trip("A")], forget_at: "09:00")
+  expect chain.run(log).outcomes() == [outcome]
+  expect chain.run(log).outcomes() == [outcome]
   not_settled = Int(outcome != "already settled")
   expect chain.forget_at("09:00") == Forgotten { visits: 1, not_settled }
-  expect chain.run(trip("A")) == ["already settled"]
+  expect chain.run(trip("A")).outcomes() == ["already settled"]
 }
 
 test "any part of a forgotten load is already settled, and doesn't count as not settled" {
-  var chain = chain_that_forgot(trip("A"))
-  expect chain.run(empty) == ["already settled"]
+  var chain = chain_of([trip("A")], forget_at: "09:00")
+  expect chain.run(empty).outcomes() == ["already settled"]
   expect chain.forget_at("09:00") == Forgotten { visits: 1, not_settled: 0 }
-  expect chain.run(full) == ["already settled"]
-  expect chain.run(empty) == ["already settled"]
-  expect chain.run(sampled) == ["already settled"]
+  expect chain.run(full).outcomes() == ["already settled"]
+  expect chain.run(empty).outcomes() == ["already settled"]
+  expect chain.run(sampled).outcomes() == ["already settled"]
 }
 
 test "a visit shares a line with a forgotten load, whatever else is wrong with it" {
-  var chain = chain_that_forgot(trip("A"))
-  expect chain.run(each(empty, trip("A")) + sample("08:20", "A")) == ["shares a line"]
+  var chain = chain_of([trip("A")], forget_at: "09:00")
+  expect chain.run(each(empty, trip("A")) + sample("08:20", "A")).outcomes() == ["shares a line"]
   expect chain.forget_at("09:00") == Forgotten { visits: 1, not_settled: 1 }
 }
 
 test "an old load that was never settled still can be, if all of it is given" {
-  var chain = chain_that_forgot(each(full + empty, trip("A", hour: "07")))
-  expect chain.run(trip("A")) == ["settled"]
-}
-
-// What the last of these logs' runs makes of each visit, if each one before it forgets until 09:00.
-fn after_forgetting(logs: [Text]) -> List<Text> {
-  var chain = Chain.new(), latest = List<Text>()
-  for log in logs {
-    _ = chain.forget_at("09:00")
-    chain = Chain.from_bytes(chain.into_bytes()) else panic("the chain didn't read back")
-    latest = chain.run(log)
-  }
-
-  latest
+  var chain = chain_of([each(full + empty, trip("A", hour: "07"))], forget_at: "09:00")
+  expect chain.run(trip("A")).outcomes() == ["settled"]
 }
 
 const next_test = sample("09:10", "A")
@@ -237,52 +221,61 @@ test "an old load is settled when it's given whole, whichever line came late and
     (full + empty + next_gross, sampled),
     (full + sampled + next_gross, empty),  // With no later trip, these would be kept.
   )
-  expect after_forgetting([first_log, trip("A")]) == ["settled"]
-  expect after_forgetting([first_log, late, trip("A")]) == ["settled"]
+  expect last_run([first_log, trip("A")], forget_at: "09:00").outcomes() == ["settled"]
+  expect last_run([first_log, late, trip("A")], forget_at: "09:00").outcomes() == ["settled"]
 }
 
 test "a forgotten GROSS takes no line from after its visit, whenever that line comes" {
   first_log = full + each(empty, gross("08:50", "A") + tare("08:55", "A"))
-  expect after_forgetting([first_log, full + next_test + next_tare]) == ["incomplete", "incomplete"]
-  expect after_forgetting([first_log, next_test + next_tare, full]) == ["incomplete"]
-  expect after_forgetting([first_log, full, next_test + next_tare]) == ["incomplete"]
-  expect after_forgetting([first_log, full + sampled + next_tare]) == ["incomplete", "incomplete"]
+  expect last_run([first_log, full + next_test + next_tare], forget_at: "09:00").outcomes()
+    == ["incomplete", "incomplete"]
+  expect last_run([first_log, next_test + next_tare, full], forget_at: "09:00").outcomes()
+    == ["incomplete"]
+  expect last_run([first_log, full, next_test + next_tare], forget_at: "09:00").outcomes()
+    == ["incomplete"]
+  expect last_run([first_log, full + sampled + next_tare], forget_at: "09:00").outcomes()
+    == ["incomplete", "incomplete"]
 }
 
 test "a paid load's line doesn't join a later visit, even one that came after it was forgotten" {
-  expect after_forgetting([trip("A"), next_tare, each(full, sampled) + next_test])
+  expect last_run([trip("A"), next_tare, each(full, sampled) + next_test], forget_at: "09:00")
+      .outcomes()
     == ["already settled", "incomplete"]
 }
 
 test "a TEST that was forgotten by itself doesn't join a later visit" {
-  expect after_forgetting([
-    trip("A"),
-    sample("08:20", "A"),
-    next_tare,
-    sample("08:20", "A") + next_test,
-  ]) == ["incomplete", "incomplete"]
+  expect last_run(
+    [trip("A"), sample("08:20", "A"), next_tare, sample("08:20", "A") + next_test],
+    forget_at: "09:00",
+  ).outcomes() == ["incomplete", "incomplete"]
 }
 
 test "a forgotten TARE comes before a GROSS with its time that the chain got later" {
-  expect after_forgetting([trip("A"), gross("08:40", "A"), empty + next_test + next_tare])
-    == ["already settled", "settled"]
+  expect last_run(
+    [trip("A"), gross("08:40", "A"), empty + next_test + next_tare],
+    forget_at: "09:00",
+  ).outcomes() == ["already settled", "settled"]
 }
 
 test "a forgotten TARE comes before a new GROSS with its time, even if it's reprinted after it" {
   next_trip = gross("08:40", "A") + sample("08:40", "A") + empty + next_tare
-  expect after_forgetting([trip("A"), next_trip]) == ["already settled", "settled"]
+  expect last_run([trip("A"), next_trip], forget_at: "09:00").outcomes()
+    == ["already settled", "settled"]
 }
 
 test "a late TEST that's timed with a forgotten weighing goes by its log's order" {
-  expect after_forgetting([full + empty, full + sample(each("08:00", "08:40"), "A") + empty])
-    == ["settled"]
+  expect last_run(
+    [full + empty, full + sample(each("08:00", "08:40"), "A") + empty],
+    forget_at: "09:00",
+  ).outcomes() == ["settled"]
 }
 
 test "a forgotten GROSS that was replaced at the same time stays replaced" {
   replaced = gross("08:00", "A", 52_000)
   first_log = replaced + full + empty
-  expect after_forgetting([first_log, replaced + sampled + empty]) == ["incomplete", "incomplete"]
-  expect after_forgetting([first_log, full, replaced + sampled + empty])
+  expect last_run([first_log, replaced + sampled + empty], forget_at: "09:00").outcomes()
+    == ["incomplete", "incomplete"]
+  expect last_run([first_log, full, replaced + sampled + empty], forget_at: "09:00").outcomes()
     == ["incomplete", "settled"]
 }
 
@@ -322,12 +315,12 @@ test "a forgotten line that's given again never joins or splits a visit that was
   if printed.is_empty() { return }
   lines = lines_of(printed)
   var whole = Chain.new()
-  first_visits = whole.tickets_for(lines.join("")).map(ticket => ticket.visit)
+  first_visits = whole.run(lines.join("")).tickets.map(ticket => ticket.visit)
   for cutoff in first_visits.map(visit => visit.last().time + 1s) {
     var chain = copy whole
     _ = chain.forget_before(cutoff)
     for picks in repeats {
-      for ticket in chain.tickets_for(repeated(lines, picks)) {
+      for ticket in chain.run(repeated(lines, picks)).tickets {
         if ticket.visit.entries.any(entry => entry.log == 1) {
           expect first_visits.has(ticket.visit)
         }
@@ -336,8 +329,8 @@ test "a forgotten line that's given again never joins or splits a visit that was
   }
 }
 
-fn loads_paid(tickets: [Ticket]) -> List<List<Event>> {
-  tickets.filter(ticket => ticket.outcome is :settled(_)).map(ticket => events_in(ticket.visit))
+fn Run.loads_paid(self) -> List<List<Event>> {
+  @tickets.filter(ticket => ticket.outcome is :settled(_)).map(ticket => events_in(ticket.visit))
 }
 
 type ShortLog = List<Printed> where it.size <= 12
@@ -346,16 +339,16 @@ type ShortLog = List<Printed> where it.size <= 12
 fn expect_cuts_change_nothing(printed: [Printed]) {
   lines = lines_of(printed)
   var whole = Chain.new()
-  expected = loads_paid(whole.tickets_for(lines.join("")))
+  expected = whole.run(lines.join("")).loads_paid()
   for first in 0..lines.size {
     for again in first + 1..=lines.size {
       if again > first + 1 and printed[again - 1].minutes_later > 0 { break }
       for cut in first + 1..=again {
         var chain = Chain.new()
-        earlier = loads_paid(chain.tickets_for(lines[..cut].join("")))
+        earlier = chain.run(lines[..cut].join("")).loads_paid()
         _ = chain.forget_at("23:00")
         rest = lines[cut..again] + [lines[first]] + lines[again..]
-        expect earlier + loads_paid(chain.tickets_for(rest.join(""))) == expected
+        expect earlier + chain.run(rest.join("")).loads_paid() == expected
       }
     }
   }
@@ -367,7 +360,7 @@ test "a log that's cut and forgotten settles what one run does, wherever a repri
   expect_cuts_change_nothing(printed)
 }
 
-test "so does any log of five lines from a clock that has stopped" {
+test "any five lines from a stopped clock, cut and forgotten, settle what one run does" {
   steps: [Few; 5] = [each(0, 1, 2), each(0, 1, 2), each(0, 1, 2), each(0, 1, 2), each(0, 1, 2)]
   expect_cuts_change_nothing(steps.map(step => Printed { minutes_later: 0, step }))
 }
@@ -383,11 +376,11 @@ test "whatever is forgotten and repeated, no load is paid on another visit's lin
   // The first run's table is too narrow for some loads, which the later runs may then pay.
   header = "factor,up_to_percent,deduct_percent\n"
   var chain = Chain.new()
-  first_visits = chain.tickets_for(lines.join(""), "{header}moisture,13.99,0")
+  first_visits = chain.run(lines.join(""), "{header}moisture,13.99,0").tickets
     .map(ticket => events_in(ticket.visit))
   for picks in repeats {
     _ = chain.forget_before(time.parse(cutoff.stamp()) else panic("expected a time"))
-    for ticket in chain.tickets_for(repeated(lines, picks), "{header}moisture,100,0") {
+    for ticket in chain.run(repeated(lines, picks), "{header}moisture,100,0").tickets {
       if ticket.outcome is :settled(_) {
         expect first_visits.any(own => events_in(ticket.visit).all(event => own.has(event)))
       }
@@ -414,10 +407,7 @@ test "a line with an extreme time or figure is still a reprint once it has been 
     "GROSS 9999-12-31T23:59:59.999999999+23:59 A b 9223372036854775807kg",
     "TEST 2016-12-31T23:59:60Z A z=100% a=0.01%",
   )
-  var chain = Chain.new()
-  _ = chain.take_up(scale_log.parse(log))
-  var next = Chain.from_bytes(chain.into_bytes()) else panic("the chain didn't read back")
-  expect next.take_up(scale_log.parse(log, 2)).map(visit => visit.last().place()) == [(1, 1)]
+  expect last_run([log, log]).visits() == ["1:1"]
 }
 
 test "a saved chain is refused if it's cut short, added to or has any bit changed" {
