@@ -20,7 +20,7 @@ pub type Chain {
   // The places of those that are in a settlement.
   settled: Set<Place>,
   // All that's left of the lines that were forgotten, since a log may repeat one of any age.
-  forgotten: Traces,
+  traces: Traces,
   pub readonly ledger: Ledger,
 }
   claim is_in_log_order(@entries) and has_no_reprints(@entries)
@@ -28,7 +28,7 @@ pub type Chain {
   claim every place in @settled { place.0 <= @log_count }
 
 pub fn Chain.new() -> Chain {
-  Chain { log_count: 0, entries: [], settled: Set(), forgotten: Traces {}, ledger: Map() }
+  Chain { log_count: 0, entries: [], settled: Set(), traces: Traces.new(), ledger: Map() }
 }
 
 pub spec fn Chain.can_add(self, log: [Entry]) -> Bool {
@@ -40,12 +40,12 @@ pub spec fn Chain.can_add(self, log: [Entry]) -> Bool {
 // The weighing or test is in one of the chain's settlements, under whichever line. A forgotten one
 // is known by its fingerprint.
 spec fn Chain.has_settled(self, told: Entry) -> Bool {
-  @has_forgotten(told)
+  @has_settled_trace(told)
     or any entry in @entries { are_same_event(entry, told) and @settled.has(entry.place()) }
 }
 
-spec fn Chain.has_forgotten(self, told: Entry) -> Bool {
-  @forgotten.settled.has(fingerprint_of(told.event()))
+spec fn Chain.has_settled_trace(self, told: Entry) -> Bool {
+  @traces.counts_as_settled(fingerprint_of(told.event()))
 }
 
 spec fn Chain.is_heeded_by(self, ticket: Ticket) -> Bool {
@@ -113,7 +113,7 @@ pub fn Chain.settle(
     @ledger.get(id) is some(after) and kg_given(id, result) + after.left_kg <= before.left_kg
   }
 
-  mark_ahead(edit log, @forgotten.places_ahead(log, @entries))
+  mark_ahead(edit log, @traces.places_ahead(log, @entries))
   arrivals = @take_up(log)
   prove every told: Entry { @has_settled(told) == (old self).has_settled(told) }
   @recall()
@@ -151,22 +151,22 @@ fn Chain.recall(edit self) {
   claim every told: Entry { @has_settled(told) == (old self).has_settled(told) }
   claim @marks_all_settled()
 
-  @settled.add_all(@forgotten_repeats())
+  @settled.add_all(@places_with_settled_traces())
 }
 
 spec fn Chain.marks_all_settled(self) -> Bool {
   every entry in @entries { @settled.has(entry.place()) == @has_settled(entry) }
 }
 
-fn Chain.forgotten_repeats(self) -> Set<Place> {
+fn Chain.places_with_settled_traces(self) -> Set<Place> {
   claim every place: Place {
-    result.has(place) == any entry in @entries { entry.place() == place and @has_forgotten(entry) }
+    result.has(place)
+      == any entry in @entries { entry.place() == place and @has_settled_trace(entry) }
   }
 
   var places = Set<Place>()
-  if @forgotten.settled.is_empty() { return places }
   for entry in @entries {
-    if @forgotten.settled.has(fingerprint_of(entry.event())) { _ = places.add(entry.place()) }
+    if @traces.has_settled(entry) { _ = places.add(entry.place()) }
   }
 
   places
@@ -222,10 +222,10 @@ fn Chain.take_up(edit self, take log: List<Entry>) -> List<Visit> {
 fn Chain.all_visits(self) -> List<Visit> {
   claim every entry: Entry { uses_of(entry, result) == @entries.count_of(entry) }
   claim result == visits.assemble(@entries)
-    or result == visits.assemble(@entries, @forgotten.cuts_in(visits.assemble(@entries)))
+    or result == visits.assemble(@entries, @traces.cuts_in(visits.assemble(@entries)))
 
   uncut = visits.assemble(@entries)
-  cuts = @forgotten.cuts_in(uncut)
+  cuts = @traces.cuts_in(uncut)
   if cuts.is_empty() { uncut } else { visits.assemble(@entries, cuts) }
 }
 
@@ -234,7 +234,7 @@ spec fn Chain.is_joined(self, before: Chain, log: [Entry]) -> Bool {
   @entries == before.entries + log.filter(entry => not tells_of(before.entries, entry))
     and @log_count == before.log_count + 1
     and identical(@settled, before.settled)
-    and identical(@forgotten, before.forgotten)
+    and identical(@traces, before.traces)
     and identical(@ledger, before.ledger)
 }
 
@@ -255,10 +255,10 @@ fn Chain.join(edit self, take log: List<Entry>) -> Set<Place> {
 }
 
 // How many visits were forgotten, and how many of those had a line that's in no settlement.
-pub data Forgotten { visits: Int, not_settled: Int }
+pub data ForgottenCounts { visits: Int, not_settled: Int }
 
 // Forgets each visit whose lines are all before the cutoff, unless its truck may be in the yard.
-pub fn Chain.forget_before(edit self, cutoff: Moment) -> Forgotten {
+pub fn Chain.forget_before(edit self, cutoff: Moment) -> ForgottenCounts {
   spec all = (old self).all_visits()
 
   // Just the old visits are forgotten, and each of the others is kept whole.
@@ -303,8 +303,8 @@ pub fn Chain.forget_before(edit self, cutoff: Moment) -> Forgotten {
   places = places_in(old_visits)
   proof are_just_the_old(all, @entries, cutoff, old_visits, places)
   @forget_lines(places)
-  @forgotten.add_unsettled(old_visits, next_arrivals)
-  Forgotten { visits: old_visits.size, not_settled }
+  @traces.add_unsettled(old_visits, next_arrivals)
+  ForgottenCounts { visits: old_visits.size, not_settled }
 }
 
 fn Chain.count_not_settled(self, arrivals: [Visit]) -> Int {
@@ -315,11 +315,11 @@ fn Chain.count_not_settled(self, arrivals: [Visit]) -> Int {
   claim result == arrivals.count(visit => visit.entries.any(entry => not @has_settled(entry)))
 
   prove every entry in @entries {
-    @has_settled(entry) == (@settled.has(entry.place()) or @has_forgotten(entry))
+    @has_settled(entry) == (@settled.has(entry.place()) or @has_settled_trace(entry))
   }
 
   arrivals.count(visit => visit.entries.any(entry => {
-    not @settled.has(entry.place()) and not @forgotten.settled.has(fingerprint_of(entry.event()))
+    not @settled.has(entry.place()) and not @traces.has_settled(entry)
   }))
 }
 
@@ -349,8 +349,8 @@ fn Chain.forget_lines(edit self, places: Set<Place>) {
   }
 
   claim every fingerprint: Fingerprint {
-    @forgotten.settled.has(fingerprint)
-      == ((old @forgotten).settled.has(fingerprint) or any entry in old @entries {
+    @traces.counts_as_settled(fingerprint)
+      == ((old @traces).counts_as_settled(fingerprint) or any entry in old @entries {
         places.has(entry.place())
           and (old @settled).has(entry.place())
           and fingerprint_of(entry.event()) == fingerprint
@@ -360,9 +360,7 @@ fn Chain.forget_lines(edit self, places: Set<Place>) {
   claim @log_count == old @log_count and identical(@ledger, old @ledger)
 
   for entry in @entries {
-    if places.has(entry.place()) and @settled.has(entry.place()) {
-      _ = @forgotten.settled.add(fingerprint_of(entry.event()))
-    }
+    if places.has(entry.place()) and @settled.has(entry.place()) { @traces.add_settled(entry) }
   }
 
   @entries.retain(entry => not places.has(entry.place()))
@@ -375,24 +373,24 @@ data Saved {
   log_count: Int,
   entries: List<Entry>,
   settled: Set<Place>,
-  forgotten: Set<Fingerprint> = Set(),
-  forgotten_unsettled: traces.ByTimeLeft = Map(),
+  settled_traces: Set<Fingerprint> = Set(),
+  unsettled_traces: traces.ByTimeLeft = Map(),
   ledger: Ledger,
 }
 
-Saved is Bytes { is_saved = true }
+// The traces keep the names that earlier releases saved them under.
+Saved is Bytes {
+  is_saved = true
+  settled_traces as "forgotten"
+  unsettled_traces as "forgotten_unsettled"
+}
 
 // The bytes end with a checksum, since a damaged weight or name could still be a valid one.
 pub fn Chain.into_bytes(take self) -> List<u8> {
-  Chain { log_count, entries, settled, forgotten, ledger } = take self
-  var contents = bytes.encode(Saved {
-    log_count,
-    entries,
-    settled,
-    forgotten_unsettled: forgotten.by_time_left(),
-    forgotten: take forgotten.settled,
-    ledger,
-  })
+  Chain { log_count, entries, settled, traces: own_traces, ledger } = take self
+  (settled_traces, unsettled_traces) = own_traces.into_saved()
+  var contents =
+    bytes.encode(Saved { log_count, entries, settled, settled_traces, unsettled_traces, ledger })
 
   contents.put_be32(crc.crc32(0, contents))
   contents
@@ -404,7 +402,7 @@ pub fn Chain.from_bytes(contents: [u8]) -> Chain? {
   body = contents[..contents.size - 4]
   if crc.crc32(0, body) != checksum { return none }
 
-  Saved { log_count, entries, settled, forgotten, forgotten_unsettled, ledger } =
+  Saved { log_count, entries, settled, settled_traces, unsettled_traces, ledger } =
     try bytes.try_decode<Saved>(body)
   if not are_joined(entries, log_count) or settled.any(((log, _)) => log > log_count) {
     return none
@@ -414,7 +412,7 @@ pub fn Chain.from_bytes(contents: [u8]) -> Chain? {
     log_count,
     entries,
     settled,
-    forgotten: Traces.of(forgotten, forgotten_unsettled),
+    traces: Traces.from_saved(settled_traces, unsettled_traces),
     ledger,
   }
 }
@@ -506,10 +504,10 @@ proof fn is_settled_once(before: Chain, after: Chain, arrivals: [Visit], tickets
   require identical(after.entries, before.entries) and are_drawn_from(arrivals, before.entries)
   require tickets.map(ticket => ticket.visit) == arrivals
   require every ticket in tickets { ticket.outcome.heeds(ticket.visit, before.settled) }
-  require identical(after.forgotten, before.forgotten)
+  require identical(after.traces, before.traces)
   require every ticket in tickets {
     if ticket.outcome is :settled(_) {
-      every entry in ticket.visit.entries { not before.has_forgotten(entry) }
+      every entry in ticket.visit.entries { not before.has_settled_trace(entry) }
     }
   }
 

@@ -17,7 +17,7 @@ fn Chain.run(
   Run { tickets: @settle(entries, deductions.parse_tables(tables), edit book, 4h) }
 }
 
-fn Chain.forget_at(edit self, clock: Str) -> Forgotten {
+fn Chain.forget_at(edit self, clock: Str) -> ForgottenCounts {
   @forget_before(time.parse(samples.at(clock)) else panic("expected hours and minutes"))
 }
 
@@ -162,8 +162,8 @@ test "a truck's last visit is kept if it has a GROSS and no TARE" {
 
 test "a forgotten visit isn't settled if any of its lines is in no settlement" {
   var chain = chain_of([trip("A") + trip("B") + tare("08:00", "C"), sample("08:20", "B")])
-  expect chain.forget_at("08:00") == Forgotten { visits: 0, not_settled: 0 }
-  expect chain.forget_at("09:00") == Forgotten { visits: 3, not_settled: 2 }
+  expect chain.forget_at("08:00") == ForgottenCounts { visits: 0, not_settled: 0 }
+  expect chain.forget_at("09:00") == ForgottenCounts { visits: 3, not_settled: 2 }
   expect chain.settled.is_empty()
 }
 
@@ -185,14 +185,14 @@ test "a forgotten load is never settled again, whole or in part" {
   expect chain.run(log).outcomes() == [outcome]
   expect chain.run(log).outcomes() == [outcome]
   not_settled = Int(outcome != "already settled")
-  expect chain.forget_at("09:00") == Forgotten { visits: 1, not_settled }
+  expect chain.forget_at("09:00") == ForgottenCounts { visits: 1, not_settled }
   expect chain.run(trip("A")).outcomes() == ["already settled"]
 }
 
 test "any part of a forgotten load is already settled, and doesn't count as not settled" {
   var chain = chain_of([trip("A")], forget_at: "09:00")
   expect chain.run(empty).outcomes() == ["already settled"]
-  expect chain.forget_at("09:00") == Forgotten { visits: 1, not_settled: 0 }
+  expect chain.forget_at("09:00") == ForgottenCounts { visits: 1, not_settled: 0 }
   expect chain.run(full).outcomes() == ["already settled"]
   expect chain.run(empty).outcomes() == ["already settled"]
   expect chain.run(sampled).outcomes() == ["already settled"]
@@ -201,7 +201,7 @@ test "any part of a forgotten load is already settled, and doesn't count as not 
 test "a visit shares a line with a forgotten load, whatever else is wrong with it" {
   var chain = chain_of([trip("A")], forget_at: "09:00")
   expect chain.run(each(empty, trip("A")) + sample("08:20", "A")).outcomes() == ["shares a line"]
-  expect chain.forget_at("09:00") == Forgotten { visits: 1, not_settled: 1 }
+  expect chain.forget_at("09:00") == ForgottenCounts { visits: 1, not_settled: 1 }
 }
 
 test "an old load that was never settled still can be, if all of it is given" {

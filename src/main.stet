@@ -66,7 +66,7 @@ fn run(options: Options) {
 
   // This comes last, so that it can't change the run's own results.
   if options.forget_before is some(cutoff) {
-    summary.add("\n{reports.forgotten(chain.forget_before(cutoff.moment))}")
+    summary.add("\n{reports.forgetting_summary(chain.forget_before(cutoff.moment))}")
   }
 
   if options.after is some(followed) { check_is_outside(options.out, followed) }

@@ -1,6 +1,6 @@
 // Writes the results as CSV. A visit has the same number in every file: its place in arrival order.
 import csv
-import ./chain { Forgotten }
+import ./chain { ForgottenCounts }
 import ./contracts { Book, Contract }
 import ./deductions { Table }
 import ./ledger { Ledger }
@@ -31,7 +31,7 @@ pub fn summary(tickets: [Ticket], own_log: Int) -> Text {
 }
 
 // The summary's second line.
-pub fn forgotten(counts: Forgotten) -> Text {
+pub fn forgetting_summary(counts: ForgottenCounts) -> Text {
   total = counts.visits.with_noun("visit", "visits")
   "forgot {total}, {counts.not_settled.with_commas()} not settled"
 }

@@ -5,33 +5,77 @@ import ./scale_log { Entry, Place }
 import ./values { Code }
 import ./visits { Visit }
 
-pub data Traces {
-  settled: Set<Fingerprint> = Set(),
-  // How long each other line's visit went on after it, until its TARE or the truck's next visit.
-  // That's none if it had neither.
-  unsettled: Map<Fingerprint, Duration?> = Map(),
+// When an unsettled line's visit ended, at its TARE or else at its truck's next visit.
+type Ending =
+  | at_once          // at the line's own time, as for a TARE, or a GROSS that was replaced then
+  | later(Duration)  // this long after the line
+  | left_open        // It had no TARE, and the truck hadn't come back.
+
+fn Ending.after(time_left: Duration?) -> Ending {
+  duration = time_left else return :left_open
+  if duration == 0s { :at_once } else { :later(duration) }
+}
+
+fn Ending.time_left(self) -> Duration? {
+  match self {
+    :at_once => 0s
+    :later(duration) => duration
+    :left_open => none
+  }
+}
+
+// A line that was forgotten unsettled, and then given again and settled, can be in both halves.
+pub type Traces {
+  // To save room, these have no Ending.
+  settled: Set<Fingerprint>,
+  unsettled: Map<Fingerprint, Ending>,
+}
+
+pub fn Traces.new() -> Traces { Traces { settled: Set(), unsettled: Map() } }
+
+pub spec fn Traces.counts_as_settled(self, fingerprint: Fingerprint) -> Bool {
+  @settled.has(fingerprint)
+}
+
+// The line was settled before it was forgotten.
+pub fn Traces.has_settled(self, entry: Entry) -> Bool {
+  claim result == @counts_as_settled(fingerprint_of(entry.event()))
+
+  not @settled.is_empty() and @settled.has(fingerprint_of(entry.event()))
+}
+
+pub fn Traces.add_settled(edit self, entry: Entry) {
+  claim every fingerprint: Fingerprint {
+    @counts_as_settled(fingerprint)
+      == ((old self).counts_as_settled(fingerprint) or fingerprint == fingerprint_of(entry.event()))
+  }
+
+  _ = @settled.add(fingerprint_of(entry.event()))
 }
 
 // The unsettled lines as they're saved. Many have the same time left, so this takes far less room.
 pub type ByTimeLeft = Map<Duration?, List<Fingerprint>>
 
-pub fn Traces.by_time_left(self) -> ByTimeLeft {
+pub fn Traces.into_saved(take self) -> (Set<Fingerprint>, ByTimeLeft) {
   var groups: ByTimeLeft = Map()
-  for fingerprint, time_left in @unsettled { groups.get_or_insert(time_left, []).push(fingerprint) }
-  groups
+  for fingerprint, ending in @unsettled {
+    groups.get_or_insert(ending.time_left(), []).push(fingerprint)
+  }
+
+  (take @settled, groups)
 }
 
-pub fn Traces.of(take settled: Set<Fingerprint>, groups: ByTimeLeft) -> Traces {
-  var unsettled = Map<Fingerprint, Duration?>()
+pub fn Traces.from_saved(take settled: Set<Fingerprint>, groups: ByTimeLeft) -> Traces {
+  var unsettled = Map<Fingerprint, Ending>()
   for time_left, group in groups {
-    for fingerprint in group { unsettled[fingerprint] = time_left }
+    for fingerprint in group { unsettled[fingerprint] = Ending.after(time_left) }
   }
 
   Traces { settled, unsettled }
 }
 
 // What's known of one line.
-type Trace = never_forgotten | settled | unsettled(time_left: Duration?)
+type Trace = never_forgotten | settled | unsettled(Ending)
 
 fn Traces.is_empty(self) -> Bool { @settled.is_empty() and @unsettled.is_empty() }
 
@@ -43,7 +87,7 @@ fn Traces.find(self, entry: Entry) -> Trace {
 
 // The line's visit wasn't over at its time, so no other forgotten visit came after it at
 // that same time.
-fn Trace.went_on(self) -> Bool { self is :unsettled(time_left) and time_left != 0s }
+fn Trace.went_on(self) -> Bool { self is :unsettled(:later(_) | :left_open) }
 
 // When each visit that has no TARE was ended by its truck's next, under its last line's place. It's
 // given all of the chain's visits, in order of arrival.
@@ -60,14 +104,16 @@ pub fn next_arrivals(arrivals: [Visit]) -> Map<Place, Moment> {
 
 // Notes the lines of these visits that have no trace yet, once the settled ones have theirs.
 pub fn Traces.add_unsettled(edit self, forgotten: [Visit], next_arrivals: Map<Place, Moment>) {
-  claim identical(@settled, old @settled)
+  claim every fingerprint: Fingerprint {
+    @counts_as_settled(fingerprint) == (old self).counts_as_settled(fingerprint)
+  }
 
   for visit in forgotten {
     last = visit.last()
     end = if last.step is :tare(_) { some(last.time) } else { next_arrivals.get(last.place()) }
     for entry in visit.entries {
       if @find(entry) is :never_forgotten {
-        @unsettled[fingerprint_of(entry.event())] = end.map(time => time - entry.time)
+        @unsettled[fingerprint_of(entry.event())] = Ending.after(end.map(time => time - entry.time))
       }
     }
   }
@@ -101,7 +147,7 @@ pub fn Traces.places_ahead(self, log: [Entry], earlier: [Entry]) -> Set<Place> {
     known = @find(entry)
     if known is :never_forgotten { continue }
     tie = tie_of(entry)
-    ended_later = known is :unsettled(some(time_left)) and time_left > 0s
+    ended_later = known is :unsettled(:later(_))
     if kept.has(tie)
         or (ongoing.has(tie) and not known.went_on())
         or (new_trips.has(tie) and not ended_later) {
@@ -141,10 +187,11 @@ fn Traces.count_until_end(self, lines: [Entry]) -> Int {
   for at, entry in lines {
     known = @find(entry)
     if earliest is some(end) and end.is_before(entry, known) { return at }
-    :unsettled(some(time_left)) = known else continue
+    :unsettled(ending) = known else continue
+    time_left = ending.time_left() else continue
     time = entry.time + time_left
     if earliest is not some(end) or time < end.time {
-      took_no_time = entry.step is :gross(_, _) and time_left == 0s
+      took_no_time = entry.step is :gross(_, _) and ending is :at_once
       earliest = End { time, log: entry.log, took_no_time }
     }
   }
