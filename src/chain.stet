@@ -1,10 +1,9 @@
 // What a chain of runs knows, so that each can go on from the one before.
-part chain/proofs, chain/saving
+part chain/forgetting, chain/proofs, chain/saving
 
 import ./contracts { Book, Contract }
 import ./deductions { Table }
 import ./fingerprints { Fingerprint, fingerprint_of }
-import ./forgetting { are_the_old, is_old }
 import ./ledger { Ledger, is_recorded, starting_kg }
 import ./scale_log { Entry, Event, Place, are_same_event, has_no_reprints, is_in_log_order }
 import ./settlement { Ticket, are_given_by, is_carried_forward, kg_given }
@@ -252,117 +251,4 @@ fn Chain.join(edit self, take log: List<Entry>) -> Set<Place> {
   @entries.append(log)
   @log_count += 1
   reprinted
-}
-
-// How many visits were forgotten, and how many of those had a line that's in no settlement.
-pub data ForgottenCounts { visits: Int, not_settled: Int }
-
-// Forgets each visit whose lines are all before the cutoff, unless its truck may be in the yard.
-pub fn Chain.forget_before(edit self, cutoff: Moment) -> ForgottenCounts {
-  spec all = (old self).all_visits()
-
-  // Just the old visits are forgotten, and each of the others is kept whole.
-  claim every at, visit in all {
-    every entry in visit.entries { @entries.has(entry) == not is_old(all, at, cutoff) }
-  }
-
-  claim every entry in @entries { (old @entries).has(entry) }
-
-  // A visit that has a line at or after the cutoff loses none of its lines.
-  claim every visit in all {
-    if any entry in visit.entries { entry.time >= cutoff } {
-      every entry in visit.entries { @entries.has(entry) }
-    }
-  }
-
-  // Nothing that was settled can be settled again, and only its fingerprint bars any other line.
-  claim every told: Entry {
-    if (old self).has_settled(told) { @has_settled(told) }
-  }
-
-  claim every told: Entry {
-    if @has_settled(told) and not (old self).has_settled(told) {
-      any entry in old @entries {
-        (old @settled).has(entry.place())
-          and fingerprint_of(entry.event()) == fingerprint_of(told.event())
-      }
-    }
-  }
-
-  // A visit counts as not settled just if it has a line that the chain never settled.
-  claim result.not_settled == forgetting.old_visits(all, cutoff)
-    .count(visit => visit.entries.any(entry => not (old self).has_settled(entry)))
-
-  claim @log_count == old @log_count and identical(@ledger, old @ledger)
-
-  arrivals = @all_visits()
-  next_arrivals = traces.next_arrivals(arrivals)
-  old_visits = forgetting.old_visits(arrivals, cutoff)
-  proof are_kept_apart(all, @entries)
-  not_settled = @count_not_settled(old_visits)
-  places = places_in(old_visits)
-  proof are_just_the_old(all, @entries, cutoff, old_visits, places)
-  @forget_lines(places)
-  @traces.add_unsettled(old_visits, next_arrivals)
-  ForgottenCounts { visits: old_visits.size, not_settled }
-}
-
-fn Chain.count_not_settled(self, arrivals: [Visit]) -> Int {
-  proved require every visit in arrivals {
-    every entry in visit.entries { @entries.has(entry) }
-  }
-
-  claim result == arrivals.count(visit => visit.entries.any(entry => not @has_settled(entry)))
-
-  prove every entry in @entries {
-    @has_settled(entry) == (@settled.has(entry.place()) or @has_settled_trace(entry))
-  }
-
-  arrivals.count(visit => visit.entries.any(entry => {
-    not @settled.has(entry.place()) and not @traces.has_settled(entry)
-  }))
-}
-
-spec fn are_places_in(places: Set<Place>, arrivals: [Visit]) -> Bool {
-  every place: Place {
-    places.has(place) == any visit in arrivals {
-      any entry in visit.entries { entry.place() == place }
-    }
-  }
-}
-
-fn places_in(arrivals: [Visit]) -> Set<Place> {
-  claim are_places_in(result, arrivals)
-
-  var places = Set<Place>()
-  for visit in arrivals {
-    for entry in visit.entries { _ = places.add(entry.place()) }
-  }
-
-  places
-}
-
-fn Chain.forget_lines(edit self, places: Set<Place>) {
-  claim @entries == (old @entries).filter(entry => not places.has(entry.place()))
-  claim every place: Place {
-    @settled.has(place) == ((old @settled).has(place) and not places.has(place))
-  }
-
-  claim every fingerprint: Fingerprint {
-    @traces.counts_as_settled(fingerprint)
-      == ((old @traces).counts_as_settled(fingerprint) or any entry in old @entries {
-        places.has(entry.place())
-          and (old @settled).has(entry.place())
-          and fingerprint_of(entry.event()) == fingerprint
-      })
-  }
-
-  claim @log_count == old @log_count and identical(@ledger, old @ledger)
-
-  for entry in @entries {
-    if places.has(entry.place()) and @settled.has(entry.place()) { @traces.add_settled(entry) }
-  }
-
-  @entries.retain(entry => not places.has(entry.place()))
-  @settled.retain(place => not places.has(place))
 }

@@ -89,33 +89,14 @@ fn Traces.find(self, entry: Entry) -> Trace {
 // that same time.
 fn Trace.went_on(self) -> Bool { self is :unsettled(:later(_) | :left_open) }
 
-// When each visit that has no TARE was ended by its truck's next, under its last line's place. It's
-// given all of the chain's visits, in order of arrival.
-pub fn next_arrivals(arrivals: [Visit]) -> Map<Place, Moment> {
-  var found = Map<Place, Moment>(), waiting = Map<Code, Place>()
-  for visit in arrivals {
-    (first, last) = (visit.first(), visit.last())
-    if waiting.swap_remove(first.truck) is some(place) { found[place] = first.time }
-    if last.step is not :tare(_) { waiting[last.truck] = last.place() }
-  }
-
-  found
-}
-
-// Notes the lines of these visits that have no trace yet, once the settled ones have theirs.
-pub fn Traces.add_unsettled(edit self, forgotten: [Visit], next_arrivals: Map<Place, Moment>) {
+// `end` is when the line's visit ended, if it had. A line that has a trace already keeps that one.
+pub fn Traces.add_unsettled(edit self, entry: Entry, end: Moment?) {
   claim every fingerprint: Fingerprint {
     @counts_as_settled(fingerprint) == (old self).counts_as_settled(fingerprint)
   }
 
-  for visit in forgotten {
-    last = visit.last()
-    end = if last.step is :tare(_) { some(last.time) } else { next_arrivals.get(last.place()) }
-    for entry in visit.entries {
-      if @find(entry) is :never_forgotten {
-        @unsettled[fingerprint_of(entry.event())] = Ending.after(end.map(time => time - entry.time))
-      }
-    }
+  if @find(entry) is :never_forgotten {
+    @unsettled[fingerprint_of(entry.event())] = Ending.after(end.map(time => time - entry.time))
   }
 }
 
