@@ -1,5 +1,5 @@
 // What a chain of runs knows, so that each can go on from the one before.
-part chain/forgetting, chain/proofs, chain/saving
+part chain/forgetting, chain/proofs, chain/repeats, chain/saving
 
 import ./contracts { Book, Contract }
 import ./deductions { Table }
@@ -7,7 +7,7 @@ import ./fingerprints { Fingerprint, fingerprint_of }
 import ./ledger { Ledger, is_recorded, starting_kg }
 import ./scale_log { Entry, Event, Place, are_same_event, has_no_reprints, is_in_log_order }
 import ./settlement { Ticket, are_given_by, is_carried_forward, kg_given }
-import ./traces { Traces }
+import ./traces { Trace, Traces }
 import ./visits { Visit, uses_of }
 import ./values { Code }
 
@@ -112,7 +112,7 @@ pub fn Chain.settle(
     @ledger.get(id) is some(after) and kg_given(id, result) + after.left_kg <= before.left_kg
   }
 
-  mark_ahead(edit log, @traces.places_ahead(log, @entries))
+  mark_ahead(edit log, places_ahead(@traces, log, @entries))
   arrivals = @take_up(log)
   prove every told: Entry { @has_settled(told) == (old self).has_settled(told) }
   @recall()
@@ -134,41 +134,6 @@ pub fn Chain.settle(
   proof is_settled_once(joined, self, taken, tickets)
   proof is_accounted_for(desk, opening, book, tickets, joined.ledger, @ledger)
   tickets
-}
-
-fn mark_ahead(edit log: List<Entry>, places: Set<Place>) {
-  claim log.size == (old log).size and every at, entry in log {
-    entry == Entry { ..(old log)[at], is_ahead: places.has(entry.place()) }
-  }
-
-  for edit entry in log { entry.is_ahead = places.has(entry.place()) }
-}
-
-// Marks the lines that were settled and forgotten, and have since been given again.
-fn Chain.recall(edit self) {
-  claim identical(self, Chain { ..old self, settled: @settled })
-  claim every told: Entry { @has_settled(told) == (old self).has_settled(told) }
-  claim @marks_all_settled()
-
-  @settled.add_all(@places_with_settled_traces())
-}
-
-spec fn Chain.marks_all_settled(self) -> Bool {
-  every entry in @entries { @settled.has(entry.place()) == @has_settled(entry) }
-}
-
-fn Chain.places_with_settled_traces(self) -> Set<Place> {
-  claim every place: Place {
-    result.has(place)
-      == any entry in @entries { entry.place() == place and @has_settled_trace(entry) }
-  }
-
-  var places = Set<Place>()
-  for entry in @entries {
-    if @traces.has_settled(entry) { _ = places.add(entry.place()) }
-  }
-
-  places
 }
 
 spec fn are_marked(tickets: [Ticket], before: Set<Place>, after: Set<Place>) -> Bool {
@@ -215,17 +180,6 @@ fn Chain.take_up(edit self, take log: List<Entry>) -> List<Visit> {
   }
 
   arrivals
-}
-
-// In order of arrival.
-fn Chain.all_visits(self) -> List<Visit> {
-  claim every entry: Entry { uses_of(entry, result) == @entries.count_of(entry) }
-  claim result == visits.assemble(@entries)
-    or result == visits.assemble(@entries, @traces.cuts_in(visits.assemble(@entries)))
-
-  uncut = visits.assemble(@entries)
-  cuts = @traces.cuts_in(uncut)
-  if cuts.is_empty() { uncut } else { visits.assemble(@entries, cuts) }
 }
 
 // The chain has gained just the lines of the log that it didn't have in any spelling.
