@@ -112,7 +112,7 @@ pub fn Chain.settle(
     @ledger.get(id) is some(after) and kg_given(id, result) + after.left_kg <= before.left_kg
   }
 
-  mark_ahead(edit log, places_ahead(@traces, log, @entries))
+  mark_ahead(edit log, @entries, @traces)
   arrivals = @take_up(log)
   prove every told: Entry { @has_settled(told) == (old self).has_settled(told) }
   @recall()

@@ -18,7 +18,8 @@ pub data Entry {
   timestamp: Text,
   truck: Code,
   step: Step,
-  // It was forgotten and given again, and goes before the other lines that have its time.
+  // It was forgotten and given again, and goes before the other lines that have its time. It's
+  // false as the line is read, and `mark_ahead` in chain/repeats.stet sets it.
   is_ahead: Bool = false,
 }
 

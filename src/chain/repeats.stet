@@ -1,4 +1,12 @@
-// What a run does with a forgotten line that its log gives again.
+// What a run does with a forgotten line that its log gives again. It joins the chain as a new line
+// does, so three things that the chain knew of it have to be worked out again from its trace:
+// - whether it was settled, which is `recall`'s job
+// - where it stood among the lines that have its time, which is `mark_ahead`'s
+// - where its visit ended, which is `cuts_in`'s
+//
+// Each case below comes with a chain of one truck's logs that needs it, and repeats.tests runs that
+// chain. A | begins the next log, [ ] is a visit that's then forgotten, and * is a line given
+// again.
 part of chain
 
 // Marks the lines that were settled and forgotten, and have since been given again.
@@ -28,51 +36,80 @@ fn Chain.places_with_settled_traces(self) -> Set<Place> {
   places
 }
 
-fn mark_ahead(edit log: List<Entry>, places: Set<Place>) {
-  claim log.size == (old log).size and every at, entry in log {
-    entry == Entry { ..(old log)[at], is_ahead: places.has(entry.place()) }
-  }
-
-  for edit entry in log { entry.is_ahead = places.has(entry.place()) }
-}
-
 // A truck and a time. Lines that have the same one are tied.
 type Tie = (Code, Moment)
 
 fn tie_of(entry: Entry) -> Tie { (entry.truck, entry.time) }
 
-// The places of the log's forgotten lines that came before a line that they're tied with. Otherwise
-// the log's order decides, so that an old load can be given whole with a line that it lacked.
-fn places_ahead(traces: Traces, log: [Entry], earlier: [Entry]) -> Set<Place> {
-  var ahead = Set<Place>()
-  if traces.is_empty() { return ahead }
+// The log's order decides ties, which would put a repeated line last. These are the lines in a tie
+// that it may really have come before.
+data Rivals {
+  // A line from an earlier log that was never forgotten. Here the old TARE would end the new trip:
+  //   [GROSS 8:00, TEST, TARE 8:40] | GROSS 8:40 | *TARE 8:40, TEST, TARE 9:40
+  kept: Bool = false,
 
-  var kept = Set<Tie>(), ongoing = Set<Tie>(), new_trips = Set<Tie>()
+  // A GROSS in this log that was never forgotten. One run would skip this TARE as a reprint:
+  //   [GROSS 8:00, TEST, TARE 8:40] | GROSS 8:40, TEST 8:40, *TARE 8:40, TARE 9:40
+  new_gross: Bool = false,
+
+  // Another forgotten line, whose visit went on, and so was the last one at that time. Here the
+  // load would be paid on the weighing that was replaced:
+  //   [GROSS 8:00 52t] [GROSS 8:00 42t, TARE 8:40] | *GROSS 42t | *GROSS 52t, TEST, *TARE
+  outlasting: Bool = false,
+}
+
+fn rivals_in(log: [Entry], earlier: [Entry], traces: Traces) -> Map<Tie, Rivals> {
+  var rivals = Map<Tie, Rivals>()
   for entry in earlier {
-    known = traces.find(entry)
-    if known is :never_forgotten { _ = kept.add(tie_of(entry)) }
-    if known.went_on() { _ = ongoing.add(tie_of(entry)) }
-  }
-
-  for entry in log {
-    known = traces.find(entry)
-    if known is :never_forgotten and entry.step is :gross(_, _) { _ = new_trips.add(tie_of(entry)) }
-    if known.went_on() { _ = ongoing.add(tie_of(entry)) }
-  }
-
-  for entry in log {
-    known = traces.find(entry)
-    if known is :never_forgotten { continue }
-    tie = tie_of(entry)
-    ended_later = known is :unsettled(:later(_))
-    if kept.has(tie)
-        or (ongoing.has(tie) and not known.went_on())
-        or (new_trips.has(tie) and not ended_later) {
-      _ = ahead.add(entry.place())
+    trace = traces.find(entry)
+    if trace is :never_forgotten { rivals.get_or_insert(tie_of(entry), Rivals {}).kept = true }
+    if trace.went_on() {
+      rivals.get_or_insert(tie_of(entry), Rivals {}).outlasting = true
     }
   }
 
-  ahead
+  for entry in log {
+    trace = traces.find(entry)
+    if trace is :never_forgotten and entry.step is :gross(_, _) {
+      rivals.get_or_insert(tie_of(entry), Rivals {}).new_gross = true
+    }
+
+    if trace.went_on() {
+      rivals.get_or_insert(tie_of(entry), Rivals {}).outlasting = true
+    }
+  }
+
+  rivals
+}
+
+fn goes_ahead(trace: Trace, rivals: Rivals) -> Bool {
+  match trace {
+    :never_forgotten => false
+
+    // Nothing says that its visit went on, so it came before any rival.
+    :settled | :unsettled(:at_once) => rivals.kept or rivals.new_gross or rivals.outlasting
+
+    // An outlasting line may be from its own load, whose lines were forgotten separately:
+    //   [TEST 8:00] | [GROSS 8:00, TARE 8:40] | *GROSS, *TEST, *TARE
+    :unsettled(:left_open) => rivals.kept or rivals.new_gross
+
+    // No trip began after it at this time, so a new GROSS is the one that its own load lacked:
+    //   [TEST 8:00, TARE 8:40] | GROSS 8:00, *TEST, *TARE
+    :unsettled(:later(_)) => rivals.kept
+  }
+}
+
+// This is the only place that sets `is_ahead`. It's saved with the line, so later runs agree.
+fn mark_ahead(edit log: List<Entry>, earlier: [Entry], traces: Traces) {
+  claim log.size == (old log).size
+    and every at, entry in log { entry == Entry { ..(old log)[at], is_ahead: entry.is_ahead } }
+
+  if traces.is_empty() { return }
+  rivals = rivals_in(log, earlier, traces)
+  for edit entry in log {
+    entry.is_ahead =
+      rivals.get(tie_of(entry)) is some(tied) and goes_ahead(traces.find(entry), tied)
+  }
 }
 
 // In order of arrival.

@@ -2,6 +2,11 @@ import time
 import ../model
 import ../samples { empty, full, gross, sample, sampled, tare, trip }
 
+const next_test = sample("09:10", "A")
+const next_tare = tare("09:40", "A")
+
+// Settled lines still count as settled.
+
 test "a forgotten load is never settled again, whole or in part" {
   (log, outcome) = each(
     (trip("A"), "already settled"),
@@ -33,13 +38,12 @@ test "a visit shares a line with a forgotten load, whatever else is wrong with i
   expect chain.forget_at("09:00") == ForgottenCounts { visits: 1, not_settled: 1 }
 }
 
+// Old loads that are given whole.
+
 test "an old load that was never settled still can be, if all of it is given" {
   var chain = chain_of([each(full + empty, trip("A", hour: "07"))], forget_at: "09:00")
   expect chain.run(trip("A")).outcomes() == ["settled"]
 }
-
-const next_test = sample("09:10", "A")
-const next_tare = tare("09:40", "A")
 
 test "an old load is settled when it's given whole, whichever line came late and was forgotten" {
   next_gross = gross("09:00", "A")
@@ -53,6 +57,56 @@ test "an old load is settled when it's given whole, whichever line came late and
   expect last_run([first_log, trip("A")], forget_at: "09:00").outcomes() == ["settled"]
   expect last_run([first_log, late, trip("A")], forget_at: "09:00").outcomes() == ["settled"]
 }
+
+test "a late TEST that's timed with a forgotten weighing goes by its log's order" {
+  expect last_run(
+    [full + empty, full + sample(each("08:00", "08:40"), "A") + empty],
+    forget_at: "09:00",
+  ).outcomes() == ["settled"]
+}
+
+// Ties.
+
+test "a forgotten TARE comes before a GROSS with its time that the chain got later" {
+  expect last_run(
+    [trip("A"), gross("08:40", "A"), empty + next_test + next_tare],
+    forget_at: "09:00",
+  ).outcomes() == ["already settled", "settled"]
+}
+
+test "a forgotten TARE comes before a new GROSS with its time, even if it's reprinted after it" {
+  next_trip = gross("08:40", "A") + sample("08:40", "A") + empty + next_tare
+  expect last_run([trip("A"), next_trip], forget_at: "09:00").outcomes()
+    == ["already settled", "settled"]
+}
+
+test "a forgotten GROSS that was replaced at the same time stays replaced" {
+  replaced = gross("08:00", "A", 52_000)
+  first_log = replaced + full + empty
+  expect last_run([first_log, replaced + sampled + empty], forget_at: "09:00").outcomes()
+    == ["incomplete", "incomplete"]
+  expect last_run([first_log, full, replaced + sampled + empty], forget_at: "09:00").outcomes()
+    == ["incomplete", "settled"]
+}
+
+test "a TEST that was forgotten by itself comes before a new GROSS with its time" {
+  stray = sample("08:00", "A")
+  expect last_run([stray, full + stray + sampled + empty], forget_at: "09:00").visits()
+    == ["2:2", "2:1 2:3 2:4"]
+}
+
+test "a TEST that was forgotten by itself stays behind its own load's forgotten GROSS" {
+  stray = sample("08:00", "A")
+  expect last_run([stray, full + empty, full + stray + empty], forget_at: "09:00").outcomes()
+    == ["settled"]
+}
+
+test "a forgotten TEST stays behind the GROSS that its load lacked" {
+  rest = sample("08:00", "A") + empty
+  expect last_run([rest, full + rest], forget_at: "09:00").outcomes() == ["settled"]
+}
+
+// Cuts.
 
 test "a forgotten GROSS takes no line from after its visit, whenever that line comes" {
   first_log = full + each(empty, gross("08:50", "A") + tare("08:55", "A"))
@@ -79,34 +133,7 @@ test "a TEST that was forgotten by itself doesn't join a later visit" {
   ).outcomes() == ["incomplete", "incomplete"]
 }
 
-test "a forgotten TARE comes before a GROSS with its time that the chain got later" {
-  expect last_run(
-    [trip("A"), gross("08:40", "A"), empty + next_test + next_tare],
-    forget_at: "09:00",
-  ).outcomes() == ["already settled", "settled"]
-}
-
-test "a forgotten TARE comes before a new GROSS with its time, even if it's reprinted after it" {
-  next_trip = gross("08:40", "A") + sample("08:40", "A") + empty + next_tare
-  expect last_run([trip("A"), next_trip], forget_at: "09:00").outcomes()
-    == ["already settled", "settled"]
-}
-
-test "a late TEST that's timed with a forgotten weighing goes by its log's order" {
-  expect last_run(
-    [full + empty, full + sample(each("08:00", "08:40"), "A") + empty],
-    forget_at: "09:00",
-  ).outcomes() == ["settled"]
-}
-
-test "a forgotten GROSS that was replaced at the same time stays replaced" {
-  replaced = gross("08:00", "A", 52_000)
-  first_log = replaced + full + empty
-  expect last_run([first_log, replaced + sampled + empty], forget_at: "09:00").outcomes()
-    == ["incomplete", "incomplete"]
-  expect last_run([first_log, full, replaced + sampled + empty], forget_at: "09:00").outcomes()
-    == ["incomplete", "settled"]
-}
+// Drawn logs.
 
 // One truck's lines, a few minutes apart or none, so that they tie and its trips run together.
 data Printed { minutes_later: Few, step: Few }
