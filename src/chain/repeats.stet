@@ -4,9 +4,8 @@
 // - where it stood among the lines that have its time, which is `mark_ahead`'s
 // - where its visit ended, which is `cuts_in`'s
 //
-// Each case below comes with a chain of one truck's logs that needs it, and repeats.tests runs that
-// chain. A | begins the next log, [ ] is a visit that's then forgotten, and * is a line given
-// again.
+// Each case below comes with one truck's logs that need it, and repeats.tests runs those. In them,
+// | begins the next log, [ ] is a visit that's forgotten, and * marks a line that's given again.
 part of chain
 
 // Marks the lines that were settled and forgotten, and have since been given again.
@@ -112,71 +111,114 @@ fn mark_ahead(edit log: List<Entry>, earlier: [Entry], traces: Traces) {
   }
 }
 
-// In order of arrival.
+// In order of arrival. A cut can only be found in a visit that has been assembled, so if there are
+// any, the lines are assembled again. Splitting the visits here would lose `assemble`'s claims.
 fn Chain.all_visits(self) -> List<Visit> {
   claim every entry: Entry { uses_of(entry, result) == @entries.count_of(entry) }
   claim result == visits.assemble(@entries)
-    or result == visits.assemble(@entries, cuts_in(@traces, visits.assemble(@entries)))
+    or result == visits.assemble(@entries, cuts_in(visits.assemble(@entries), @traces))
 
   uncut = visits.assemble(@entries)
-  cuts = cuts_in(@traces, uncut)
+  cuts = cuts_in(uncut, @traces)
   if cuts.is_empty() { uncut } else { visits.assemble(@entries, cuts) }
 }
 
-// Where these visits have to be cut, because the weighing that ended a forgotten line's own visit
-// wasn't given with it. Each place is that of a later visit's first line.
-fn cuts_in(traces: Traces, arrivals: [Visit]) -> Set<Place> {
+// If a forgotten line is given without the weighing that ended its visit, it runs on into the
+// truck's next. Returns the place of each line that has to begin a visit to prevent that.
+fn cuts_in(arrivals: [Visit], traces: Traces) -> Set<Place> {
   var cuts = Set<Place>()
   if traces.is_empty() { return cuts }
   for visit in arrivals {
-    var start = 0
-    while start < visit.entries.size {
-      rest = visit.entries[start..]
-      part = rest[..count_until_end(traces, rest)]
-      if start > 0 { _ = cuts.add(part[0].place()) }
-      if find_later_visit(traces, part) is some(at) { _ = cuts.add(part[at].place()) }
-      start += part.size
+    var rest = visit.entries[..]
+    while not rest.is_empty() {
+      size = cut_at_known_end(rest, traces) else rest.size
+      if cut_before_kept_lines(rest[..size], traces) is some(at) { _ = cuts.add(rest[at].place()) }
+      rest = rest[size..]
+      if rest.first() is some(next) { _ = cuts.add(next.place()) }
     }
   }
 
   cuts
 }
 
-// When a forgotten line's visit ended, which log gave that line again, and whether it's a GROSS
-// whose visit took no time, as when another replaced it.
-data End { time: Moment, log: Int, took_no_time: Bool }
+// When a forgotten visit ended, as the trace of one of its lines shows.
+data End {
+  time: Moment,
+  // The log that gave that line again.
+  log: Int,
+  // That line is a GROSS whose visit ended at once, as when another replaced it.
+  is_of_lone_gross: Bool,
+}
 
-// How many of the lines come before the end of an unsettled one's forgotten visit.
-fn count_until_end(traces: Traces, lines: [Entry]) -> Int {
+fn end_of(entry: Entry, trace: Trace) -> End? {
+  :unsettled(ending) = trace else return none
+  End {
+    time: entry.time + try ending.time_left(),
+    log: entry.log,
+    is_of_lone_gross: entry.step is :gross(_, _) and ending is :at_once,
+  }
+}
+
+// The first kind of cut, at the first line that's outside an unsettled line's forgotten visit.
+fn cut_at_known_end(lines: [Entry], traces: Traces) -> Int? {
   var earliest: End? = none
   for at, entry in lines {
-    known = traces.find(entry)
-    if earliest is some(end) and end.is_before(entry, known) { return at }
-    :unsettled(ending) = known else continue
-    time_left = ending.time_left() else continue
-    time = entry.time + time_left
-    if earliest is not some(end) or time < end.time {
-      took_no_time = entry.step is :gross(_, _) and ending is :at_once
-      earliest = End { time, log: entry.log, took_no_time }
-    }
+    trace = traces.find(entry)
+    if earliest is some(end) and end.side_of(entry, trace).is_outside { return at }
+    own = end_of(entry, trace) else continue
+    if earliest is not some(end) or own.time < end.time { earliest = own }
   }
 
-  lines.size
+  none
 }
 
-// A line that has just the end's time may be the visit's own, unless it's known to be another's.
-fn End.is_before(self, entry: Entry, known: Trace) -> Bool {
-  is_anothers =
-    known.went_on() or (known is :never_forgotten and (@took_no_time or entry.log < @log))
-  @time < entry.time or (@time == entry.time and is_anothers)
+// Where a line stands to the end of a forgotten visit. All but the first two have just its time.
+table Side         | is_outside: Bool {
+  before           | false
+
+  // This load would be paid on the next trip's test and tare:
+  //   [GROSS 8:00, TARE 8:40] | *GROSS, TEST 9:10, TARE 9:40
+  after            | true
+
+  // It was forgotten too, in a visit that went on. This TEST is from a trip that lost its GROSS:
+  //   [GROSS 8:00, TARE 8:40] [TEST 8:40, TARE 8:50] | *GROSS, *TEST
+  outlasting       | true
+
+  // The chain had it first, in a visit that it kept, and which would be split:
+  //   [GROSS 8:00, TARE 8:40] TEST 8:40, TARE 9:40 | *GROSS
+  kept             | true
+
+  // One run would skip the GROSS as a reprint, and pay nothing on these two new lines:
+  //   [GROSS 8:00, TARE 8:00 12t] | *GROSS, TEST 8:00, TARE 8:00 11t
+  after_lone_gross | true
+
+  // Any other may be the visit's own, as both this TEST and this TARE are:
+  //   [GROSS 8:00, TARE 8:40] | *GROSS, TEST 8:40, *TARE
+  maybe_own        | false
 }
 
-// To save room, a settled line has no end. So the lines after the last forgotten one count as a
-// later visit if the chain had any of them first. But a load that may still be paid keeps them.
-fn find_later_visit(traces: Traces, lines: [Entry]) -> Int? {
+fn End.side_of(self, entry: Entry, trace: Trace) -> Side {
+  if entry.time < @time { return :before }
+  if entry.time > @time { return :after }
+  match trace {
+    :unsettled(:later(_) | :left_open) => :outlasting
+    :never_forgotten if entry.log < @log => :kept
+    :never_forgotten if @is_of_lone_gross => :after_lone_gross
+    :never_forgotten | :settled | :unsettled(:at_once) => :maybe_own
+  }
+}
+
+// The second kind of cut, which needs no end, since a settled line's trace has none. The lines
+// after the last forgotten one are a later visit if the chain had any of them first:
+//   [GROSS 8:00, TEST, TARE 8:40] | TARE 9:40 | *GROSS, TEST 9:10
+fn cut_before_kept_lines(lines: [Entry], traces: Traces) -> Int? {
   last = try lines.find_last_where(entry => traces.find(entry) is not :never_forgotten)
-  may_be_paid =
-    lines[0].step is :gross(_, _) and lines.all(entry => traces.find(entry) is not :settled)
   were_there_first = lines[last + 1..].any(entry => entry.log < lines[last].log)
-  if were_there_first and not may_be_paid { last + 1 } else { none }
+  if were_there_first and not may_still_be_paid(lines, traces) { last + 1 } else { none }
+}
+
+// Such a load isn't cut, since its GROSS has an end, and a line before that is one that came late:
+//   [GROSS 8:00, TEST] GROSS 9:00 | TARE 8:40 | *GROSS 8:00, *TEST
+fn may_still_be_paid(lines: [Entry], traces: Traces) -> Bool {
+  lines[0].step is :gross(_, _) and not lines.any(entry => traces.has_settled(entry))
 }

@@ -120,6 +120,27 @@ test "a forgotten GROSS takes no line from after its visit, whenever that line c
     == ["incomplete", "incomplete"]
 }
 
+test "a forgotten GROSS takes no line of the next visit that's timed with its TARE" {
+  next_trips_test = sample("08:40", "A")
+  first_log = full + empty + next_trips_test
+  expect last_run([first_log + tare("08:50", "A"), full + next_trips_test], forget_at: "09:00")
+      .visits()
+    == ["2:1", "2:2"]
+  expect last_run([first_log + next_tare, full], forget_at: "09:00").visits() == ["2:1"]
+}
+
+test "a forgotten GROSS whose visit took no time takes no new line" {
+  next_trip = sample("08:00", "A") + tare("08:00", "A", 11_000)
+  expect last_run([full + tare("08:00", "A"), full + next_trip], forget_at: "09:00").visits()
+    == ["2:1", "2:2 2:3"]
+}
+
+test "a load that may still be paid keeps a line of its own that the chain had first" {
+  var chain = chain_of([full + sampled + gross("09:00", "A")], forget_at: "09:00")
+  expect chain.run(empty).outcomes() == ["incomplete"]
+  expect chain.run(full + sampled).outcomes() == ["settled"]
+}
+
 test "a paid load's line doesn't join a later visit, even one that came after it was forgotten" {
   expect last_run([trip("A"), next_tare, each(full, sampled) + next_test], forget_at: "09:00")
       .outcomes()
