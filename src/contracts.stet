@@ -45,12 +45,17 @@ pub spec fn are_only_filled(before: [Contract], after: [Contract]) -> Bool {
 }
 
 // The rules for one load, given its seller's contracts before and after it.
-pub spec fn Assignment.fills(self, before: [Contract], after: [Contract]) -> Bool {
+spec fn Assignment.fills(self, before: [Contract], after: [Contract]) -> Bool {
   are_only_filled(before, after)
     // Each contract's open weight falls by just what it's allocated.
     and every id: Code {
       open_kg_of(id, after) + @kg_for(id) == open_kg_of(id, before)
     }
+    and @goes_oldest_first(before, after)
+}
+
+pub spec fn Assignment.goes_oldest_first(self, before: [Contract], after: [Contract]) -> Bool {
+  after.size == before.size
     // No contract gets anything while an older one is still open.
     and every at, filled in after {
       filled.open_kg == before[at].open_kg

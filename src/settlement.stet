@@ -1,5 +1,5 @@
 // Settles each visit, or says why it can't be settled.
-import ./contracts { Assignment, Book, Contract, are_only_filled, open_kg_of }
+import ./contracts { Assignment, Book, Contract, are_only_filled }
 import ./deductions { Grading, Table, Ungraded, deducted_kg, follows_tables }
 import ./loads { Defect, Load }
 import ./scale_log { Place }
@@ -134,6 +134,7 @@ spec fn Outcome.keeps_to(self, book: Book) -> Bool {
   }
 }
 
+// A step of `settle_all`'s proof, from each load's own contracts to the totals for the whole book.
 proof fn gives_only_to_own(book: Book, tickets: [Ticket]) {
   require every ticket in tickets { ticket.outcome.keeps_to(book) }
   claim are_given_by(book, tickets)
@@ -169,18 +170,19 @@ pub fn settle_all(
     }
   }
 
-  // All the loads together give no contract more than it had open, and the rest stays open.
-  claim every seller: Code, id: Code {
-    result.sum(ticket => ticket.outcome.kg_for(seller, id))
-        + open_kg_of(id, book.contracts_of(seller))
-      == open_kg_of(id, (old book).contracts_of(seller))
+  // No contract gets more than it has open.
+  claim every contract: Contract {
+    if (old book).lists(contract) { kg_given(contract.id, result) <= contract.open_kg }
   }
-
-  claim is_carried_forward(old book, book, result)
-  claim are_given_by(old book, result)
 
   // Each load in turn fills its seller's oldest open contract first, and only the rest is surplus.
   claim are_served_in_turn(result, old book)
+
+  // A load goes only to its own seller's contracts.
+  claim are_given_by(old book, result)
+
+  // A contract falls by just what it's given. This is the balance that `Chain.settle` builds on.
+  claim is_carried_forward(old book, book, result)
 
   var tickets = List<Ticket>()
   for at, visit in take arrivals {
@@ -209,6 +211,7 @@ pub fn settle_all(
   tickets
 }
 
+// Its claims are only steps in proving those of `settle_all`, which state the rules.
 fn settle(
   visit: Visit,
   used: Set<Place>,
@@ -217,20 +220,20 @@ fn settle(
   max_stay: Duration,
 ) -> Outcome {
   claim result.fits(visit, used, tables, max_stay) and result.heeds(visit, used)
-  claim result.keeps_to(old book)
-  claim every seller: Code, id: Code {
-    result.kg_for(seller, id) + open_kg_of(id, book.contracts_of(seller))
-      == open_kg_of(id, (old book).contracts_of(seller))
-  }
 
+  // The step toward `are_served_in_turn`.
   claim match result {
-    :settled(done) => done.assignment.fills(
+    :settled(done) => done.assignment.goes_oldest_first(
       (old book).contracts_of(done.load.seller),
       book.contracts_of(done.load.seller),
     )
     :incomplete(_) | :already_settled => identical(book, old book)
   }
 
+  // The step toward `are_given_by`.
+  claim result.keeps_to(old book)
+
+  // The step toward `is_carried_forward`.
   claim every seller: Code {
     are_only_filled((old book).contracts_of(seller), book.contracts_of(seller))
       and every at, contract in (old book).contracts_of(seller) {
