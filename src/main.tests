@@ -3,6 +3,7 @@ import server/scenarios {
   CommandResult, check_all_or_nothing, check_concurrent, read_file, read_file_bytes, remove_file,
   run_command, write_file,
 }
+import ./draws
 import ./model
 import ./samples { gross, sample, tare }
 
@@ -432,16 +433,16 @@ fn log_lines_in(row: Str) -> List<Int> {
 }
 
 // Writes the desk's files, and returns its options.
-fn set_up(desk: model.Desk) -> Text {
-  write_file("tables.csv", model.tables_of(desk.tables))
-  write_file("contracts.csv", model.contracts_of(desk.deals))
+fn set_up(desk: draws.Desk) -> Text {
+  write_file("tables.csv", draws.tables_of(desk.tables))
+  write_file("contracts.csv", draws.contracts_of(desk.deals))
   var options = ""
   if desk.max_stay is some(given) { options.add(" --max-stay {given.minutes()}m") }
   if desk.forget_before is some(cutoff) { options.add(" --forget-before {cutoff.stamp()}") }
   options
 }
 
-fn text_of(log: [model.Line]) -> Text { log.map(line => line.text).join("\n") }
+fn text_of(log: [draws.Line]) -> Text { log.map(line => line.text).join("\n") }
 
 fn expect_books(ran: CommandResult, folder: Str, expected: model.Books) {
   expect ran.exit_code == 0
@@ -455,13 +456,13 @@ fn expect_books(ran: CommandResult, folder: Str, expected: model.Books) {
 }
 
 test "the results match a model of what really happened" (
-  trips: List<model.Trip>,
-  tables: model.Tables,
-  deals: List<model.Deal>,
-  max_stay: model.Limit?,
+  trips: List<draws.Trip>,
+  tables: draws.Tables,
+  deals: List<draws.Deal>,
+  max_stay: draws.Limit?,
 ) with scenarios {
-  log = model.log_of(trips)
-  desk = model.Desk { tables, deals: deals.map(deal => some(deal)), max_stay, forget_before: none }
+  log = draws.log_of(trips)
+  desk = draws.Desk { tables, deals: deals.map(deal => some(deal)), max_stay, forget_before: none }
   with_tool(() => {
     expect_books(run_log(text_of(log), "day", set_up(desk)), "day", model.books_of(trips, desk))
 
@@ -973,14 +974,14 @@ test "--forget-before takes only a time that a log could have" with scenarios {
 }
 
 // Runs one log of a chain whose folders are run0, run1 and so on.
-fn run_in_chain(index: Int, log: [model.Line], desk: model.Desk) -> CommandResult {
+fn run_in_chain(index: Int, log: [draws.Line], desk: draws.Desk) -> CommandResult {
   after: Text = if index > 0 { "--after run{index - 1} " } else { "" }
   run_log(text_of(log), "run{index}", after + set_up(desk))
 }
 
 test "a chain's results match the model's, whatever it forgets and its logs repeat, lose or change" (
-  trips: List<model.Trip>,
-  days: model.Days,
+  trips: List<draws.Trip>,
+  days: draws.Days,
 ) with scenarios {
   with_tool(() => {
     var past = model.Past {}
@@ -998,12 +999,12 @@ fn cells_of(name: Str, folder: Str) -> List<List<Text>> {
 fn number_in(text: Str) -> Int { text.to_int() else panic("expected a number") }
 
 test "along a chain, no line is settled twice and no contract is overfilled" (
-  trips: List<model.Trip>,
-  days: model.Days,
+  trips: List<draws.Trip>,
+  days: draws.Days,
 ) with scenarios {
   logs = days.map(day => day.log_of(trips))
   with_tool(() => {
-    var settled = List<model.Line>(), room = Map<Text, Int>()
+    var settled = List<draws.Line>(), room = Map<Text, Int>()
     for index, day in days {
       expect run_in_chain(index, logs[index], day.desk).exit_code == 0
       for row in cells_of("contracts.csv", ".") {
@@ -1029,8 +1030,8 @@ test "along a chain, no line is settled twice and no contract is overfilled" (
 }
 
 test "along a chain, a contract loses weight only to its loads, or with a warning" (
-  trips: List<model.Trip>,
-  days: model.Days,
+  trips: List<draws.Trip>,
+  days: draws.Days,
 ) with scenarios {
   with_tool(() => {
     var left_kg = Map<Text, Int>()
@@ -1054,14 +1055,14 @@ test "along a chain, a contract loses weight only to its loads, or with a warnin
 }
 
 test "--forget-before never changes its own run's results or warnings" (
-  trips: List<model.Trip>,
-  days: model.Days,
+  trips: List<draws.Trip>,
+  days: draws.Days,
 ) with scenarios {
   with_tool(
     () => for index, day in days {
       log = day.log_of(trips)
       after: Text = if index > 0 { "--after run{index - 1}" } else { "" }
-      options = after + set_up(model.Desk { ..day.desk, forget_before: none })
+      options = after + set_up(draws.Desk { ..day.desk, forget_before: none })
       plain = run_log(text_of(log), "plain{index}", options)
       ran = run_in_chain(index, log, day.desk)
       expect ran.exit_code == 0
@@ -1082,11 +1083,11 @@ fn loads_in(folder: Str) -> List<Text> {
 type Cuts = List<u8> where it.size <= 4
 
 test "a log in order of time, cut anywhere, settles the same loads as one run" (
-  trips: List<model.Trip>,
-  desk: model.Desk,
+  trips: List<draws.Trip>,
+  desk: draws.Desk,
   cuts: Cuts,
 ) with scenarios {
-  log = model.log_of(trips).sorted_by(line => line.minute)
+  log = draws.log_of(trips).sorted_by(line => line.minute)
   edges = (cuts.map(cut => Int(cut) % (log.size + 1)) + [0, log.size]).sorted()
   with_tool(() => {
     var loads = List<Text>()

@@ -1,5 +1,5 @@
 import time
-import ../model
+import ../draws
 import ../samples { empty, full, gross, sample, sampled, tare, trip }
 
 const next_test = sample("09:10", "A")
@@ -243,11 +243,11 @@ test "any five lines from a stopped clock, cut and forgotten, settle what one ru
 }
 
 test "whatever is forgotten and repeated, no load is paid on another visit's line" (
-  trips: List<model.Trip>,
-  cutoff: model.Cutoff,
+  trips: List<draws.Trip>,
+  cutoff: draws.Cutoff,
   repeats: Repeats,
 ) {
-  lines = model.log_of(trips).map(line => "{line.text}\n")
+  lines = draws.log_of(trips).map(line => "{line.text}\n")
   if lines.is_empty() { return }
 
   // The first run's table is too narrow for some loads, which the later runs may then pay.
