@@ -21,7 +21,9 @@ const second_format_chain: [u8] = embed "../test/second-format-chain.bin"
 // The same folder, as it has been saved since then.
 const third_format_chain: [u8] = embed "../test/third-format-chain.bin"
 
-const command = "--log scale.log --deductions tables.csv --contracts contracts.csv --out day"
+fn command(out: Str = "day", options: Str = "", contracts: Str = "contracts.csv") -> Text {
+  "--log scale.log --deductions tables.csv --contracts {contracts} --out {out} {options}".trim()
+}
 
 fn with_tool(scene: fn()) {
   scenarios.run(
@@ -42,13 +44,12 @@ fn rows_of(name: Str, folder: Str = "day") -> List<Text> {
   text.lines()[1..].map(line => Text(line))
 }
 
-// The truck and the reason in each row of incomplete.csv.
-fn reasons() -> List<Text> {
-  rows_of("incomplete.csv").map(row => {
-    cells = row.split(',').list()
-    "{cells[2]}: {cells[5]}"
-  })
+fn cells_of(name: Str, folder: Str = "day") -> List<List<Text>> {
+  rows_of(name, folder).map(row => row.split(',').map(cell => Text(cell)))
 }
+
+// The truck and the reason in each row of incomplete.csv.
+fn reasons() -> List<Text> { cells_of("incomplete.csv").map(row => "{row[2]}: {row[5]}") }
 
 // With these readings, a net weight of 28,000 kg is accepted as 26,888 kg.
 const usual_readings = "moisture=15.2% impurities=1.5% damage=3%"
@@ -66,13 +67,13 @@ fn usual_trip(
 }
 
 fn expect_refusal(stderr: Str) {
-  expect run_command(command) == CommandResult { exit_code: 1, stderr }
+  expect run_command(command()) == CommandResult { exit_code: 1, stderr }
   expect read_file("day/settlements.csv") is none
 }
 
 test "the example is settled" with scenarios {
   with_tool(() => {
-    expect run_command(command) == CommandResult { stdout: "3 visits: 2 settled, 1 incomplete\n" }
+    expect run_command(command()) == CommandResult { stdout: "3 visits: 2 settled, 1 incomplete\n" }
 
     morning = "1,2027-01-08T06:10:00-03:00,ABC1D23,BOA-VISTA,1 3 4"
     afternoon = "3,2027-01-08T14:30:00-03:00,ABC1D23,BOA-VISTA,6 7 8"
@@ -89,7 +90,8 @@ test "the example is settled" with scenarios {
 
 test "--max-stay holds back a visit that took longer" with scenarios {
   with_tool(() => {
-    expect run_command("{command} --max-stay 42m").stdout == "3 visits: 1 settled, 2 incomplete\n"
+    expect run_command(command(options: "--max-stay 42m")).stdout
+      == "3 visits: 1 settled, 2 incomplete\n"
     expect rows_of("incomplete.csv")[0].ends_with(",1 3 4,too long between GROSS and TARE")
   })
 }
@@ -108,8 +110,7 @@ const long_stays = """
 
 test "without --max-stay, a visit may take four hours and no longer" with scenarios {
   with_tool(() => {
-    write_file("scale.log", long_stays)
-    expect run_command(command) == CommandResult { stdout: "3 visits: 1 settled, 2 incomplete\n" }
+    expect run_log(long_stays) == CommandResult { stdout: "3 visits: 1 settled, 2 incomplete\n" }
     expect reasons()
       == ["OUTAGE: too long between GROSS and TARE", "OVER4H: too long between GROSS and TARE"]
   })
@@ -117,8 +118,7 @@ test "without --max-stay, a visit may take four hours and no longer" with scenar
 
 test "--max-stay may allow more than four hours" with scenarios {
   with_tool(() => {
-    write_file("scale.log", long_stays)
-    expect run_command("{command} --max-stay 9h")
+    expect run_log(long_stays, options: "--max-stay 9h")
       == CommandResult { stdout: "3 visits: 3 settled, 0 incomplete\n" }
   })
 }
@@ -133,8 +133,7 @@ test "a tare below 1,000 kg or a gross above 120,000 kg isn't bought" with scena
     usual_trip("F", gross_kg: 420_000),
   ]
   with_tool(() => {
-    write_file("scale.log", log.join(""))
-    expect run_command(command) == CommandResult { stdout: "6 visits: 2 settled, 4 incomplete\n" }
+    expect run_log(log.join("")) == CommandResult { stdout: "6 visits: 2 settled, 4 incomplete\n" }
     expect reasons() == [
       "A: tare of 20 kg is impossible with gross of 42000 kg",
       "B: tare of 999 kg is impossible with gross of 42000 kg",
@@ -151,8 +150,7 @@ test "an impossible gross ranks after the tare's reason, and before a reading's"
     usual_trip("C", gross_kg: 420_000, readings: "moisture=99%"),
   ]
   with_tool(() => {
-    write_file("scale.log", log.join(""))
-    expect run_command(command).exit_code == 0
+    expect run_log(log.join("")).exit_code == 0
     expect reasons() == [
       "A: tare of 20 kg is impossible with gross of 420000 kg",
       "B: tare of 420000 kg is impossible with gross of 420000 kg",
@@ -168,8 +166,7 @@ test "a seller with no contract gets one warning, for the loads that were settle
     usual_trip("C", tare_kg: 0, seller: "BOA-VSTA"),
   ]
   with_tool(() => {
-    write_file("scale.log", log.join(""))
-    expect run_command(command) == CommandResult {
+    expect run_log(log.join("")) == CommandResult {
       stdout: "3 visits: 2 settled, 1 incomplete\n",
       stderr: "settle: warning: BOA-VSTA has no contract, so 53776 kg is surplus\n",
     }
@@ -178,12 +175,12 @@ test "a seller with no contract gets one warning, for the loads that were settle
 
 test "a reading with no table gets a warning" with scenarios {
   with_tool(() => {
-    write_file("scale.log", usual_trip("A", readings: "moisture=15.2% impurities=1.5% damage=14%"))
     write_file("tables.csv", example_tables.cut_text("damage").0)
-    expect run_command(command) == CommandResult {
-      stdout: "1 visit: 1 settled, 0 incomplete\n",
-      stderr: "settle: warning: damage has no table, so nothing was deducted for it\n",
-    }
+    expect run_log(usual_trip("A", readings: "moisture=15.2% impurities=1.5% damage=14%"))
+      == CommandResult {
+        stdout: "1 visit: 1 settled, 0 incomplete\n",
+        stderr: "settle: warning: damage has no table, so nothing was deducted for it\n",
+      }
   })
 }
 
@@ -194,8 +191,7 @@ test "sellers are warned of and then factors, each sorted as they're printed" wi
     usual_trip("B", seller: "ZA", readings: "{usual_readings} OIL_2=1% oily=2%"),
   ]
   with_tool(() => {
-    write_file("scale.log", log.join(""))
-    expect run_command(command).stderr.lines() == [
+    expect run_log(log.join("")).stderr.lines() == [
       "settle: warning: ZA has no contract, so 26888 kg is surplus",
       "settle: warning: Z_A has no contract, so 26888 kg is surplus",
       "settle: warning: oil_2 has no table, so nothing was deducted for it",
@@ -207,9 +203,8 @@ test "sellers are warned of and then factors, each sorted as they're printed" wi
 test "a contract with nothing open, or an incomplete visit, gets no warning" with scenarios {
   log = usual_trip("A", seller: "FULL") + usual_trip("B", seller: "NOBODY", readings: "protein=36%")
   with_tool(() => {
-    write_file("scale.log", log)
     write_file("contracts.csv", "{example_contracts}PC-1,FULL,2026-01-01,0\n")
-    expect run_command(command) == CommandResult { stdout: "2 visits: 1 settled, 1 incomplete\n" }
+    expect run_log(log) == CommandResult { stdout: "2 visits: 1 settled, 1 incomplete\n" }
   })
 }
 
@@ -221,9 +216,9 @@ test "a weighing that's printed again in other words is still in just one visit"
     "TARE 2027-01-08T09:55:00Z ABC1D23 14000kg",
   )
   with_tool(() => {
-    write_file("scale.log", example_log + reprint)
-    expect run_command(command) == CommandResult { stdout: "3 visits: 2 settled, 1 incomplete\n" }
-    expect rows_of("settlements.csv").map(row => log_lines_in(row)) == [[1, 3, 4], [6, 7, 8]]
+    expect run_log(example_log + reprint)
+      == CommandResult { stdout: "3 visits: 2 settled, 1 incomplete\n" }
+    expect cells_of("settlements.csv").map(row => row[4]) == ["1 3 4", "6 7 8"]
   })
 }
 
@@ -244,7 +239,7 @@ const mixed_day_log = """
 test "a load with a reprinted test is settled, but not one with a retest or a reading too high"
     with scenarios {
   with_tool(() => {
-    expect run_log("{mixed_day_log}\n".replace("\n", "\r\n"), "day")
+    expect run_log("{mixed_day_log}\n".replace("\n", "\r\n"))
       == CommandResult { stdout: "3 visits: 1 settled, 2 incomplete\n" }
     expect reasons()
       == ["BBB2B22: more than one TEST", "CCC3C33: moisture of 18.01% is beyond its table"]
@@ -254,15 +249,14 @@ test "a load with a reprinted test is settled, but not one with a retest or a re
 test "joined logs are accepted if each began with a byte order mark" with scenarios {
   logs = [usual_trip("A"), usual_trip("A", hour: "12"), "# no trucks after 13:00\n"]
   with_tool(() => {
-    expect run_log(logs.map(log => "\u{feff}{log}").join(""), "day")
+    expect run_log(logs.map(log => "\u{feff}{log}").join(""))
       == CommandResult { stdout: "2 visits: 2 settled, 0 incomplete\n" }
   })
 }
 
 test "a day with no trucks leaves every contract open" with scenarios {
   with_tool(() => {
-    write_file("scale.log", "")
-    expect run_command(command) == CommandResult { stdout: "0 visits: 0 settled, 0 incomplete\n" }
+    expect run_log("") == CommandResult { stdout: "0 visits: 0 settled, 0 incomplete\n" }
     expect rows_of("settlements.csv").is_empty()
     expect rows_of("open-contracts.csv").size == 3
   })
@@ -295,8 +289,7 @@ test "no load is settled if any of its lines was cut short" with scenarios {
     () => for size in 0..lines[at].size {
       var damaged = copy lines
       damaged[at].truncate(size)
-      write_file("scale.log", damaged.join("\n"))
-      ran = run_command("{command}{size}")
+      ran = run_log(damaged.join("\n"), "day{size}")
       expect ran.exit_code == 1 or ran.stdout == "1 visit: 0 settled, 1 incomplete\n"
     }
   )
@@ -313,9 +306,9 @@ test "a mistake in one of the desk's files names that file" with scenarios {
 
 test "an empty row doesn't hide the table below it" with scenarios {
   with_tool(() => {
-    write_file("scale.log", usual_trip("A", readings: "moisture=15.2% impurities=1.5% damage=16%"))
     write_file("tables.csv", example_tables.replace("damage,8", ",,\ndamage,8"))
-    expect run_command(command) == CommandResult { stdout: "1 visit: 0 settled, 1 incomplete\n" }
+    expect run_log(usual_trip("A", readings: "moisture=15.2% impurities=1.5% damage=16%"))
+      == CommandResult { stdout: "1 visit: 0 settled, 1 incomplete\n" }
     expect reasons() == ["A: damage of 16.00% is beyond its table"]
   })
 }
@@ -328,7 +321,7 @@ test "rows of empty cells and repeated notes columns give the usual results" wit
       ",,,\ncontract,seller,signed,open_kg,notes,notes\nPC-207,BOA-VISTA,2026-11-20,30000,by rail,\n"
         + ",,\nPC-101,BOA-VISTA,2026-09-02,20000,,late\n \n",
     )
-    expect run_log(usual_trip("A"), "day")
+    expect run_log(usual_trip("A"))
       == CommandResult { stdout: "1 visit: 1 settled, 0 incomplete\n" }
     expect rows_of("open-contracts.csv") == ["PC-207,BOA-VISTA,2026-11-20,23112"]
   })
@@ -353,11 +346,10 @@ test "a note may span lines" with scenarios {
       "contract,seller,signed,open_kg,notes\n"
         + "PC-101,BOA-VISTA,2026-09-02,20000,\"by rail,\nor by barge\"\n",
     )
-    expect run_log(usual_trip("AAA1A11", gross_kg: 42_050, seller: "TRES-RIOS"), "day")
-      == CommandResult {
-        stdout: "1 visit: 1 settled, 0 incomplete\n",
-        stderr: "settle: warning: TRES-RIOS has no contract, so 26936 kg is surplus\n",
-      }
+    expect run_log(usual_trip("AAA1A11", gross_kg: 42_050, seller: "TRES-RIOS")) == CommandResult {
+      stdout: "1 visit: 1 settled, 0 incomplete\n",
+      stderr: "settle: warning: TRES-RIOS has no contract, so 26936 kg is surplus\n",
+    }
 
     expect rows_of("open-contracts.csv") == ["PC-101,BOA-VISTA,2026-09-02,20000"]
   })
@@ -396,7 +388,7 @@ test "an option that's given twice is refused, so that neither value is ignored"
   )
   with_tool(() => {
     optional = "--max-stay 4h --after sunday --forget-before 2027-01-12T00:00:00-03:00"
-    expect run_command("{option} {value} {command} {optional}")
+    expect run_command("{option} {value} {command()} {optional}")
       == CommandResult { exit_code: 2, stderr: "settle: {option} was given twice (see --help)\n" }
     expect read_file("day/settlements.csv") is none
   })
@@ -404,11 +396,10 @@ test "an option that's given twice is refused, so that neither value is ignored"
 
 test "earlier results are never replaced" with scenarios {
   with_tool(() => {
-    expect run_command(command).exit_code == 0
+    expect run_command(command()).exit_code == 0
 
     // Unsaved, it gets no warning.
-    write_file("scale.log", each("", usual_trip("A", seller: "NOBODY")))
-    expect run_command(command) == CommandResult {
+    expect run_log(each("", usual_trip("A", seller: "NOBODY"))) == CommandResult {
       exit_code: 3,
       stderr: "settle: day already exists, and --out must be a new folder\n",
     }
@@ -418,18 +409,14 @@ test "earlier results are never replaced" with scenarios {
 }
 
 test "whatever fails, the results are whole or absent" with scenarios {
-  with_tool(() => check_all_or_nothing(command))
+  with_tool(() => check_all_or_nothing(command()))
 }
 
 test "two runs into one folder don't mix their results" with scenarios {
   with_tool(() => {
     write_file("empty.log", "")
-    check_concurrent(command, command.replace("scale.log", "empty.log"), busy: ["busy"])
+    check_concurrent(command(), command().replace("scale.log", "empty.log"), busy: ["busy"])
   })
-}
-
-fn log_lines_in(row: Str) -> List<Int> {
-  row.split(',').list()[4].words().map(word => word.to_int() else panic("expected a line number"))
 }
 
 // Writes the desk's files, and returns its options.
@@ -467,17 +454,28 @@ test "the results match a model of what really happened" (
     expect_books(run_log(text_of(log), "day", set_up(desk)), "day", model.books_of(trips, desk))
 
     // Apart from reprints, each line of the log is in just one visit, settled or not.
-    listed =
-      (rows_of("settlements.csv") + rows_of("incomplete.csv")).flat_map(row => log_lines_in(row))
+    listed = (cells_of("settlements.csv") + cells_of("incomplete.csv")).flat_map(
+      row => row[4].words().map(word => number_in(word))
+    )
     expect listed.size == log.count(line => not line.is_reprint)
     for place, line in log { expect listed.has(place + 1) == not line.is_reprint }
   })
 }
 
-const monday_log = """
+const next_trip_log = """
+  GROSS 2027-01-13T06:00:00-03:00 AAA1A11 BOA-VISTA 42000kg
+  TEST 2027-01-13T06:10:00-03:00 AAA1A11 {usual_readings}
+  TARE 2027-01-13T06:50:00-03:00 AAA1A11 14000kg
+  """
+
+const first_load_log = """
   GROSS 2027-01-11T21:00:00-03:00 AAA1A11 BOA-VISTA 42000kg
   TEST 2027-01-11T21:10:00-03:00 AAA1A11 {usual_readings}
   TARE 2027-01-11T21:50:00-03:00 AAA1A11 14000kg
+  """
+
+const monday_log = """
+  {first_load_log}
   GROSS 2027-01-11T22:00:00-03:00 BBB2B22 SANTA-FE 42000kg
   TARE 2027-01-11T22:45:00-03:00 BBB2B22 14000kg
   GROSS 2027-01-11T23:40:00-03:00 CCC3C33 BOA-VISTA 42000kg
@@ -490,14 +488,8 @@ const tuesday_log = """
   TEST 2027-01-11T22:10:00-03:00 BBB2B22 {usual_readings}
   """
 
-const wednesday_log = """
-  GROSS 2027-01-11T21:00:00-03:00 AAA1A11 BOA-VISTA 42000kg
-  TEST 2027-01-11T21:10:00-03:00 AAA1A11 {usual_readings}
-  TARE 2027-01-11T21:50:00-03:00 AAA1A11 14000kg
-  GROSS 2027-01-13T06:00:00-03:00 AAA1A11 BOA-VISTA 42000kg
-  TEST 2027-01-13T06:10:00-03:00 AAA1A11 {usual_readings}
-  TARE 2027-01-13T06:50:00-03:00 AAA1A11 14000kg
-  """
+// AAA1A11's first load once more, and then its next.
+const wednesday_log = "{first_load_log}\n{next_trip_log}"
 
 const thursday_log = """
   GROSS 2027-01-11T21:00:00-03:00 AAA1A11 BOA-VISTA 42500kg
@@ -510,19 +502,15 @@ const result_names: List<Text> = [
   "settlements.csv", "allocations.csv", "incomplete.csv", "open-contracts.csv",
 ]
 
-fn command_into(out: Str, options: Str = "", contracts: Str = "contracts.csv") -> Text {
-  "--log scale.log --deductions tables.csv --contracts {contracts} --out {out} {options}".trim()
-}
-
 // Each log takes the place of the one before.
 fn run_log(
   log: Str,
-  out: Str,
+  out: Str = "day",
   options: Str = "",
   contracts: Str = "contracts.csv",
 ) -> CommandResult {
   write_file("scale.log", log)
-  run_command(command_into(out, options, contracts))
+  run_command(command(out, options, contracts))
 }
 
 // Runs a log after an earlier run, with the contracts that that one left open.
@@ -747,7 +735,7 @@ test "the results can't go in the folder that's followed" with scenarios {
 test "whatever fails, a later run's results are whole or absent" with scenarios {
   with_monday(() => {
     write_file("scale.log", tuesday_log)
-    check_all_or_nothing(command_into("tuesday", "--after monday"))
+    check_all_or_nothing(command("tuesday", "--after monday"))
   })
 }
 
@@ -755,11 +743,9 @@ test "runs that follow one folder at the same time don't disturb each other" wit
   other = each("tuesday", "again")
   with_monday(() => {
     write_file("scale.log", tuesday_log)
-    check_concurrent(
-      command_into("tuesday", "--after monday"),
-      command_into(other, "--after monday"),
-      busy: ["busy"],
-    )
+    check_concurrent(command("tuesday", "--after monday"), command(other, "--after monday"), busy: [
+      "busy",
+    ])
   })
 }
 
@@ -782,12 +768,6 @@ const stragglers_log = """
   TEST 2027-01-10T21:10:00-03:00 DDD4D44 {usual_readings}
   TARE 2027-01-10T21:50:00-03:00 DDD4D44 14000kg
   TARE 2027-01-12T06:50:00-03:00 EEE5E55 14000kg
-  """
-
-const next_trip_log = """
-  GROSS 2027-01-13T06:00:00-03:00 AAA1A11 BOA-VISTA 42000kg
-  TEST 2027-01-13T06:10:00-03:00 AAA1A11 {usual_readings}
-  TARE 2027-01-13T06:50:00-03:00 AAA1A11 14000kg
   """
 
 const forget_old_visits = "--forget-before 2027-01-11T00:00:00-03:00"
@@ -966,7 +946,7 @@ test "--forget-before takes only a time that a log could have" with scenarios {
     "",
   )
   with_tool(() => {
-    ran = run_command("{command} --forget-before '{wrong}'")
+    ran = run_command(command(options: "--forget-before '{wrong}'"))
     expect ran.exit_code == 2 and ran.stdout == ""
     expect ran.stderr.contains("--forget-before") and ran.stderr.contains("a time with its offset")
     expect files_in("day").all(file => file is none)
@@ -990,10 +970,6 @@ test "a chain's results match the model's, whatever it forgets and its logs repe
       expect_books(run_in_chain(index, log, day.desk), "run{index}", past.run(log, day.desk))
     }
   })
-}
-
-fn cells_of(name: Str, folder: Str) -> List<List<Text>> {
-  rows_of(name, folder).map(row => row.split(',').map(cell => Text(cell)))
 }
 
 fn number_in(text: Str) -> Int { text.to_int() else panic("expected a number") }
@@ -1106,7 +1082,7 @@ test "the example, cut at any two lines, settles both of its loads once" with sc
   first = each(0..=lines.size)
   second = each(first..=lines.size)
   with_tool(() => {
-    expect run_command(command).exit_code == 0
+    expect run_command(command()).exit_code == 0
     expect run_log(lines[..first].join("\n"), "a").exit_code == 0
     expect go_on(lines[first..second].join("\n"), "b", "a").exit_code == 0
     expect go_on(lines[second..].join("\n"), "c", "b").exit_code == 0
