@@ -7,10 +7,10 @@ import ./draws
 import ./model
 import ./samples { gross, sample, tare }
 
-const example_log: Str = embed "../example/scale.log"
+pub const example_log: Str = embed "../example/scale.log"
 const saturday_log: Str = embed "../example/saturday.log"
-const example_tables: Str = embed "../example/deductions.csv"
-const example_contracts: Str = embed "../example/contracts.csv"
+pub const example_tables: Str = embed "../example/deductions.csv"
+pub const example_contracts: Str = embed "../example/contracts.csv"
 
 // The example's first day, as it was saved before a chain could forget.
 const first_format_chain: [u8] = embed "../test/first-format-chain.bin"
@@ -21,11 +21,11 @@ const second_format_chain: [u8] = embed "../test/second-format-chain.bin"
 // The same folder, as it has been saved since then.
 const third_format_chain: [u8] = embed "../test/third-format-chain.bin"
 
-fn command(out: Str = "day", options: Str = "", contracts: Str = "contracts.csv") -> Text {
+pub fn command(out: Str = "day", options: Str = "", contracts: Str = "contracts.csv") -> Text {
   "--log scale.log --deductions tables.csv --contracts {contracts} --out {out} {options}".trim()
 }
 
-fn with_tool(scene: fn()) {
+pub fn with_tool(scene: fn()) {
   scenarios.run(
     main,
     autostart: false,
@@ -39,23 +39,23 @@ fn with_tool(scene: fn()) {
 }
 
 // A result file's rows, without its header.
-fn rows_of(name: Str, folder: Str = "day") -> List<Text> {
+pub fn rows_of(name: Str, folder: Str = "day") -> List<Text> {
   text = read_file("{folder}/{name}") else panic("the file wasn't written")
   text.lines()[1..].map(line => Text(line))
 }
 
-fn cells_of(name: Str, folder: Str = "day") -> List<List<Text>> {
+pub fn cells_of(name: Str, folder: Str = "day") -> List<List<Text>> {
   rows_of(name, folder).map(row => row.split(',').map(cell => Text(cell)))
 }
 
 // The truck and the reason in each row of incomplete.csv.
-fn reasons() -> List<Text> { cells_of("incomplete.csv").map(row => "{row[2]}: {row[5]}") }
+pub fn reasons() -> List<Text> { cells_of("incomplete.csv").map(row => "{row[2]}: {row[5]}") }
 
 // With these readings, a net weight of 28,000 kg is accepted as 26,888 kg.
-const usual_readings = "moisture=15.2% impurities=1.5% damage=3%"
+pub const usual_readings = "moisture=15.2% impurities=1.5% damage=3%"
 
 // A trip with the weights, seller and readings of the example's first load.
-fn usual_trip(
+pub fn usual_trip(
   truck: Str,
   gross_kg: Int = 42_000,
   tare_kg: Int = 14_000,
@@ -64,11 +64,6 @@ fn usual_trip(
   hour: Str = "06",
 ) -> Text {
   samples.trip(truck, gross_kg, tare_kg, seller, readings, hour)
-}
-
-fn expect_refusal(stderr: Str) {
-  expect run_command(command()) == CommandResult { exit_code: 1, stderr }
-  expect read_file("day/settlements.csv") is none
 }
 
 test "the example is settled" with scenarios {
@@ -85,337 +80,6 @@ test "the example is settled" with scenarios {
       == ["{morning},PC-101,20000", "{morning},PC-207,6888", "{afternoon},PC-207,23112"]
     expect rows_of("incomplete.csv") == ["2,2027-01-08T06:15:00-03:00,QRS4E56,SANTA-FE,2 5,no TEST"]
     expect rows_of("open-contracts.csv") == ["PC-150,SANTA-FE,2026-10-05,120000"]
-  })
-}
-
-test "--max-stay holds back a visit that took longer" with scenarios {
-  with_tool(() => {
-    expect run_command(command(options: "--max-stay 42m")).stdout
-      == "3 visits: 1 settled, 2 incomplete\n"
-    expect rows_of("incomplete.csv")[0].ends_with(",1 3 4,too long between GROSS and TARE")
-  })
-}
-
-const long_stays = """
-  GROSS 2027-01-08T06:10:00-03:00 OUTAGE BOA-VISTA 42000kg
-  TEST  2027-01-08T14:40:00-03:00 OUTAGE {usual_readings}
-  TARE  2027-01-08T15:10:00-03:00 OUTAGE 14000kg
-  GROSS 2027-01-08T06:10:00-03:00 EXACT4H BOA-VISTA 42000kg
-  TEST  2027-01-08T06:20:00-03:00 EXACT4H {usual_readings}
-  TARE  2027-01-08T10:10:00-03:00 EXACT4H 14000kg
-  GROSS 2027-01-08T06:10:00-03:00 OVER4H BOA-VISTA 42000kg
-  TEST  2027-01-08T06:20:00-03:00 OVER4H {usual_readings}
-  TARE  2027-01-08T10:10:01-03:00 OVER4H 14000kg
-  """
-
-test "without --max-stay, a visit may take four hours and no longer" with scenarios {
-  with_tool(() => {
-    expect run_log(long_stays) == CommandResult { stdout: "3 visits: 1 settled, 2 incomplete\n" }
-    expect reasons()
-      == ["OUTAGE: too long between GROSS and TARE", "OVER4H: too long between GROSS and TARE"]
-  })
-}
-
-test "--max-stay may allow more than four hours" with scenarios {
-  with_tool(() => {
-    expect run_log(long_stays, options: "--max-stay 9h")
-      == CommandResult { stdout: "3 visits: 3 settled, 0 incomplete\n" }
-  })
-}
-
-test "a tare below 1,000 kg or a gross above 120,000 kg isn't bought" with scenarios {
-  log = [
-    usual_trip("A", tare_kg: 20),
-    usual_trip("B", tare_kg: 999),
-    usual_trip("C", tare_kg: 1000),
-    usual_trip("D", gross_kg: 120_000),
-    usual_trip("E", gross_kg: 120_001),
-    usual_trip("F", gross_kg: 420_000),
-  ]
-  with_tool(() => {
-    expect run_log(log.join("")) == CommandResult { stdout: "6 visits: 2 settled, 4 incomplete\n" }
-    expect reasons() == [
-      "A: tare of 20 kg is impossible with gross of 42000 kg",
-      "B: tare of 999 kg is impossible with gross of 42000 kg",
-      "E: gross of 120001 kg is impossible",
-      "F: gross of 420000 kg is impossible",
-    ]
-  })
-}
-
-test "an impossible gross ranks after the tare's reason, and before a reading's" with scenarios {
-  log = [
-    usual_trip("A", gross_kg: 420_000, tare_kg: 20),
-    usual_trip("B", gross_kg: 420_000, tare_kg: 420_000),
-    usual_trip("C", gross_kg: 420_000, readings: "moisture=99%"),
-  ]
-  with_tool(() => {
-    expect run_log(log.join("")).exit_code == 0
-    expect reasons() == [
-      "A: tare of 20 kg is impossible with gross of 420000 kg",
-      "B: tare of 420000 kg is impossible with gross of 420000 kg",
-      "C: gross of 420000 kg is impossible",
-    ]
-  })
-}
-
-test "a seller with no contract gets one warning, for the loads that were settled" with scenarios {
-  log = [
-    usual_trip("A", seller: "BOA-VSTA"),
-    usual_trip("B", seller: "boa-vsta"),
-    usual_trip("C", tare_kg: 0, seller: "BOA-VSTA"),
-  ]
-  with_tool(() => {
-    expect run_log(log.join("")) == CommandResult {
-      stdout: "3 visits: 2 settled, 1 incomplete\n",
-      stderr: "settle: warning: BOA-VSTA has no contract, so 53776 kg is surplus\n",
-    }
-  })
-}
-
-test "a reading with no table gets a warning" with scenarios {
-  with_tool(() => {
-    write_file("tables.csv", example_tables.cut_text("damage").0)
-    expect run_log(usual_trip("A", readings: "moisture=15.2% impurities=1.5% damage=14%"))
-      == CommandResult {
-        stdout: "1 visit: 1 settled, 0 incomplete\n",
-        stderr: "settle: warning: damage has no table, so nothing was deducted for it\n",
-      }
-  })
-}
-
-// An underscore comes after the capitals and before the small letters.
-test "sellers are warned of and then factors, each sorted as they're printed" with scenarios {
-  log = [
-    usual_trip("A", seller: "Z_A", readings: "{usual_readings} oily=1%"),
-    usual_trip("B", seller: "ZA", readings: "{usual_readings} OIL_2=1% oily=2%"),
-  ]
-  with_tool(() => {
-    expect run_log(log.join("")).stderr.lines() == [
-      "settle: warning: ZA has no contract, so 26888 kg is surplus",
-      "settle: warning: Z_A has no contract, so 26888 kg is surplus",
-      "settle: warning: oil_2 has no table, so nothing was deducted for it",
-      "settle: warning: oily has no table, so nothing was deducted for it",
-    ]
-  })
-}
-
-test "a contract with nothing open, or an incomplete visit, gets no warning" with scenarios {
-  log = usual_trip("A", seller: "FULL") + usual_trip("B", seller: "NOBODY", readings: "protein=36%")
-  with_tool(() => {
-    write_file("contracts.csv", "{example_contracts}PC-1,FULL,2026-01-01,0\n")
-    expect run_log(log) == CommandResult { stdout: "2 visits: 1 settled, 1 incomplete\n" }
-  })
-}
-
-test "a weighing that's printed again in other words is still in just one visit" with scenarios {
-  reprint = each(
-    "GROSS  2027-01-08T06:10:00-03:00  ABC1D23  BOA-VISTA  42000kg",
-    "GROSS 2027-01-08T06:10:00-03:00 abc1d23 boa-vista 42000kg",
-    "TEST 2027-01-08T06:20:00-03:00 ABC1D23 damage=3.00% moisture=15.20% impurities=1.50%",
-    "TARE 2027-01-08T09:55:00Z ABC1D23 14000kg",
-  )
-  with_tool(() => {
-    expect run_log(example_log + reprint)
-      == CommandResult { stdout: "3 visits: 2 settled, 1 incomplete\n" }
-    expect cells_of("settlements.csv").map(row => row[4]) == ["1 3 4", "6 7 8"]
-  })
-}
-
-const mixed_day_log = """
-  GROSS 2027-01-08T06:10:00-03:00 AAA1A11 BOA-VISTA 42000kg
-  TEST 2027-01-08T09:20:00Z AAA1A11 moisture=15.2% impurities=1.5% damage=3%
-  TARE 2027-01-08T05:55:00-04:00 AAA1A11 14000kg
-  TEST 2027-01-08T06:20:00-03:00 aaa1a11 damage=3.00% moisture=15.20% impurities=1.5%
-  GROSS 2027-01-08T07:00:00-03:00 BBB2B22 BOA-VISTA 42000kg
-  TEST 2027-01-08T07:10:00-03:00 BBB2B22 moisture=15.2% impurities=1.5% damage=3%
-  TEST 2027-01-08T07:20:00-03:00 BBB2B22 moisture=14% impurities=1% damage=3%
-  TARE 2027-01-08T07:45:00-03:00 BBB2B22 14000kg
-  GROSS 2027-01-08T08:00:00-03:00 CCC3C33 SANTA-FE 42000kg
-  TEST 2027-01-08T08:10:00-03:00 CCC3C33 moisture=18.01% impurities=1% damage=3%
-  TARE 2027-01-08T08:45:00-03:00 CCC3C33 14000kg
-  """
-
-test "a load with a reprinted test is settled, but not one with a retest or a reading too high"
-    with scenarios {
-  with_tool(() => {
-    expect run_log("{mixed_day_log}\n".replace("\n", "\r\n"))
-      == CommandResult { stdout: "3 visits: 1 settled, 2 incomplete\n" }
-    expect reasons()
-      == ["BBB2B22: more than one TEST", "CCC3C33: moisture of 18.01% is beyond its table"]
-  })
-}
-
-test "joined logs are accepted if each began with a byte order mark" with scenarios {
-  logs = [usual_trip("A"), usual_trip("A", hour: "12"), "# no trucks after 13:00\n"]
-  with_tool(() => {
-    expect run_log(logs.map(log => "\u{feff}{log}").join(""))
-      == CommandResult { stdout: "2 visits: 2 settled, 0 incomplete\n" }
-  })
-}
-
-test "a day with no trucks leaves every contract open" with scenarios {
-  with_tool(() => {
-    expect run_log("") == CommandResult { stdout: "0 visits: 0 settled, 0 incomplete\n" }
-    expect rows_of("settlements.csv").is_empty()
-    expect rows_of("open-contracts.csv").size == 3
-  })
-}
-
-test "nothing is settled from a log with unreadable lines" with scenarios {
-  with_tool(() => {
-    write_file("scale.log", example_log.replace("14000kg", "14").replace("13.8%", "13,8%"))
-    expect_refusal(
-      "settle: scale.log: expected a weight, such as 14000kg, on line 4\n"
-        + "settle: scale.log: expected readings such as moisture=14.25%, from 0% to 100%, on line 7\n"
-    )
-  })
-}
-
-test "a reading that was cut short isn't settled as a smaller one" with scenarios {
-  with_tool(() => {
-    write_file("scale.log", usual_trip("A", readings: "moisture=15.2% impurities=1.5% damage=1"))
-    expect_refusal(
-      "settle: scale.log: expected readings such as moisture=14.25%, from 0% to 100%, on line 2\n"
-    )
-  })
-}
-
-// A cut between two readings leaves a line that can be read, but the load then lacks a reading.
-test "no load is settled if any of its lines was cut short" with scenarios {
-  lines = usual_trip("A").lines().map(line => Text(line))
-  at = each(0..3)
-  with_tool(
-    () => for size in 0..lines[at].size {
-      var damaged = copy lines
-      damaged[at].truncate(size)
-      ran = run_log(damaged.join("\n"), "day{size}")
-      expect ran.exit_code == 1 or ran.stdout == "1 visit: 0 settled, 1 incomplete\n"
-    }
-  )
-}
-
-test "a mistake in one of the desk's files names that file" with scenarios {
-  with_tool(() => {
-    write_file("contracts.csv", example_contracts.replace("PC-150", "PC-101"))
-    expect_refusal("settle: contracts.csv: contract PC-101 is listed twice, on line 4\n")
-    write_file("tables.csv", example_contracts)
-    expect_refusal("settle: tables.csv: the header has no column factor\n")
-  })
-}
-
-test "an empty row doesn't hide the table below it" with scenarios {
-  with_tool(() => {
-    write_file("tables.csv", example_tables.replace("damage,8", ",,\ndamage,8"))
-    expect run_log(usual_trip("A", readings: "moisture=15.2% impurities=1.5% damage=16%"))
-      == CommandResult { stdout: "1 visit: 0 settled, 1 incomplete\n" }
-    expect reasons() == ["A: damage of 16.00% is beyond its table"]
-  })
-}
-
-test "rows of empty cells and repeated notes columns give the usual results" with scenarios {
-  with_tool(() => {
-    write_file("tables.csv", " \n" + example_tables.replace("moisture,14", " \n,\nmoisture,14"))
-    write_file(
-      "contracts.csv",
-      ",,,\ncontract,seller,signed,open_kg,notes,notes\nPC-207,BOA-VISTA,2026-11-20,30000,by rail,\n"
-        + ",,\nPC-101,BOA-VISTA,2026-09-02,20000,,late\n \n",
-    )
-    expect run_log(usual_trip("A"))
-      == CommandResult { stdout: "1 visit: 1 settled, 0 incomplete\n" }
-    expect rows_of("open-contracts.csv") == ["PC-207,BOA-VISTA,2026-11-20,23112"]
-  })
-}
-
-test "a short row, or a needed column that's there twice, stops the run at its line"
-    with scenarios {
-  with_tool(() => {
-    write_file("contracts.csv", ",,,\ncontract,seller,signed,open_kg\n,,\nPC-101,BOA-VISTA,20000\n")
-    expect_refusal(
-      "settle: contracts.csv: a row has a different number of cells than the header, on line 4\n"
-    )
-    write_file("contracts.csv", "contract,seller,signed,open_kg,open_kg\nPC-101,A,2026-09-02,2,5\n")
-    expect_refusal("settle: contracts.csv: two columns have the same name, on line 1\n")
-  })
-}
-
-test "a note may span lines" with scenarios {
-  with_tool(() => {
-    write_file(
-      "contracts.csv",
-      "contract,seller,signed,open_kg,notes\n"
-        + "PC-101,BOA-VISTA,2026-09-02,20000,\"by rail,\nor by barge\"\n",
-    )
-    expect run_log(usual_trip("AAA1A11", gross_kg: 42_050, seller: "TRES-RIOS")) == CommandResult {
-      stdout: "1 visit: 1 settled, 0 incomplete\n",
-      stderr: "settle: warning: TRES-RIOS has no contract, so 26936 kg is surplus\n",
-    }
-
-    expect rows_of("open-contracts.csv") == ["PC-101,BOA-VISTA,2026-09-02,20000"]
-  })
-}
-
-test "a factor whose rows aren't together stops the run" with scenarios {
-  with_tool(() => {
-    write_file(
-      "tables.csv",
-      "factor,up_to_percent,deduct_percent\nmoisture,14,0\nimpurities,2,1\nmoisture,16,3\n",
-    )
-    expect_refusal("settle: tables.csv: the rows for moisture must be together, on line 4\n")
-  })
-}
-
-test "a contract with no date stops the run" with scenarios {
-  with_tool(() => {
-    write_file("contracts.csv", example_contracts.replace("2026-09-02", ""))
-    expect_refusal("settle: contracts.csv: signed: must be a date, such as 2026-01-02, on line 3\n")
-  })
-}
-
-test "every file has to be named" with scenarios {
-  with_tool(() => { expect run_command("--log scale.log").exit_code == 2 })
-}
-
-test "an option that's given twice is refused, so that neither value is ignored" with scenarios {
-  (option, value) = each(
-    ("--log", "scale.log"),
-    ("--deductions", "tables.csv"),
-    ("--contracts", "contracts.csv"),
-    ("--out", "night"),
-    ("--max-stay", "2h"),
-    ("--after", "monday"),
-    ("--forget-before", "2027-01-11T00:00:00-03:00"),
-  )
-  with_tool(() => {
-    optional = "--max-stay 4h --after sunday --forget-before 2027-01-12T00:00:00-03:00"
-    expect run_command("{option} {value} {command()} {optional}")
-      == CommandResult { exit_code: 2, stderr: "settle: {option} was given twice (see --help)\n" }
-    expect read_file("day/settlements.csv") is none
-  })
-}
-
-test "earlier results are never replaced" with scenarios {
-  with_tool(() => {
-    expect run_command(command()).exit_code == 0
-
-    // Unsaved, it gets no warning.
-    expect run_log(each("", usual_trip("A", seller: "NOBODY"))) == CommandResult {
-      exit_code: 3,
-      stderr: "settle: day already exists, and --out must be a new folder\n",
-    }
-
-    expect rows_of("settlements.csv").size == 2
-  })
-}
-
-test "whatever fails, the results are whole or absent" with scenarios {
-  with_tool(() => check_all_or_nothing(command()))
-}
-
-test "two runs into one folder don't mix their results" with scenarios {
-  with_tool(() => {
-    write_file("empty.log", "")
-    check_concurrent(command(), command().replace("scale.log", "empty.log"), busy: ["busy"])
   })
 }
 
@@ -503,7 +167,7 @@ const result_names: List<Text> = [
 ]
 
 // Each log takes the place of the one before.
-fn run_log(
+pub fn run_log(
   log: Str,
   out: Str = "day",
   options: Str = "",
@@ -518,7 +182,7 @@ fn go_on(log: Str, out: Str, after: Str, options: Str = "") -> CommandResult {
   run_log(log, out, "--after {after} {options}", "{after}/open-contracts.csv")
 }
 
-fn files_in(folder: Str) -> List<List<u8>?> {
+pub fn files_in(folder: Str) -> List<List<u8>?> {
   (result_names + ["chain.bin"]).map(name => read_file_bytes("{folder}/{name}"))
 }
 
@@ -606,70 +270,6 @@ test "a longer stay settles an old visit only when one of its lines is given aga
     expect go_on(long_tare, "three", "two", "--max-stay 9h")
       == CommandResult { stdout: "1 visit: 1 settled, 0 incomplete, 0 already settled\n" }
     expect rows_of("allocations.csv", "three")[0].contains(",log1:5 log1:6 log1:7,")
-  })
-}
-
-fn write_contracts(rows: [Text]) {
-  write_file("contracts.csv", "contract,seller,signed,open_kg\n" + rows.join("\n"))
-}
-
-test "rows that say more than was left are warned of last, sorted by contract" with scenarios {
-  with_tool(() => {
-    write_contracts(["Z,A,2026-01-01,5", "B,B,2026-01-01,5", "SAME,B,2026-01-01,5"])
-    expect run_log("", "one").exit_code == 0
-
-    write_contracts(["Z,A,2026-01-01,6", "B,B,2026-01-01,7", "SAME,B,2026-01-01,5"])
-    log = usual_trip("A", seller: "ZZ", readings: "{usual_readings} zinc=1%")
-    expect run_log(log, "two", "--after one").stderr.lines() == [
-      "settle: warning: ZZ has no contract, so 26888 kg is surplus",
-      "settle: warning: zinc has no table, so nothing was deducted for it",
-      "settle: warning: B starts with 5 kg open, not 7",
-      "settle: warning: Z starts with 5 kg open, not 6",
-    ]
-
-    // A visit that's already settled gets no warning.
-    write_contracts([])
-    expect run_log(log, "three", "--after two")
-      == CommandResult { stdout: "1 visit: 0 settled, 0 incomplete, 1 already settled\n" }
-  })
-}
-
-test "rows that say less than was left are warned of too, in the same order" with scenarios {
-  with_tool(() => {
-    write_contracts(["Z,A,2026-01-01,5", "PC-150,B,2026-01-01,120000", "A,B,2026-01-01,5"])
-    expect run_log("", "one").exit_code == 0
-
-    write_contracts(["Z,A,2026-01-01,0", "PC-150,B,2026-01-01,120", "A,B,2026-01-01,6"])
-    expect run_log("", "two", "--after one").stderr.lines() == [
-      "settle: warning: A starts with 5 kg open, not 6",
-      "settle: warning: PC-150 is lowered to 120 kg open, from 120000",
-      "settle: warning: Z is lowered to 0 kg open, from 5",
-    ]
-
-    // The lowering stands, and a contract that's omitted gets no warning.
-    write_contracts(["Z,A,2026-01-01,5"])
-    expect run_log("", "three", "--after two").stderr
-      == "settle: warning: Z starts with 0 kg open, not 5\n"
-  })
-}
-
-test "a seller with no row is warned of unless all their known contracts are full" with scenarios {
-  log = ["FULL", "PARTLY", "MOVED", "NEW"]
-    .map(seller => usual_trip(seller, seller: seller))
-    .join("")
-  with_tool(() => {
-    write_contracts([
-      "F,FULL,2026-01-01,0", "P1,PARTLY,2026-01-01,0", "P2,PARTLY,2026-01-01,1",
-      "M,MOVED,2026-01-01,0",
-    ])
-    expect run_log("", "one").exit_code == 0
-
-    write_contracts(["M,OTHER,2026-01-01,0"])
-    expect run_log(log, "two", "--after one").stderr.lines() == [
-      "settle: warning: MOVED has no contract, so 26888 kg is surplus",
-      "settle: warning: NEW has no contract, so 26888 kg is surplus",
-      "settle: warning: PARTLY has no contract, so 26888 kg is surplus",
-    ]
   })
 }
 
@@ -932,24 +532,6 @@ test "a folder that kept its unsettled lines' traces too can still be followed" 
     write_file("one/chain.bin", third_format_chain)
     expect go_on(dawn_repeats, "again", "one") == expected
     expect files_in("again") == files_in("two")
-  })
-}
-
-test "--forget-before takes only a time that a log could have" with scenarios {
-  wrong = each(
-    "2027-01-11T00:00:00",
-    "2027-01-11",
-    "2027-01-11 00:00:00Z",
-    " 2027-01-11T00:00:00Z",
-    "2027-02-30T00:00:00Z",
-    "7d",
-    "",
-  )
-  with_tool(() => {
-    ran = run_command(command(options: "--forget-before '{wrong}'"))
-    expect ran.exit_code == 2 and ran.stdout == ""
-    expect ran.stderr.contains("--forget-before") and ran.stderr.contains("a time with its offset")
-    expect files_in("day").all(file => file is none)
   })
 }
 
