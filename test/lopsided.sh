@@ -2,18 +2,15 @@
 # Settles seasons whose loads aren't spread evenly. Each should take a few seconds, as season.sh
 # does. Work that grows with the square of the loads takes minutes.
 set -eu
+. "$(dirname "$0")/helpers.sh"
 
 loads=300000
 
-# Expects every load to be settled in time. $1 names the season, and the rest are more options.
-settle_season() {
-  name=$1
-  shift
-  timeout 45 "$PROGRAM" --log scale.log --deductions "$(dirname "$0")/../example/deductions.csv" \
-    --contracts contracts.csv --out season "$@" > summary 2> warnings \
-    || { echo "$name: exit code $?, where 124 means that it was too slow"; head warnings; exit 1; }
-
-  grep -q '300,000 settled, 0 incomplete' summary || { echo "$name: $(cat summary)"; exit 1; }
+# Expects every load in scale.log to be settled into the folder $1. The rest are more options.
+expect_all_settled() {
+  settle_in_time scale.log "$@"
+  grep -q '300,000 settled, 0 incomplete' "$1.summary" \
+    || { echo "$1: $(cat "$1.summary")"; exit 1; }
 }
 
 # Shares loads of 1 kg among $1 trucks, $2 sellers and $3 times. For each load there's a contract,
@@ -33,12 +30,13 @@ check_season() {
     }
   }' > scale.log
 
-  settle_season "$*"
+  season=season_$1_$2_$3_$4
+  expect_all_settled "$season"
 
   # Each load fills the contract that has its own number, if that has room.
-  filled=$(awk -F, '$6 == "C" ($1 - 1) { kg += $7 } END { print kg + 0 }' season/allocations.csv)
-  [ "$filled" = $((loads * $4)) ] || { echo "$*: $filled kg went to the right contracts"; exit 1; }
-  rm -r season
+  filled=$(awk -F, '$6 == "C" ($1 - 1) { kg += $7 } END { print kg + 0 }' "$season/allocations.csv")
+  expect_equal "$season, weight in the right contracts" "$filled" $((loads * $4))
+  rm -r "$season"
 }
 
 check_season 1 $loads $loads 1  # One truck carries for everyone.
@@ -56,16 +54,14 @@ awk -v loads=$loads 'BEGIN {
   }
 }' > scale.log
 
-settle_season 'unknown names'
+expect_all_settled unknown_names
 for warning in 'has no contract, so 28000 kg is surplus' 'has no table'; do
-  count=$(grep -c "$warning" warnings || true)
-  [ "$count" = $loads ] || { echo "$count warnings said '$warning'"; exit 1; }
+  expect_equal "warnings that say '$warning'" "$(grep -c "$warning" unknown_names.warnings)" $loads
 done
 
 # The next run has as many loads again, and every contract's row says more than was left.
 sed -i.old 's/2027-01-08/2027-01-09/' scale.log
 sed -i.old 's/,1$/,2/' contracts.csv
-mv season earlier
-settle_season 'a later run' --after earlier
-count=$(grep -c 'starts with 1 kg open, not 2' warnings || true)
-[ "$count" = $loads ] || { echo "$count warnings were about a contract's weight"; exit 1; }
+expect_all_settled later --after unknown_names
+expect_equal "warnings about a contract's weight" \
+  "$(grep -c 'starts with 1 kg open, not 2' later.warnings)" $loads
