@@ -106,8 +106,9 @@ fn mark_ahead(edit log: List<Entry>, earlier: [Entry], traces: Traces) {
   if traces.is_empty() { return }
   rivals = rivals_in(log, earlier, traces)
   for edit entry in log {
-    entry.is_ahead =
-      rivals.get(tie_of(entry)) is some(tied) and goes_ahead(traces.find(entry), tied)
+    trace = traces.find(entry)
+    if trace is :never_forgotten { continue }  // Most lines are, and this saves them a lookup.
+    entry.is_ahead = rivals.get(tie_of(entry)) is some(tied) and goes_ahead(trace, tied)
   }
 }
 
