@@ -24,28 +24,30 @@ None.
 18. No contract is lowered without a warning.
 
 ## Other rules
-- Two tests leave a visit incomplete. Neither counts, since one may be from a trip whose weighings were lost.
-- A truck that's weighed again is settled on its last `GROSS` and first `TARE`, even if the other has the same time. The other weighing is listed as an incomplete visit.
-- The log's order decides equal times, for one truck's lines and for visits. So a `TEST` that's timed with a weighing, but printed before that `GROSS` or after that `TARE`, misses its visit.
-- A visit that's in two runs' logs is settled in both, unless one of them follows the other.
-- A log counts in `log1`, `log2` and so on even if it's empty or has only reprints.
-- A visit's time is spelled as in the line that first gave it, and not as in a reprint.
-- A contract whose latest row names another seller no longer counts as one of its old seller's.
+
+### Input
+- Names are ASCII letters, digits and `-_./`, in either case, and begin with a letter or a digit.
+- A log's lines end in LF or CR LF, and may begin with byte order marks. If a bare CR joins a comment to a line that isn't one, the log is refused.
+- In the desk's files, a row of just spaces counts as empty, and an empty one may have any width or be above the header. Any other row must have as many cells as the header. Extra columns may share a name, but a needed one mustn't be there twice.
+
+### Visits and contracts
+- The log's order decides equal times, for one truck's lines and for visits, and a chain's earlier logs come first. So a truck that's weighed again is settled on its last `GROSS` and first `TARE`, even at one time, and the other weighing is listed as incomplete. A `TEST` that's timed with a weighing, but printed before that `GROSS` or after that `TARE`, misses its visit.
 - A corrected line that lands in no settled visit is a new weighing or test. So a trip that's given again with all three times moved can be settled again, and so can a forgotten one with any change to each of its three lines.
-- A note in a desk's file may span lines.
-- The desk's tables may name any factors.
-- Settlements carry weights, and no prices.
 - A load may fill a contract that was signed after it arrived.
-- Contracts that were signed on the same day are filled in the file's order.
-- An incomplete visit is given only the first reason that applies, in README.md's order. Readings are looked at in the order of their tables.
+- A chain knows a contract by its name alone, even once it's filled or omitted. Its seller and date are those of its latest row, so it no longer counts as an old seller's.
+
+### Results
+- A line keeps the number, and a visit's time keeps the spelling, that it first had in the chain. A log counts in `log1`, `log2` and so on even if it's empty or has only reprints.
+- Readings are looked at in the order of their tables. One that has no table isn't in the results.
 - open-contracts.csv is ordered by seller, and then as the contracts would be filled.
-- A log's lines end in LF or CR LF. If a bare CR joins a comment to a line that isn't one, the log is refused.
-- Nothing is deducted for a reading that has no table, such as protein, and it isn't in the results.
-- Warnings are sorted by the ASCII order of their names as printed: sellers in upper case, and factors in lower case.
-- If the results are saved but the summary can't be printed, the command says so on standard error and exits with 0.
-- A forgotten line that's given again is listed under its new number. If it goes before a line that has its time, its visit is also numbered first among those that arrived then.
-- A forgotten line that wasn't settled is never put with a line that's timed after its own visit ended, at its `TARE` or the truck's next visit. So an old load can't be settled on a corrected `TARE` with a later time.
-- A paid load's forgotten lines do take in new lines that come with them or after them, as a visit that shares a line.
-- A line that came in a later log than a forgotten one with the same time may still count as printed after it, even if the load is then given whole. So a `TEST` that's timed with a weighing can miss its visit, as it would if nothing were forgotten.
-- A forgotten load that was held for two tests is settled if it's given again with just one.
+- Warnings name sellers, then factors and then contracts, each in the ASCII order of the names as printed. A row with nothing open still counts as its seller's row, and an omitted contract gets no warning.
+- If the results are saved but the summary or a warning can't be printed, the command still exits with 0. It reports a lost summary on standard error.
+- An `--after` folder that's missing or damaged is an invalid input, and an `--out` that's inside it can't be saved.
+- A run that's killed can leave a hidden `.partial-tree-of-` folder, which the next run with that `--out` removes.
+
+### Forgetting
 - `--forget-before` may name any time, even one that's after every line, or before an earlier run's. It applies to that run alone, and brings nothing back.
+- A forgotten line that's given again is listed under its new number. If it goes before a line that has its time, its visit is also numbered first among those that arrived then. A paid load's lines take in new lines that come with them or after them, as a visit that shares a line.
+- A forgotten load that wasn't settled is judged on the lines that are given again, so one that was held for two tests is settled if it's given with just one. There are two exceptions, in which it isn't settled even though it's given whole:
+  - Its lines are never put with one that's timed after its visit ended, at its `TARE` or the truck's next visit. So it can't be settled on a corrected `TARE` with a later time.
+  - A line that came in a later log than a forgotten one with the same time may still count as printed after it. So a `TEST` that's timed with a weighing can miss its visit, as it would if nothing were forgotten.
