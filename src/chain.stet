@@ -1,4 +1,9 @@
-// What a chain of runs knows, so that each can go on from the one before.
+// What a chain of runs knows, so that each can go on from the one before. This file joins a log
+// to the chain and settles it, and the parts in chain/ do the rest:
+// - forgetting.stet drops old visits, and leaves what traces.stet keeps of each line.
+// - repeats.stet puts a forgotten line in its place, if a log gives it again.
+// - saving.stet writes and reads chain.bin.
+// - proofs.stet has the lemmas.
 part chain/forgetting, chain/proofs, chain/repeats, chain/saving
 
 import ./contracts { Book, Contract }

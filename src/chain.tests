@@ -1,3 +1,4 @@
+// Tests joining and settling. The tests in chain/ use the helpers at the top of this file too.
 import time
 import ./samples { contracts_csv, empty, full, gross, sample, sampled, tables_csv, tare, trip }
 
@@ -51,6 +52,8 @@ fn Run.outcomes(self) -> List<Text> {
   })
 }
 
+// Which visits a run takes up.
+
 test "a visit is assembled from several logs, and an empty one counts" {
   expect last_run([full, "", empty, sampled]).visits() == ["1:1 4:1 3:1"]
 }
@@ -76,6 +79,8 @@ test "the part of a visit that a new line cuts off isn't taken up" {
   expect last_run([trip("A"), gross("08:05", "A")]).visits() == ["2:1 1:2 1:3"]
 }
 
+// Settling each line once.
+
 test "a visit is settled by the run that gets its last line, and by no later one" {
   expect last_run([full + empty]).outcomes() == ["incomplete"]
   expect last_run([full + empty, sampled]).outcomes() == ["settled"]
@@ -100,6 +105,8 @@ test "a tare that's changed but not timed earlier is a visit of its own" {
   expect last_run([trip("A"), full + sampled + tare("08:40", "A", 11_000)]).outcomes()
     == ["already settled", "incomplete"]
 }
+
+// Contracts along a chain.
 
 // Makes a run for each file of contracts, with one load of 30,000 kg from ANA, and returns where
 // the last one's went.
