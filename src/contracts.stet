@@ -211,6 +211,10 @@ fn fill_in_order(edit contracts: List<Contract>, edit at: Int, kg: Kg) -> Assign
       open_kg_of(id, contracts) + assignment.kg_for(id) == open_kg_of(id, old contracts)
     }
 
+    // The contracts before `at` are full, and those after it are untouched.
+    invariant are_only_filled(old contracts, contracts) and are_full(contracts, at)
+    invariant every later in at + 1..contracts.size { contracts[later] == (old contracts)[later] }
+
     share_kg = min(assignment.surplus_kg, contracts[at].open_kg)
     if share_kg > 0 {
       contracts[at].open_kg -= share_kg
