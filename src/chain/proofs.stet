@@ -54,6 +54,13 @@ proof fn is_accounted_for(
   } by {
     prove if desk.omits(id) { opening.omits(id) }
   }
+
+  // Every contract is either listed or omitted.
+  claim every id, had in before {
+    after.get(id) is some(balance) and kg_given(id, tickets) + balance.left_kg <= had.left_kg
+  } by {
+    prove desk.omits(id) or any row: Contract { desk.lists(row) and row.id == id }
+  }
 }
 
 // Once they've been recalled, the settled lines are just those whose places are marked.
