@@ -207,6 +207,7 @@ fn fill_in_order(edit contracts: List<Contract>, edit at: Int, kg: Kg) -> Assign
 
   var assignment = Assignment { allocations: [], surplus_kg: kg }
   while assignment.surplus_kg > 0 and at < contracts.size {
+    // Weight only moves from a contract to its allocation.
     invariant every id: Code {
       open_kg_of(id, contracts) + assignment.kg_for(id) == open_kg_of(id, old contracts)
     }
